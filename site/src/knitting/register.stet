@@ -1,0 +1,99 @@
+// The register is the record of the rows that have been knitted, and the only source of a piece's
+// stitch count.
+import json { Json }
+import ./row { Entry, Row, work_row }
+import ./work { Kind, Stitches }
+
+pub type Register { pub readonly cast_on: Stitches, pub readonly rows: List<Row> }
+  // Each row's count follows from the count before it, and is never less than zero.
+  claim every i in 0..@rows.size {
+    @rows[i].stitches == count_after(@cast_on, @rows, i) + @rows[i].change()
+  }
+  claim every row in @rows { row.stitches >= 0 }
+
+fn count_after(cast_on: Int, rows: [Row], row_count: Size) -> Int {
+  if row_count == 0 { cast_on } else { rows[row_count - 1].stitches }
+}
+
+pub fn Register.new(cast_on: Stitches) -> Register { Register { cast_on, rows: [] } }
+
+// Returns the stitches that are on the needle now.
+pub fn Register.stitches(self) -> Int {
+  claim result == balance(@cast_on, @rows) and result >= 0
+
+  proof adds_up(self, @rows.size)
+  count_after(@cast_on, @rows, @rows.size)
+}
+
+// The cast-on plus increases, less decreases and bind-offs.
+spec fn balance(cast_on: Int, rows: [Row]) -> Int {
+  cast_on + tally(rows, :increase) - tally(rows, :decrease) - tally(rows, :bind_off)
+}
+
+spec fn tally(rows: [Row], kind: Kind) -> Int { rows.sum(row => row.tally(kind)) }
+
+proof fn adds_up(register: Register, row_count: Size) {
+  require row_count <= register.rows.size
+
+  spec count = count_after(register.cast_on, register.rows, row_count)
+  claim count == balance(register.cast_on, register.rows[..row_count])
+
+  if row_count > 0 { adds_up(register, row_count - 1) }
+}
+
+// Returns how many stitches have been increased, decreased or bound off so far.
+pub fn Register.total(self, kind: Kind) -> Int {
+  claim result == tally(@rows, kind)
+
+  var total = 0
+  for row in @rows {
+    total += row.entries.sum(entry => entry.stitches_of(kind))
+    if kind == :bind_off { total += row.final_bind_off }
+  }
+
+  total
+}
+
+// Returns false, and adds nothing, if the entries would take more stitches than there are.
+pub fn Register.add_row(edit self, entries: [Entry], now: Moment?) -> Bool {
+  claim result == (old @stitches() + entries.sum(entry => entry.change()) >= 0)
+  claim if result {
+    @rows.size == old @rows.size + 1
+      and @rows[..old @rows.size] == old @rows
+      and @rows[old @rows.size].entries == entries
+  } else {
+    identical(self, old self)
+  }
+
+  claim @cast_on == old @cast_on
+
+  @rows.push(work_row(@stitches(), entries, now) else return false)
+  true
+}
+
+pub fn Register.keep_first(edit self, row_count: Size) {
+  require row_count <= @rows.size
+  claim @rows == (old @rows)[..row_count] and @cast_on == old @cast_on
+
+  @rows.truncate(row_count)
+}
+
+pub data SavedRow is Json { entries: List<Entry>, knitted_at: Moment? }
+pub data SavedRegister is Json { cast_on: Stitches, rows: List<SavedRow> }
+
+// No count is ever saved. Loading works each row again, so the counts can't disagree with the rows.
+pub Register is StandIn {
+  fn stand_in(self) -> SavedRegister {
+    rows = @rows.map(row => SavedRow { entries: row.entries, knitted_at: row.knitted_at })
+    SavedRegister { cast_on: @cast_on, rows }
+  }
+
+  fn from_stand_in(take saved: SavedRegister) -> Register? {
+    var register = Register(saved.cast_on)
+    for row in saved.rows {
+      if not register.add_row(row.entries, row.knitted_at) { return none }
+    }
+
+    register
+  }
+}
