@@ -2,7 +2,7 @@ import json
 import ./work { Work, shape }
 
 fn entry(work: Work, is_skipped: Bool = false) -> Entry {
-  Entry { source: :by_hand, name: "Shaping", work, is_skipped }
+  Entry { source: :by_hand(0), name: "Shaping", work, is_skipped }
 }
 
 test "the count is the cast-on plus increases, less decreases and bind-offs" {

@@ -3,8 +3,8 @@
 import json { Json }
 import ./work { Kind, Work }
 
-// Why an entry is on its row. A script's entry is known by its position in the script's row.
-pub type Source = rule(id: Int) | script(position: Int) | by_hand | recount
+// Why an entry is on its row. A position tells apart the entries that one row has from that source.
+pub type Source = rule(id: Int) | script(position: Int) | by_hand(position: Int) | recount
 pub Source is Json
 
 pub data Entry is Json { source: Source, name: Text, work: Work, is_skipped: Bool = false }
@@ -25,6 +25,8 @@ pub data Row {
   stitches: Int,            // The stitches that are left after the row.
   knitted_at: Moment? = none,
 }
+
+pub fn Row.has(self, source: Source) -> Bool { @entries.any(entry => entry.source == source) }
 
 pub spec fn Row.change(self) -> Int {
   claim result == @tally(:increase) - @tally(:decrease) - @tally(:bind_off)

@@ -1,0 +1,33 @@
+// Pieces for the tests of several files.
+import ./piece { Piece }
+import ./rule { Repeat, RowNumber, Rule, Stage }
+import ./work { Work, shape }
+
+pub fn repeating(name: Str, work: Work, first_row: RowNumber, gap: Repeat, times: Repeat?) -> Rule {
+  Rule { name, work, first_row, stages: [Stage { gap, times }] }
+}
+
+// Its armhole falls on rows 3, 5 and 7, its neck on 5 and 9, and its cable on 1, 5, 9 and so on.
+pub fn front() -> Piece {
+  var piece = Piece("Front", :flat_from_right_side, 30)
+  piece.add_rule(repeating("Armhole", shape(:decrease, 2, :start), 3, 2, 3))
+  piece.add_rule(repeating("Neck", shape(:decrease, 1, :end), 5, 4, 2))
+  piece.add_rule(repeating("Cable", :cable(:left), 1, 4, none))
+  piece
+}
+
+pub fn knit_rows(edit piece: Piece, count: Int) {
+  for _ in 0..count { expect piece.knit(none) }
+}
+
+// Returns the numbers of the rows on which something of this name was worked.
+pub fn rows_with(piece: Piece, name: Str) -> List<Int> {
+  var numbers = List<Int>()
+  for index, row in piece.register.rows {
+    if row.entries.any(entry => entry.name == name and not entry.is_skipped) {
+      numbers.push(index + 1)
+    }
+  }
+
+  numbers
+}

@@ -1,0 +1,134 @@
+// One piece of knitting: its rules, the rows that have been knitted, and what falls due on the row
+// that's about to be.
+import json { Json }
+import ./register { Register }
+import ./row { Entry, Row, Source, work_row }
+import ./rule { Progress, Rule, progress_of }
+import ./work { Stitches, Work }
+
+pub table Method       | label: Str {
+  flat_from_right_side | "Flat, row 1 on the right side"
+  flat_from_wrong_side | "Flat, row 1 on the wrong side"
+  round                | "In the round"
+}
+
+pub table Side | label: Str   | initials: Str {
+  right        | "Right side" | "RS"
+  wrong        | "Wrong side" | "WS"
+}
+
+pub fn Method.side_of(self, row_number: Int) -> Side {
+  is_odd = row_number % 2 == 1
+  match self {
+    :flat_from_right_side => if is_odd { :right } else { :wrong }
+    :flat_from_wrong_side => if is_odd { :wrong } else { :right }
+    :round => :right
+  }
+}
+
+pub data Instruction is Json { name: Text, work: Work }
+
+// What the knitter has chosen to do differently on the current row.
+pub data Departures is Json { skipped: List<Source> = [], added: List<Instruction> = [] }
+
+pub type Piece {
+  pub name: Text,
+  pub readonly method: Method,
+  pub readonly register: Register,
+  pub readonly rules: Map<Int, Rule> = Map(),
+  pub readonly departures: Departures = Departures {},
+  is_put_away: Bool = false,
+  next_rule_id: Int = 1,
+}
+
+pub Piece is Json
+
+pub fn Piece.new(name: Str, method: Method, cast_on: Stitches) -> Piece {
+  Piece { name, method, register: Register(cast_on) }
+}
+
+pub fn Piece.rows_done(self) -> Size { @register.rows.size }
+pub fn Piece.current_row(self) -> Int { @rows_done() + 1 }
+pub fn Piece.side(self) -> Side { @method.side_of(@current_row()) }
+pub fn Piece.stitches(self) -> Int { @register.stitches() }
+pub fn Piece.is_finished(self) -> Bool { @is_put_away or @stitches() == 0 }
+
+pub fn Piece.progress(self, rule_id: Int) -> Progress { progress_of(rule_id, @register.rows) }
+
+pub fn Piece.next_turn(self, rule_id: Int) -> Int? {
+  rule = try @rules.get(rule_id)
+  rule.next_row(@progress(rule_id), @current_row())
+}
+
+// Returns everything that falls due on the current row, including what's been marked as skipped.
+pub fn Piece.due(self) -> List<Entry> {
+  var entries = List<Entry>()
+  for id, rule in @rules {
+    if @next_turn(id) == @current_row() { entries.push(@entry(:rule(id), rule.name, rule.work)) }
+  }
+
+  for position, added in @departures.added {
+    entries.push(@entry(:by_hand(position), added.name, added.work))
+  }
+
+  entries
+}
+
+fn Piece.entry(self, source: Source, name: Str, work: Work) -> Entry {
+  Entry { source, name, work, is_skipped: @departures.skipped.has(source) }
+}
+
+// Returns the current row as it would be recorded, or none if it takes more stitches than there
+// are.
+pub fn Piece.planned_row(self) -> Row? { work_row(@stitches(), @due(), none) }
+
+// Records the current row. Returns false if the piece is finished, or the row can't be worked.
+pub fn Piece.knit(edit self, now: Moment?) -> ignorable Bool {
+  spec done = old @rows_done()
+  claim result == (not old @is_finished() and old @planned_row() is not none)
+  claim if result {
+    @rows_done() == done + 1 and @register.rows[done].entries == old @due()
+  }
+
+  claim @register.rows[..done] == old @register.rows
+
+  if @is_finished() or not @register.add_row(@due(), now) { return false }
+  @departures = Departures {}
+  true
+}
+
+// Ends the piece with its stitches still live, as on a holder.
+pub fn Piece.put_away(edit self) { @is_put_away = true }
+pub fn Piece.take_up(edit self) { @is_put_away = false }
+
+pub fn Piece.add_rule(edit self, take rule: Rule) {
+  claim identical(@register, old @register)
+
+  @rules[@next_rule_id] = rule
+  @next_rule_id += 1
+}
+
+pub fn Piece.change_rule(edit self, id: Int, take rule: Rule) {
+  claim identical(@register, old @register)
+
+  if @rules.has(id) { @rules[id] = rule }
+}
+
+pub fn Piece.remove_rule(edit self, id: Int) {
+  claim identical(@register, old @register)
+
+  @rules.retain((other, _) => other != id)
+}
+
+pub fn Piece.set_skipped(edit self, source: Source, is_skipped: Bool) {
+  @departures.skipped.retain(other => other != source)
+  if is_skipped { @departures.skipped.push(source) }
+}
+
+pub fn Piece.add_by_hand(edit self, name: Str, work: Work) {
+  @departures.added.push(Instruction { name, work })
+}
+
+pub fn Piece.remove_added(edit self, position: Int) {
+  if 0 <= position < @departures.added.size { _ = @departures.added.remove(position) }
+}

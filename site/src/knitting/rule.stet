@@ -1,0 +1,64 @@
+// A rule is one instruction from the pattern, with its own start and rhythm.
+//
+// A rule keeps no counter. How far it has got is read from the rows, so ripping those back rewinds
+// every rule at once, and a rule that's changed carries on from the last time that it fell due.
+import json { Json }
+import ./row { Row }
+import ./work { Work }
+
+pub type RowNumber = Int where 1 <= it <= 9999, "Enter a row from 1 to 9999."
+pub type Repeat = Int where 1 <= it <= 999, "Enter a number from 1 to 999."
+
+// A stage is a phrase such as "every 4 rows, 6 times". Without `times`, it goes on to the end.
+pub data Stage is Json { gap: Repeat, times: Repeat? }
+
+pub data Rule is Json { name: Text, work: Work, first_row: RowNumber, stages: List<Stage> }
+
+// A turn is a row on which a rule fell due, whether it was then worked or skipped.
+pub data Progress { turns: Size, last_row: Int? }
+
+pub fn progress_of(rule_id: Int, rows: [Row]) -> Progress {
+  Progress {
+    turns: rows.count(row => row.has(:rule(rule_id))),
+    last_row: rows.find_last_where(row => row.has(:rule(rule_id))).map(index => index + 1),
+  }
+}
+
+// Returns none for a rule that goes on to the end of the piece.
+pub fn Rule.total_turns(self) -> Int? {
+  if @stages.any(stage => stage.times is none) { return none }
+  @stages.sum(stage => Int(stage.times else 0))
+}
+
+// Returns the gap that leads up to the next turn, or none if the rule has had all its turns.
+fn Rule.gap_after(self, turns: Size) -> Repeat? {
+  claim if @total_turns() is some(total) {
+    (result is none) == (turns >= total)
+  } else {
+    result is not none
+  }
+
+  var left = turns
+  for stage in @stages {
+    times = stage.times else return stage.gap
+    if left < times { return stage.gap }
+    left -= times
+  }
+
+  none
+}
+
+// Returns the row of the rule's next turn, which is `current_row` or later. If a change to the rule
+// puts that turn on a row that's already knitted, it isn't lost, but moves on by whole gaps.
+pub fn Rule.next_row(self, progress: Progress, current_row: Int) -> Int? {
+  claim (result is none) == (@total_turns() is some(total) and progress.turns >= total)
+  claim if result is some(row) { row >= current_row and row >= @first_row }
+
+  gap = try @gap_after(progress.turns)
+  earliest = if progress.last_row is some(last) { max(last + gap, @first_row) } else { @first_row }
+  if earliest >= current_row { return earliest }
+  earliest + (current_row - earliest).ceil_div(gap) * gap
+}
+
+// The gap of two keeps a single turn on its side of the fabric, if its row has already gone by.
+pub fn once() -> List<Stage> { [Stage { gap: 2, times: 1 }] }
