@@ -1,7 +1,7 @@
 // Pieces for the tests of several files.
 import ./piece { Piece }
 import ./rule { Repeat, RowNumber, Rule, Stage }
-import ./work { Work, shape }
+import ./work { Kind, Place, Work, shape }
 
 pub fn repeating(name: Str, work: Work, first_row: RowNumber, gap: Repeat, times: Repeat?) -> Rule {
   Rule { name, work, first_row, stages: [Stage { gap, times }] }
@@ -30,4 +30,21 @@ pub fn rows_with(piece: Piece, name: Str) -> List<Int> {
   }
 
   numbers
+}
+
+pub type Few = Int where 1 <= it <= 4
+
+// Something that a knitter may do between the rules, for tests with generated inputs.
+pub type Step = knit(rows: Few) | skip(position: Few) | add(Kind, Few, Place)
+
+pub fn follow(edit piece: Piece, steps: [Step]) {
+  for step in steps {
+    match step {
+      :knit(rows) => for _ in 0..rows { piece.knit(none) }
+      :skip(position) => if piece.due().get(position - 1) is some(entry) {
+        piece.set_skipped(entry.source, true)
+      }
+      :add(kind, stitches, place) => piece.add_by_hand("Extra", shape(kind, stitches, place))
+    }
+  }
 }

@@ -97,6 +97,37 @@ pub fn Piece.knit(edit self, now: Moment?) -> ignorable Bool {
   true
 }
 
+// Undoes all but the first `rows_kept` rows, along with what was added or skipped on them.
+pub fn Piece.rip_back(edit self, rows_kept: Size) {
+  claim @register.rows == (old @register.rows)[..min(rows_kept, old @rows_done())]
+  claim @register.cast_on == old @register.cast_on and identical(@rules, old @rules)
+
+  if rows_kept >= @rows_done() { return }
+  @register.keep_first(rows_kept)
+  @departures = Departures {}
+  @is_put_away = false
+}
+
+// Whatever has been knitted since, ripping back puts every rule where it was at that row.
+pub proof fn ripping_rewinds_every_rule(earlier: Piece, later: Piece, id: Int) {
+  require identical(later.rules, earlier.rules)
+    and later.register.cast_on == earlier.register.cast_on
+  require earlier.rows_done() < later.rows_done()
+  require later.register.rows[..earlier.rows_done()] == earlier.register.rows
+
+  spec landed = later.ripped_to(earlier.rows_done())
+  claim landed.progress(id) == earlier.progress(id)
+  claim landed.next_turn(id) == earlier.next_turn(id)
+  claim landed.stitches() == earlier.stitches()
+}
+
+// Returns the piece as it would be after ripping back, for a preview.
+pub fn Piece.ripped_to(self, rows_kept: Size) -> Piece {
+  var piece = self
+  piece.rip_back(rows_kept)
+  piece
+}
+
 // Ends the piece with its stitches still live, as on a holder.
 pub fn Piece.put_away(edit self) { @is_put_away = true }
 pub fn Piece.take_up(edit self) { @is_put_away = false }

@@ -1,4 +1,4 @@
-import ./examples { front, knit_rows, repeating, rows_with }
+import ./examples { Step, follow, front, knit_rows, repeating, rows_with }
 import ./rule { Stage }
 import ./work { shape }
 
@@ -86,4 +86,16 @@ test "a finished piece takes no more rows" {
   piece.take_up()
   piece.add_by_hand("Top", :bind_off_all)
   expect piece.knit(none) and piece.is_finished() and not piece.knit(none)
+}
+
+test "ripping back gives the very piece that there was" (before: List<Step>, after: List<Step>) {
+  var piece = front()
+  follow(edit piece, before)
+  if not piece.knit(none) { return }
+  earlier = copy piece
+  follow(edit piece, after)
+  if piece.rows_done() == earlier.rows_done() { return }
+  piece.put_away()
+  piece.rip_back(earlier.rows_done())
+  expect piece == earlier
 }
