@@ -4,7 +4,8 @@ import json { Json }
 import ./register { Register }
 import ./row { Entry, Row, Source, work_row }
 import ./rule { Progress, Rule, progress_of }
-import ./work { Stitches, Work }
+import ./script { Script, as_worked, mirror }
+import ./work { Instruction, Stitches, Work }
 
 pub table Method       | label: Str {
   flat_from_right_side | "Flat, row 1 on the right side"
@@ -26,8 +27,6 @@ pub fn Method.side_of(self, row_number: Int) -> Side {
   }
 }
 
-pub data Instruction is Json { name: Text, work: Work }
-
 // What the knitter has chosen to do differently on the current row.
 pub data Departures is Json { skipped: List<Source> = [], added: List<Instruction> = [] }
 
@@ -36,6 +35,7 @@ pub type Piece {
   pub readonly method: Method,
   pub readonly register: Register,
   pub readonly rules: Map<Int, Rule> = Map(),
+  pub readonly script: Script? = none,
   pub readonly departures: Departures = Departures {},
   is_put_away: Bool = false,
   next_rule_id: Int = 1,
@@ -45,6 +45,26 @@ pub Piece is Json
 
 pub fn Piece.new(name: Str, method: Method, cast_on: Stitches) -> Piece {
   Piece { name, method, register: Register(cast_on) }
+}
+
+// Returns a new piece that will repeat this one's rows, in place of following its rules.
+pub fn Piece.partner(self, name: Str, is_mirrored: Bool) -> Piece {
+  claim result.register.cast_on == @register.cast_on and result.rules.size == 0
+  claim if not is_mirrored {
+    result.script is some(script)
+      and script.rows.size == @rows_done()
+      and every i in 0..@rows_done() {
+        script.rows[i]
+          == @register.rows[i].entries
+            .filter(entry => not entry.is_skipped)
+            .map(entry => Instruction { name: entry.name, work: entry.work })
+      }
+  }
+
+  worked = as_worked(@register.rows)
+  rows = if is_mirrored { mirror(worked, @method != :round) } else { worked }
+  script = Script { original: @name, is_mirrored, rows }
+  Piece { name, method: @method, register: Register(@register.cast_on), script }
 }
 
 pub fn Piece.rows_done(self) -> Size { @register.rows.size }
@@ -63,6 +83,12 @@ pub fn Piece.next_turn(self, rule_id: Int) -> Int? {
 // Returns everything that falls due on the current row, including what's been marked as skipped.
 pub fn Piece.due(self) -> List<Entry> {
   var entries = List<Entry>()
+  if @script is some(script) and script.rows.get(@rows_done()) is some(instructions) {
+    for position, repeated in instructions {
+      entries.push(@entry(:script(position), repeated.name, repeated.work))
+    }
+  }
+
   for id, rule in @rules {
     if @next_turn(id) == @current_row() { entries.push(@entry(:rule(id), rule.name, rule.work)) }
   }
@@ -94,6 +120,7 @@ pub fn Piece.knit(edit self, now: Moment?) -> ignorable Bool {
 
   if @is_finished() or not @register.add_row(@due(), now) { return false }
   @departures = Departures {}
+  if @script is some(script) and script.rows.size == @rows_done() { @is_put_away = true }
   true
 }
 

@@ -26,6 +26,8 @@ pub data Shaping is Json { kind: Kind, stitches: Stitches, place: Place }
 pub type Work = shape(Shaping) | cable(Lean) | reminder | bind_off_all
 pub Work is Json
 
+pub data Instruction is Json { name: Text, work: Work }
+
 pub fn Shaping.total(self) -> Int {
   if @place == :each_end { 2 * @stitches } else { @stitches }
 }

@@ -1,0 +1,52 @@
+// A script is what was really worked on a finished piece, row by row, for its partner to repeat.
+// It's a copy, so ripping back either piece later leaves the other alone.
+import json { Json }
+import ./row { Row }
+import ./work { Instruction, Shaping, Work }
+
+pub data Script is Json { original: Text, is_mirrored: Bool, rows: List<List<Instruction>> }
+
+// Skipped entries are left out, and those that were added by hand are kept.
+pub fn as_worked(rows: [Row]) -> List<List<Instruction>> {
+  rows.map(row => row.worked().map(entry => Instruction { name: entry.name, work: entry.work }))
+}
+
+// Moves each instruction to the opposite edge of the fabric.
+//
+// In flat knitting, stitches are bound off at the start of a row. So the mirror image of such a
+// bind-off waits for the next row, which starts at the opposite edge.
+pub fn mirror(rows: [List<Instruction>], is_flat: Bool) -> List<List<Instruction>> {
+  var mirrored = List<List<Instruction>>(), waiting = List<Instruction>()
+  for row in rows {
+    var instructions = replace(edit waiting, [])
+    for instruction in row {
+      if is_flat and instruction.work is :shape(Shaping { kind: :bind_off, place: :start, .. }) {
+        waiting.push(instruction)
+      } else {
+        instructions.push(Instruction { ..instruction, work: mirror_image(instruction.work) })
+      }
+    }
+
+    // No row follows one that binds off all, so nothing can wait there.
+    if row.any(instruction => instruction.work == :bind_off_all) {
+      instructions = replace(edit waiting, []) + instructions
+    }
+
+    mirrored.push(instructions)
+  }
+
+  if not waiting.is_empty() { mirrored.push(waiting) }
+  mirrored
+}
+
+fn mirror_image(work: Work) -> Work {
+  claim result.change() == work.change()
+
+  match work {
+    :shape(shaping) if shaping.place == :start => :shape(Shaping { ..shaping, place: :end })
+    :shape(shaping) if shaping.place == :end => :shape(Shaping { ..shaping, place: :start })
+    :cable(:left) => :cable(:right)
+    :cable(:right) => :cable(:left)
+    :shape(_) | :reminder | :bind_off_all => work
+  }
+}
