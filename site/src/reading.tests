@@ -1,0 +1,14 @@
+// Steps and readings that the page tests share.
+import test_tabs { BrowserTab, css, wait }
+
+pub fn knit(tab: BrowserTab, rows: Int) {
+  for _ in 0..rows {
+    tab.click(css(".thumb"))
+    wait(500ms)
+  }
+}
+
+// Returns the row, the side, and the counts before and after the row.
+pub fn figures(tab: BrowserTab) -> List<Text> { tab.texts(css(".figures dd, .count-after")) }
+
+pub fn due(tab: BrowserTab) -> List<Text> { tab.texts(css(".due strong")) }

@@ -1,0 +1,54 @@
+// The basket as it's saved in this browser. Every change to it goes through this file.
+import storage
+import extra/undo
+import ./knitting/basket { Basket }
+import ./knitting/piece { Piece }
+import ./knitting/sample
+
+// The basket at one time, and the words for the change that had left it so.
+data Version { basket: Basket, last_change: Text? }
+
+// `:unsent` keeps the latest taps even if the phone kills the browser.
+live slot = storage.slot(
+  "basket",
+  sample.cardigan(),
+  area: :unsent,
+  shows_notice: false,
+  on.outside_change: forget_history(),
+)
+
+var history = undo.History<Version>.new(max_steps: 30)
+
+// What Undo would take back, such as "row 79 of Left front".
+pub var last_change: Text? = none
+
+pub live basket = @slot.value
+pub live has_save_failed = @slot.has_failed
+pub live is_unreadable = @slot.is_unreadable
+
+pub fn change(description: Str, make_change: pure fn(edit Basket)) {
+  before = Version { basket: @basket, last_change: @last_change }
+  @slot.change(saved => make_change(edit saved))
+  if @basket == before.basket { return }
+  @history.record(before)
+  @last_change = description
+}
+
+// Changes the piece that's in hand.
+pub fn change_piece(description: Str, make_change: pure fn(edit Piece)) {
+  id = @basket.in_hand else return
+  change(description, saved => saved.change(id, make_change))
+}
+
+pub fn undo_last_change() {
+  var version = Version { basket: @basket, last_change: @last_change }
+  if not @history.undo(edit version) { return }
+  @slot.set(version.basket)
+  @last_change = version.last_change
+}
+
+// Otherwise Undo would erase what another tab has done.
+fn forget_history() {
+  @history.clear()
+  @last_change = none
+}
