@@ -20,7 +20,8 @@
 }
 
 body { background: var(--desk) }
-button { touch-action: manipulation }
+button, input, select { min-height: 2.75rem; touch-action: manipulation }
+input[type="checkbox"], input[type="radio"] { min-height: 0 }
 
 .book {
   display: flex;
@@ -60,3 +61,16 @@ section > ul { margin: 0; padding: 0; list-style: none; outline: none }
 }
 
 .toasts { --toasts-inset: auto 1rem 7.5rem auto }
+
+/* Forms are slips of paper, which lie at the bottom of a phone's screen. */
+dialog.slip { width: 32rem; max-width: 100%; max-height: 96dvh; padding: 0.5rem 1rem 1rem }
+.slip > header { display: flex; align-items: center; justify-content: space-between; border-bottom: 3px double }
+.slip > header h2 { font-size: 1.35rem; overflow-wrap: anywhere }
+.slip form { display: grid; gap: 0.75rem }
+.slip form > button { width: 100% }
+.pair { display: grid; grid-auto-columns: minmax(0, 1fr); grid-auto-flow: column; gap: 0.5rem }
+.pair input, .pair select { width: 100% }
+
+@media (max-width: 34rem) {
+  dialog.slip { width: 100%; margin-bottom: 0 }
+}

@@ -53,3 +53,41 @@ test "she's told if a row couldn't be saved" {
   knit(tab, 1)
   expect tab.has_text(role(:alert), "couldn't save your rows")
 }
+
+test "shaping can be skipped and restored" {
+  tab = open_tab("/")
+  tab.click("Skip Armhole")
+  tab.click("Skip Neck")
+  expect figures(tab) == ["79", "Right side", "32", "32"]
+  tab.click("Restore Neck")
+  expect tab.texts(css(".skipped strong")) == ["Decrease 1 at the start"]
+  knit(tab, 1)
+  expect figures(tab) == ["80", "Wrong side", "31", "31"]
+}
+
+test "added shaping is for one row, and comes back if the tap is undone" {
+  tab = open_tab("/")
+  tab.click("Add shaping")
+  tab.type("What to do", "Increase")
+  tab.type("Stitches", "3")
+  tab.type("Where in the row", "at each end")
+  tab.click("Add to row 79")
+  expect tab.texts(css(".due .change")) == ["−1", "−1", "", "+6"]
+  knit(tab, 1)
+  expect figures(tab) == ["80", "Wrong side", "36", "36"]
+  tab.click("Undo")
+  tab.click("Remove Extra")
+  expect figures(tab) == ["79", "Right side", "32", "30"]
+}
+
+test "a row that takes too many stitches can't be counted" {
+  tab = open_tab("/")
+  tab.click("Add shaping")
+  tab.type("Stitches", "0")
+  tab.click("Add to row 79")
+  tab.type("Stitches", "31")
+  tab.click("Add to row 79")
+  expect tab.has_text(role(:alert), "more than the 32 stitches") and tab.is_disabled("Row 79 done")
+  tab.click("Remove Extra")
+  expect not tab.is_disabled("Row 79 done")
+}

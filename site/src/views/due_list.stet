@@ -1,6 +1,7 @@
 // What falls due on the current row, laid out as a sum that ends in the count she should have.
 import ../knitting/piece { Piece }
 import ../knitting/row { Entry }
+import ../store
 import ../words
 
 pub view DueList(piece: Piece) {
@@ -39,8 +40,32 @@ view DueEntry(piece: Piece, entry: Entry) {
       <small>"{heading} · {origin(piece, entry)}"</small>
       <strong>{instruction}</strong>
     </div>
+    <SkipButton entry={entry}/>
     <b class="change">{words.signed(entry.change())}</b>
   </li>
+}
+
+view SkipButton(entry: Entry) {
+  live verb = if entry.source is :by_hand(_) {
+    "Remove"
+  } else if entry.is_skipped {
+    "Restore"
+  } else {
+    "Skip"
+  }
+
+  fn press() {
+    (source, skips) = (entry.source, not entry.is_skipped)
+    store.change_piece("“{@verb} {entry.name}”", piece => {
+      if source is :by_hand(position) {
+        piece.remove_added(position)
+      } else {
+        piece.set_skipped(source, skips)
+      }
+    })
+  }
+
+  <button class="ghost" aria-label="{@verb} {entry.name}" on.click={press()}>{@verb}</button>
 }
 
 fn origin(piece: Piece, entry: Entry) -> Text {

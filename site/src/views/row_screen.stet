@@ -4,17 +4,26 @@ import widgets/relative_time { RelativeTime }
 import widgets/toasts
 import ../knitting/piece { Piece }
 import ../store
+import ./add_shaping { AddShaping }
 import ./due_list { DueList }
 
 pub view RowScreen(piece: Piece) {
+  var is_adding = false
+
   <div class="leaf">
     <Figures piece={piece}/>
     <DueList piece={piece}/>
+    <div class="tools">
+      <button on.click={@is_adding = true}>"Add shaping"</button>
+    </div>
   </div>
   <footer class="dock">
     <UndoButton/>
     <RowButton piece={piece}/>
   </footer>
+  if @is_adding {
+    <AddShaping piece={piece} on.close={@is_adding = false}/>
+  }
 }
 
 view Figures(piece: Piece) {
@@ -52,7 +61,7 @@ view RowButton(piece: Piece) {
         "Row {piece.rows_done()} was entered " <RelativeTime at={moment} is_past={true}/>
       </small>
     } else {
-      <small>"Tap when you reach the end of the row"</small>
+      <small>"Tap at the end of the row"</small>
     }
   </button>
 }
@@ -64,7 +73,7 @@ view UndoButton() {
     toasts.show("Undid {description}.", duration: 3s)
   }
 
-  <button disabled={store.last_change is none} on.click={undo()}>
+  <button class="undo" disabled={store.last_change is none} on.click={undo()}>
     <Icon name={icons.undo_2}/>"Undo"
   </button>
 }
