@@ -91,3 +91,15 @@ test "a row that takes too many stitches can't be counted" {
   tab.click("Remove Extra")
   expect not tab.is_disabled("Row 79 done")
 }
+
+test "the timetable shows where the rules will coincide" {
+  tab = open_tab("/")
+  expect tab.texts(css(".lane > *")).chunks(11).map(cells => cells.join("|")) == [
+    "Row|79|80|81|82|83|84|85|86|87|88",
+    "Armhole|−1||||−1||||−1|",
+    "Neck|−1||||−1||||−1|",
+    "Cable|×||||||×|||",
+  ]
+  tab.click("Skip Cable")
+  expect tab.attribute(css(".lane:last-child"), "aria-label") == "Cable on row 85"
+}

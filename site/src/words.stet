@@ -17,3 +17,20 @@ pub fn signed(change: Int) -> Text {
 
 pub fn stitches(count: Int) -> Text { count.with_noun("stitch", "stitches") }
 pub fn rows(count: Int) -> Text { count.with_noun("row", "rows") }
+
+// Returns "row 3" or "rows 3, 5 and 7". An unbroken run is "rows 1 to 10".
+pub fn row_list(numbers: [Int]) -> Text {
+  last = numbers.last() else return "no rows"
+  if numbers.size == 1 { return "row {last}" }
+  if numbers.size > 2 and last - numbers[0] == numbers.size - 1 {
+    return "rows {numbers[0]} to {last}"
+  }
+
+  others = numbers[..numbers.size - 1].map(number => "{number}").join(", ")
+  "rows {others} and {last}"
+}
+
+expect row_list([3]) == "row 3"
+expect row_list([3, 4]) == "rows 3 and 4"
+expect row_list([3, 5, 7]) == "rows 3, 5 and 7"
+expect row_list([3, 4, 5]) == "rows 3 to 5"

@@ -6,6 +6,7 @@ import ../knitting/piece { Piece }
 import ../store
 import ./add_shaping { AddShaping }
 import ./due_list { DueList }
+import ./timetable { Timetable }
 
 pub view RowScreen(piece: Piece) {
   var is_adding = false
@@ -16,6 +17,7 @@ pub view RowScreen(piece: Piece) {
     <div class="tools">
       <button on.click={@is_adding = true}>"Add shaping"</button>
     </div>
+    <Timetable piece={piece}/>
   </div>
   <footer class="dock">
     <UndoButton/>

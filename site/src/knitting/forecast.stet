@@ -1,0 +1,39 @@
+// Looks ahead by knitting a copy of the piece, so a forecast can't disagree with the counter.
+import ./piece { Piece }
+import ./work { Work }
+
+// Rules can reach much further than any real piece, so a forecast stops after this many rows.
+const horizon = 1000
+
+// Returns the piece as it will be once its script and its counted rules have run out. It stops
+// sooner at a row that finishes the piece, or at one that can't be worked.
+pub fn as_planned(take piece: Piece) -> Piece {
+  for _ in 0..horizon {
+    if not has_plans(piece) or not piece.knit(none) { break }
+  }
+
+  piece
+}
+
+fn has_plans(piece: Piece) -> Bool {
+  if piece.script is some(script) and piece.rows_done() < script.rows.size { return true }
+  piece.rules.any((id, rule) => rule.total_turns() is not none and piece.next_turn(id) is not none)
+}
+
+// One line of the timetable, with a cell for each row from the current one on.
+pub data Lane { name: Text, cells: List<List<Work>> }
+
+pub fn timetable(take piece: Piece, row_count: Size) -> List<Lane> {
+  var lanes = Map<Text, Lane>()
+  for column in 0..row_count {
+    entries = piece.due()
+    if not piece.knit(none) { break }
+    for entry in entries {
+      if entry.is_skipped { continue }
+      blank = Lane { name: entry.name, cells: List.filled(row_count, List<Work>()) }
+      lanes.get_or_insert(entry.name, blank).cells[column].push(entry.work)
+    }
+  }
+
+  lanes.values()
+}
