@@ -33,9 +33,15 @@ input[type="checkbox"], input[type="radio"] { min-height: 0 }
   font-variant-numeric: lining-nums tabular-nums;
 }
 
-.book main { display: flex; flex: 1; flex-direction: column; min-height: 0 }
+.book main, [role="tabpanel"] { display: flex; flex: 1; flex-direction: column; min-height: 0; padding: 0 }
 
-.masthead { padding: 0.6rem 1rem 0.2rem }
+.masthead { display: flex; align-items: baseline; gap: 0.75rem; padding: 0.6rem 1rem 0; white-space: nowrap }
+.piece-name { flex: 1; margin: 0; overflow: hidden; font: 600 1.5rem/1.3 var(--serif); text-overflow: ellipsis }
+
+[role="tablist"] { flex: none; gap: 0; padding-inline: 1rem }
+[role="tab"] { flex: 1; justify-content: center; padding-inline: 0 }
+
+.remark { margin: 0; font: italic 1.05rem/1.4 var(--serif) }
 
 /* Every caption is set in the same small capitals, as on a printed form. */
 h1, section > h2, section > h3, dt {

@@ -1,21 +1,42 @@
 // At the Same Time is a row counter for knitting instructions that overlap.
+import widgets/tabs
 import widgets/toasts
+import ./screens { Screen }
 import ./store
 import ./views/row_screen { RowScreen }
+import ./views/rules_screen { RulesScreen }
 
 view Page() {
   <div class="book">
     <header class="masthead">
+      <p class="piece-name">{store.piece?.name else "No pieces yet"}</p>
       <h1>"At the Same Time"</h1>
     </header>
+    <tabs.Tabs
+      id="screens"
+      aria-label="Screens"
+      items={Screen.all}
+      selected={screens.showing}
+      on.select={screens.show(value)}
+    >
+      view label(screen) { {screen.label} }
+    </tabs.Tabs>
     <StorageProblems/>
     <main>
-      if store.basket.in_hand is some(id) and store.basket.pieces.get(id) is some(piece) {
-        <RowScreen key={id} piece={piece}/>
-      }
+      // The key closes any form if another tab picks up a different piece.
+      <tabs.Panel id="screens"><CurrentScreen key={store.basket.in_hand}/></tabs.Panel>
     </main>
     <toasts.ToastList/>
   </div>
+}
+
+view CurrentScreen() {
+  piece = store.piece else return
+
+  match screens.showing {
+    :row => <RowScreen piece={piece}/>
+    :rules => <RulesScreen piece={piece}/>
+  }
 }
 
 view StorageProblems() {

@@ -23,6 +23,7 @@ var history = undo.History<Version>.new(max_steps: 30)
 pub var last_change: Text? = none
 
 pub live basket = @slot.value
+pub live piece: Piece? = if @basket.in_hand is some(id) { @basket.pieces.get(id) } else { none }
 pub live has_save_failed = @slot.has_failed
 pub live is_unreadable = @slot.is_unreadable
 

@@ -1,0 +1,87 @@
+// A piece's rules, how far each has got, and where they'll lead.
+import ../knitting/forecast { as_planned }
+import ../knitting/piece { Piece }
+import ../knitting/rule { Rule, Stage }
+import ../words
+
+pub view RulesScreen(piece: Piece) {
+  live coming =
+    piece.rules.keys().filter(id => not piece.is_finished() and piece.next_turn(id) is not none)
+  live over = piece.rules.keys().filter(id => not @coming.has(id))
+
+  <div class="leaf">
+    if piece.rules.size == 0 and piece.script is none {
+      <p class="remark">
+        "There are no rules yet. Enter each of the pattern's instructions as a rule of its own, and they'll be followed at the same time."
+      </p>
+    }
+    <Outlook piece={piece}/>
+    <RuleList title="In force" piece={piece} ids={@coming}/>
+    <RuleList title="Completed" piece={piece} ids={@over}/>
+  </div>
+}
+
+// She can compare this with the pattern, to catch a mistyped rule before she knits it.
+view Outlook(piece: Piece) {
+  live planned = as_planned(piece)
+
+  if not @planned.is_finished() and @planned.planned_row() is none {
+    <p class="alert danger outlook">
+      "Row {@planned.current_row()} would take away more than the {words.stitches(@planned.stitches())} left by then."
+    </p>
+  } else if @planned.rows_done() > piece.rows_done() {
+    <p class="remark outlook">
+      "As things stand, you'll have {words.stitches(@planned.stitches())} left after row {@planned.rows_done()}."
+    </p>
+  }
+}
+
+view RuleList(title: Str, piece: Piece, ids: [Int]) {
+  if ids.is_empty() { return }
+
+  <section>
+    <h2>{title}</h2>
+    <ul>
+      for id in ids {
+        rule = piece.rules.get(id) else continue
+        <li class="rule">
+          <div>
+            <strong>{rule.name}</strong>
+            <span>{words.describe(rule.work)}</span>
+            <small class="rhythm">{rhythm(rule)}</small>
+          </div>
+          <Standing piece={piece} id={id} rule={rule}/>
+        </li>
+      }
+    </ul>
+  </section>
+}
+
+view Standing(piece: Piece, id: Int, rule: Rule) {
+  turns = piece.progress(id).turns
+
+  <div class="standing">
+    <b>
+      if rule.total_turns() is some(total) { "{turns} of {total}" } else { "{turns} so far" }
+    </b>
+    if not piece.is_finished() and piece.next_turn(id) is some(row) {
+      <small class.now={row == piece.current_row()}>"next: row {row}"</small>
+    }
+  </div>
+}
+
+fn rhythm(rule: Rule) -> Text {
+  if rule.total_turns() == 1 { return "On row {rule.first_row}" }
+  stages = rule.stages.map(stage => stage_words(stage)).join(", then ")
+  "From row {rule.first_row}, {stages}"
+}
+
+fn stage_words(stage: Stage) -> Text {
+  gap: Text = if stage.gap == 1 { "every row" } else { "every {stage.gap} rows" }
+  match stage.times {
+    none => "{gap} to the end"
+    some(1) => "{gap} once"
+    some(2) => "{gap} twice"
+    some(times) => "{gap} {times} times"
+  }
+}
