@@ -66,6 +66,10 @@ section > ul { margin: 0; padding: 0; list-style: none; outline: none }
   border-top: 1px solid var(--ruling);
 }
 
+.dock > button { flex-direction: column; gap: 0.15rem; height: auto; padding-inline: 0.5rem }
+.dock > .undo { width: 4rem; min-height: 3.25rem; font-size: 0.875rem }
+.dock > .primary { flex: 1; min-width: 0 }
+
 .toasts { --toasts-inset: auto 1rem 7.5rem auto }
 
 /* Forms are slips of paper, which lie at the bottom of a phone's screen. */

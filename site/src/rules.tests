@@ -1,5 +1,5 @@
 import test_tabs { css, open_tab }
-import ./app
+import ./reading { due, figures, knit }
 
 with test_tabs
 
@@ -17,4 +17,68 @@ test "each rule shows its rhythm and how far it has got" {
     == ["3 of 6", "4 of 13", "11 so far", "0 of 2", "10 of 10"]
   expect tab.texts(css(".standing small"))[2..] == ["next: row 79", "next: row 117"]
   expect tab.is_visible("As things stand, you'll have 0 stitches left after row 119.")
+}
+
+test "a rule with two rhythms falls on the rows that its form promised" {
+  tab = open_tab("/")
+  tab.click("Rules")
+  tab.click("Add a rule")
+  tab.type("Name", "Collar")
+  tab.type("What to do", "Increase")
+  tab.type("Stitches", "2")
+  tab.type("First on row", "80")
+  tab.click("Then a new rhythm")
+  tab.type("Then every … rows", "4")
+  tab.type("More times", "1")
+
+  // The first rhythm has no end yet, so the form stays open.
+  tab.click("Save rule")
+  expect tab.is_visible("Fill in the numbers to see which rows it falls on.")
+  tab.type("Times, with the first", "2")
+  expect tab.is_visible("It will fall on rows 80, 82 and 86, on the wrong side.")
+  tab.click("Save rule")
+  expect tab.is_visible("As things stand, you'll have 6 stitches left after row 119.")
+
+  tab.click("This row")
+  for row in 79..=90 {
+    expect due(tab).has("Increase 2 at the start") == (row is 80 | 82 | 86)
+    knit(tab, 1)
+  }
+}
+
+test "a changed rule applies from the current row on" {
+  tab = open_tab("/")
+  tab.click("Rules")
+  tab.click("Change Armhole")
+  expect tab.is_visible("It will fall on rows 79, 83 and 87, on the right side.")
+  tab.type("Stitches", "3")
+  tab.click("Save rule")
+  expect tab.is_visible("Row 119 would take away more than the 4 stitches left by then.")
+  tab.click("This row")
+  expect figures(tab) == ["79", "Right side", "32", "28"]
+}
+
+test "a form that's closed changes nothing, and a removal can be undone" {
+  tab = open_tab("/")
+  tab.click("Rules")
+  tab.click("Change Neck")
+  tab.type("Stitches", "9")
+  tab.press("escape")
+  tab.click("Change Neck")
+  expect tab.value("Stitches") == "1"
+  tab.click("Remove rule")
+  tab.click("This row")
+  expect figures(tab) == ["79", "Right side", "32", "31"]
+  tab.click("Undo")
+  expect figures(tab) == ["79", "Right side", "32", "30"]
+}
+
+test "a single turn whose row has gone by waits for the same side" {
+  tab = open_tab("/")
+  tab.click("Rules")
+  tab.click("Add a rule")
+  tab.click("Repeats")
+  tab.type("First on row", "60")
+  expect tab.is_visible("It will fall on row 80, on the wrong side.")
+  expect tab.has_text(css(".preview"), "Row 60 is already knitted")
 }

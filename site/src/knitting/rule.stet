@@ -60,5 +60,17 @@ pub fn Rule.next_row(self, progress: Progress, current_row: Int) -> Int? {
   earliest + (current_row - earliest).ceil_div(gap) * gap
 }
 
+// Returns the rows of the rule's next turns, up to `limit` of them.
+pub fn Rule.coming_rows(self, take progress: Progress, current_row: Int, limit: Size) -> List<Int> {
+  var rows = List<Int>()
+  for _ in 0..limit {
+    row = @next_row(progress, current_row) else break
+    rows.push(row)
+    progress = Progress { turns: progress.turns + 1, last_row: row }
+  }
+
+  rows
+}
+
 // The gap of two keeps a single turn on its side of the fabric, if its row has already gone by.
 pub fn once() -> List<Stage> { [Stage { gap: 2, times: 1 }] }

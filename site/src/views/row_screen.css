@@ -16,9 +16,7 @@
 /* The wrong side is printed in reverse, so that the two can be told apart at a glance. */
 .facing-wrong, .facing-wrong dt { background: var(--foreground); color: var(--background) }
 
-.thumb, .undo { flex-direction: column; gap: 0.15rem; height: auto; padding-inline: 0.5rem }
-.undo { width: 4rem; font-size: 0.875rem }
-.thumb { flex: 1; min-width: 0; min-height: 5.5rem; white-space: normal }
+.thumb { min-height: 5.5rem; white-space: normal }
 .thumb strong { font: 600 1.9rem/1.1 var(--serif) }
 .thumb small { color: inherit; font-size: 0.8125rem; font-weight: 400; opacity: 0.85 }
 .thumb:active { translate: 0 2px }

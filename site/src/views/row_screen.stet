@@ -1,12 +1,11 @@
 // The screen that stays open while she knits.
-import icons { Icon }
 import widgets/relative_time { RelativeTime }
-import widgets/toasts
 import ../knitting/piece { Piece }
 import ../store
 import ./add_shaping { AddShaping }
 import ./due_list { DueList }
 import ./timetable { Timetable }
+import ./undo_button { UndoButton }
 
 pub view RowScreen(piece: Piece) {
   var is_adding = false
@@ -65,17 +64,5 @@ view RowButton(piece: Piece) {
     } else {
       <small>"Tap at the end of the row"</small>
     }
-  </button>
-}
-
-view UndoButton() {
-  fn undo() {
-    description = copy store.last_change else return
-    store.undo_last_change()
-    toasts.show("Undid {description}.", duration: 3s)
-  }
-
-  <button class="undo" disabled={store.last_change is none} on.click={undo()}>
-    <Icon name={icons.undo_2}/>"Undo"
   </button>
 }

@@ -1,10 +1,15 @@
 // A piece's rules, how far each has got, and where they'll lead.
+import icons { Icon }
 import ../knitting/forecast { as_planned }
 import ../knitting/piece { Piece }
 import ../knitting/rule { Rule, Stage }
 import ../words
+import ./rule_form { RuleForm }
+import ./undo_button { UndoButton }
 
 pub view RulesScreen(piece: Piece) {
+  var is_adding = false
+  var editing: Int? = none
   live coming =
     piece.rules.keys().filter(id => not piece.is_finished() and piece.next_turn(id) is not none)
   live over = piece.rules.keys().filter(id => not @coming.has(id))
@@ -16,9 +21,19 @@ pub view RulesScreen(piece: Piece) {
       </p>
     }
     <Outlook piece={piece}/>
-    <RuleList title="In force" piece={piece} ids={@coming}/>
-    <RuleList title="Completed" piece={piece} ids={@over}/>
+    <RuleList title="In force" piece={piece} ids={@coming} on.choose={@editing = value}/>
+    <RuleList title="Completed" piece={piece} ids={@over} on.choose={@editing = value}/>
   </div>
+  <footer class="dock">
+    <UndoButton/>
+    <button class="primary" on.click={@is_adding = true}>"Add a rule"</button>
+  </footer>
+  if @is_adding {
+    <RuleForm piece={piece} id={none} on.close={@is_adding = false}/>
+  }
+  if @editing is some(id) {
+    <RuleForm piece={piece} id={id} on.close={@editing = none}/>
+  }
 }
 
 // She can compare this with the pattern, to catch a mistyped rule before she knits it.
@@ -36,7 +51,7 @@ view Outlook(piece: Piece) {
   }
 }
 
-view RuleList(title: Str, piece: Piece, ids: [Int]) {
+view RuleList(title: Str, piece: Piece, ids: [Int], on.choose: Int) {
   if ids.is_empty() { return }
 
   <section>
@@ -51,6 +66,9 @@ view RuleList(title: Str, piece: Piece, ids: [Int]) {
             <small class="rhythm">{rhythm(rule)}</small>
           </div>
           <Standing piece={piece} id={id} rule={rule}/>
+          <button class="ghost icon" aria-label="Change {rule.name}" on.click={on.choose(id)}>
+            <Icon name={icons.pencil}/>
+          </button>
         </li>
       }
     </ul>

@@ -1,14 +1,14 @@
 // The fields that say what's to be worked, for a rule or for a single row.
 import ../knitting/work { Kind, Place, Stitches, Work, shape }
 
-pub table Choice | label: Str                   | kind: Kind? {
-  decrease       | "Decrease"                   | :decrease
-  increase       | "Increase"                   | :increase
-  bind_off       | "Bind off some"              | :bind_off
-  bind_off_all   | "Bind off all, and finish"   | none
-  cable_left     | "Cross a cable to the left"  | none
-  cable_right    | "Cross a cable to the right" | none
-  reminder       | "Just remind me"             | none
+pub table Choice | label: Str                   | short_label: Str | kind: Kind? {
+  decrease       | "Decrease"                   | "Decreases"      | :decrease
+  increase       | "Increase"                   | "Increases"      | :increase
+  bind_off       | "Bind off some"              | "Bind-off"       | :bind_off
+  bind_off_all   | "Bind off all, and finish"   | "Last row"       | none
+  cable_left     | "Cross a cable to the left"  | "Cable"          | none
+  cable_right    | "Cross a cable to the right" | "Cable"          | none
+  reminder       | "Just remind me"             | "Reminder"       | none
 }
 
 pub data WorkDraft { choice: Choice = :decrease, stitches: Stitches? = 1, place: Place = :start }

@@ -1,0 +1,15 @@
+import icons { Icon }
+import widgets/toasts
+import ../store
+
+pub view UndoButton() {
+  fn undo() {
+    description = copy store.last_change else return
+    store.undo_last_change()
+    toasts.show("Undid {description}.", duration: 3s)
+  }
+
+  <button class="undo" disabled={store.last_change is none} on.click={undo()}>
+    <Icon name={icons.undo_2}/>"Undo"
+  </button>
+}
