@@ -23,12 +23,18 @@ body { background: var(--desk) }
 button, input, select { min-height: 2.75rem; touch-action: manipulation }
 input[type="checkbox"], input[type="radio"] { min-height: 0 }
 
+.desk { display: flex; justify-content: center; height: 100dvh }
+
+@media (min-width: 60rem) and (min-height: 48rem) {
+  .desk { padding: max(1rem, 50dvh - 27rem) 1rem }
+  .book { padding: 0.25rem 0.75rem }
+}
+
 .book {
   display: flex;
+  flex: 0 1 34rem;
   flex-direction: column;
-  height: 100dvh;
-  max-width: 34rem;
-  margin-inline: auto;
+  min-width: 0;
   background: var(--background);
   font-variant-numeric: lining-nums tabular-nums;
 }

@@ -3,10 +3,21 @@ import widgets/tabs
 import widgets/toasts
 import ./screens { Screen }
 import ./store
+import ./views/drawing { Stockinette }
+import ./views/plate { Plate }
 import ./views/row_screen { RowScreen }
 import ./views/rules_screen { RulesScreen }
 
 view Page() {
+  <div class="desk">
+    <Book/>
+    if store.piece is some(piece) { <Plate piece={piece}/> }
+    <Stockinette/>
+    <toasts.ToastList/>
+  </div>
+}
+
+view Book() {
   <div class="book">
     <header class="masthead">
       <p class="piece-name">{store.piece?.name else "No pieces yet"}</p>
@@ -26,7 +37,6 @@ view Page() {
       // The key closes any form if another tab picks up a different piece.
       <tabs.Panel id="screens"><CurrentScreen key={store.basket.in_hand}/></tabs.Panel>
     </main>
-    <toasts.ToastList/>
   </div>
 }
 

@@ -103,3 +103,13 @@ test "the timetable shows where the rules will coincide" {
   tab.click("Skip Cable")
   expect tab.attribute(css(".lane:last-child"), "aria-label") == "Cable on row 85"
 }
+
+test "the drawing has the neck on the left and the armhole on the right" {
+  tab = open_tab("/")
+
+  // A stitch is 4 units wide and a row is 3 high. The neck has taken 4 stitches, and the armhole 8.
+  expect (tab.attribute(css(".fabric"), "points") else "").contains(" 16,-234 144,-234 ")
+  expect (tab.attribute(css(".rest"), "points") else "").contains(" 52,-357 52,-357 ")
+  expect tab.count(css(".cable")) == 11
+  expect tab.has_text(css(".plate"), "with 78 rows knitted and 41 more planned.")
+}
