@@ -6,7 +6,6 @@
 
 :root {
   --serif: "Iowan Old Style", Charter, "Palatino Linotype", "Noto Serif", "Liberation Serif", serif;
-  --font-heading: var(--serif);
   --font-size: 16px;
   --radius: 3px;
   --background: light-dark(#f8f4e9, #181b21);
@@ -16,6 +15,7 @@
   --desk: light-dark(#28323f, #0c0e11);
   --ruling: light-dark(#d3cab4, #3a3f49);
   --wash: light-dark(#ece5d2, #242932);
+  --secondary: var(--wash);
   --red: light-dark(#9c2a20, #f09a8c);
 }
 
@@ -81,11 +81,16 @@ section > ul { margin: 0; padding: 0; list-style: none; outline: none }
 /* Forms are slips of paper, which lie at the bottom of a phone's screen. */
 dialog.slip { width: 32rem; max-width: 100%; max-height: 96dvh; padding: 0.5rem 1rem 1rem }
 .slip > header { display: flex; align-items: center; justify-content: space-between; border-bottom: 3px double }
-.slip > header h2 { font-size: 1.35rem; overflow-wrap: anywhere }
+.slip > header h2 { font: 600 1.4rem var(--serif); overflow-wrap: anywhere }
 .slip form { display: grid; gap: 0.75rem }
-.slip form > button { width: 100% }
-.pair { display: grid; grid-auto-columns: minmax(0, 1fr); grid-auto-flow: column; gap: 0.5rem }
-.pair input, .pair select { width: 100% }
+.slip label { gap: 0.2rem 0.5rem; font-size: 0.875rem }
+.slip input, .slip select { font-size: 1rem }
+
+.pair, .actions { display: grid; grid-auto-columns: minmax(0, 1fr); grid-auto-flow: column; gap: 0.5rem }
+.pair input:not([type="checkbox"]), .pair select { width: 100% }
+
+/* A slip's buttons stay in reach while the rest of it scrolls. */
+.actions { position: sticky; bottom: -1rem; margin-bottom: -1rem; padding-block: 0.5rem 1rem; background: var(--background) }
 
 @media (max-width: 34rem) {
   dialog.slip { width: 100%; margin-bottom: 0 }

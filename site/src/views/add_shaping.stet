@@ -27,7 +27,7 @@ pub view AddShaping(piece: Piece, on.close) {
           value={edit @reason}
         />
       </label>
-      <button class="primary">"Add to row {piece.current_row()}"</button>
+      <div class="actions"><button class="primary">"Add to row {piece.current_row()}"</button></div>
     </form>
   </Slip>
 }

@@ -4,17 +4,24 @@ import ../knitting/piece { Piece }
 import ../store
 import ./add_shaping { AddShaping }
 import ./due_list { DueList }
+import ./figures { Figures }
+import ./rip_back { RipBack }
 import ./timetable { Timetable }
 import ./undo_button { UndoButton }
 
+type OpenSlip = add_shaping | rip_back(row: Int)
+
 pub view RowScreen(piece: Piece) {
-  var is_adding = false
+  var slip: OpenSlip? = none
 
   <div class="leaf">
-    <Figures piece={piece}/>
+    <Figures piece={piece} count_caption="Stitches now"/>
     <DueList piece={piece}/>
-    <div class="tools">
-      <button on.click={@is_adding = true}>"Add shaping"</button>
+    <div class="pair tools">
+      <button on.click={@slip = :add_shaping}>"Add shaping"</button>
+      <button disabled={piece.rows_done() == 0} on.click={@slip = :rip_back(piece.rows_done())}>
+        "Rip back"
+      </button>
     </div>
     <Timetable piece={piece}/>
   </div>
@@ -22,19 +29,11 @@ pub view RowScreen(piece: Piece) {
     <UndoButton/>
     <RowButton piece={piece}/>
   </footer>
-  if @is_adding {
-    <AddShaping piece={piece} on.close={@is_adding = false}/>
+  match @slip {
+    none => {}
+    some(:add_shaping) => <AddShaping piece={piece} on.close={@slip = none}/>
+    some(:rip_back(row)) => <RipBack piece={piece} suggested_row={row} on.close={@slip = none}/>
   }
-}
-
-view Figures(piece: Piece) {
-  <dl class="figures" aria-live="polite" aria-atomic="true">
-    <div><dt>"Row"</dt><dd class="row-number">{piece.current_row()}</dd></div>
-    <div class="facing-{piece.side().name}">
-      <dt>"Facing you"</dt><dd class="facing">{piece.side().label}</dd>
-    </div>
-    <div><dt>"Stitches now"</dt><dd class="count-now">{piece.stitches()}</dd></div>
-  </dl>
 }
 
 // A thumb can bounce, and no row is knitted this quickly.

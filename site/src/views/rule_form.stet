@@ -65,7 +65,7 @@ pub view RuleForm(piece: Piece, id: Int?, on.close) {
           <p>"Fill in the numbers to see which rows it falls on."</p>
         }
       </div>
-      <div class="pair">
+      <div class="actions">
         if id is some(known) {
           <button type="button" on.click={remove(known)}>"Remove rule"</button>
         }
