@@ -22,6 +22,7 @@
 body { background: var(--desk) }
 button, input, select { min-height: 2.75rem; touch-action: manipulation }
 input[type="checkbox"], input[type="radio"] { min-height: 0 }
+button.danger { background: var(--red); color: var(--background) }
 
 .desk { display: flex; justify-content: center; height: 100dvh }
 

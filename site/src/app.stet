@@ -1,9 +1,11 @@
 // At the Same Time is a row counter for knitting instructions that overlap.
+import widgets/dialog
 import widgets/tabs
 import widgets/toasts
 import ./screens { Screen }
 import ./store
 import ./views/drawing { Stockinette }
+import ./views/pieces_screen { PiecesScreen }
 import ./views/plate { Plate }
 import ./views/row_screen { RowScreen }
 import ./views/rules_screen { RulesScreen }
@@ -13,6 +15,7 @@ view Page() {
     <Book/>
     if store.piece is some(piece) { <Plate piece={piece}/> }
     <Stockinette/>
+    <dialog.ConfirmDialog/>
     <toasts.ToastList/>
   </div>
 }
@@ -41,11 +44,14 @@ view Book() {
 }
 
 view CurrentScreen() {
-  piece = store.piece else return
-
-  match screens.showing {
-    :row => <RowScreen piece={piece}/>
-    :rules => <RulesScreen piece={piece}/>
+  if store.piece is some(piece) {
+    match screens.showing {
+      :row => <RowScreen piece={piece}/>
+      :rules => <RulesScreen piece={piece}/>
+      :pieces => <PiecesScreen/>
+    }
+  } else {
+    <PiecesScreen/>
   }
 }
 

@@ -12,3 +12,8 @@ pub fn knit(tab: BrowserTab, rows: Int) {
 pub fn figures(tab: BrowserTab) -> List<Text> { tab.texts(css(".figures dd, .count-after")) }
 
 pub fn due(tab: BrowserTab) -> List<Text> { tab.texts(css(".due strong")) }
+
+pub fn open_piece(tab: BrowserTab, name: Str) {
+  tab.click("Pieces")
+  tab.click("Open {name}")
+}

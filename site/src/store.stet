@@ -41,6 +41,9 @@ pub fn change_piece(description: Str, make_change: pure fn(edit Piece)) {
   change(description, saved => saved.change(id, make_change))
 }
 
+// Picking up a piece changes no knitting, so it isn't a step for Undo.
+pub fn pick_up(id: Int) { @slot.change(saved => saved.pick_up(id)) }
+
 pub fn undo_last_change() {
   var version = Version { basket: @basket, last_change: @last_change }
   if not @history.undo(edit version) { return }

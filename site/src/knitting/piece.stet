@@ -155,6 +155,13 @@ pub fn Piece.ripped_to(self, rows_kept: Size) -> Piece {
   piece
 }
 
+// Does nothing once a row has been knitted.
+pub fn Piece.cast_on_again(edit self, method: Method, cast_on: Stitches) {
+  claim if old @rows_done() > 0 { identical(self, old self) }
+
+  if @rows_done() == 0 { (@method, @register) = (method, Register(cast_on)) }
+}
+
 // Ends the piece with its stitches still live, as on a holder.
 pub fn Piece.put_away(edit self) { @is_put_away = true }
 pub fn Piece.take_up(edit self) { @is_put_away = false }

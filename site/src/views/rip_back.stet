@@ -77,6 +77,10 @@ view Preview(piece: Piece, landed: Piece) {
   due = landed.due().map(entry => "{entry.name}: {words.describe(entry.work)}")
 
   <Figures piece={landed} count_caption="Stitches then"/>
+  <p class="remark">
+    if landed.rows_done() == 0 { "Only the cast-on" } else { "Row {landed.rows_done()}" }
+    " stays, and you'll knit row {landed.current_row()} next."
+  </p>
   <div class="details">
     <div>
       <Lines class="then-due" title="Due on that row" lines={due}/>

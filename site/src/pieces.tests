@@ -1,0 +1,63 @@
+import test_tabs { css, open_tab }
+import ./reading { figures, knit, open_piece }
+
+with test_tabs
+
+test "each piece keeps its own place, even when another is ripped back" {
+  tab = open_tab("/")
+  open_piece(tab, "Right sleeve")
+  knit(tab, 2)
+  open_piece(tab, "Left front")
+  tab.click("Rip back")
+  tab.type("Land on row", "20")
+  tab.click("Rip out 59 rows")
+  tab.click("Pieces")
+  expect tab.texts(css(".pieces strong")) == ["Back", "Left front", "Left sleeve", "Right sleeve"]
+  expect tab.texts(css(".pieces small"))
+    == ["Finished, 121 rows", "Row 20, 43 stitches", "Finished, 127 rows", "Row 51, 52 stitches"]
+}
+
+test "a new piece's cast-on can be changed until a row is knitted" {
+  tab = open_tab("/")
+  tab.click("Pieces")
+  tab.click("Start a piece")
+  tab.type("Name", "Collar")
+  tab.click("Cast on")
+  tab.type("Stitches cast on", "12")
+  tab.type("Knitted", "Flat, row 1 on the wrong side")
+  tab.click("Cast on")
+  expect tab.has_text(css(".leaf"), "There are no rules yet.")
+
+  tab.click("Pieces")
+  tab.click("More for Collar")
+  tab.click("Change particulars")
+  tab.type("Stitches cast on", "120")
+  tab.click("Save")
+  tab.click("This row")
+  expect figures(tab) == ["1", "Wrong side", "120", "120"] and tab.is_disabled("Rip back")
+
+  knit(tab, 1)
+  tab.click("Pieces")
+  tab.click("More for Collar")
+  tab.click("Change particulars")
+  expect tab.is_disabled("Stitches cast on")
+  tab.type("Name", "Band")
+  tab.click("Save")
+  expect tab.texts(css(".in-hand strong, .in-hand small")) == ["Band", "Row 2, 120 stitches"]
+}
+
+test "deleting asks first, and can empty the basket" {
+  tab = open_tab("/")
+  tab.click("Pieces")
+  for name in ["Back", "Left front", "Left sleeve", "Right sleeve"] {
+    for answer in ["Cancel", "Delete"] {
+      tab.click("More for {name}")
+      tab.click("Delete piece")
+      tab.click(answer)
+    }
+  }
+
+  tab.reload()
+  expect tab.has_text(css(".leaf"), "Nothing is on the needles.")
+    and tab.is_visible("Start a piece")
+}

@@ -1,0 +1,73 @@
+// Every piece in the basket.
+import icons { Icon }
+import widgets/dialog
+import widgets/menus
+import ../knitting/forecast { as_planned }
+import ../knitting/piece { Piece }
+import ../screens
+import ../store
+import ../words
+import ./drawing { Drawing }
+import ./piece_form { PieceForm }
+import ./undo_button { UndoButton }
+
+pub view PiecesScreen() {
+  var is_adding = false
+
+  <div class="leaf">
+    if store.basket.pieces.size == 0 {
+      <p class="remark">"Nothing is on the needles. Start a piece, and then enter its rules."</p>
+    }
+    <ul class="pieces" tabindex="-1">
+      for id, piece in store.basket.pieces key id { <PieceCard id={id} piece={piece}/> }
+    </ul>
+  </div>
+  <footer class="dock">
+    <UndoButton/>
+    <button class="primary" on.click={@is_adding = true}>"Start a piece"</button>
+  </footer>
+  if @is_adding { <PieceForm id={none} on.close={@is_adding = false}/> }
+}
+
+view PieceCard(id: Int, piece: Piece) {
+  var is_editing = false
+  live planned = as_planned(piece)
+
+  fn pick_up() {
+    store.pick_up(id)
+    screens.show(:row)
+  }
+
+  <li class.in-hand={store.basket.in_hand == id}>
+    <button class="plain" aria-label="Open {piece.name}" on.click={pick_up()}>
+      <span class="sketch"><Drawing piece={@planned} rows_on_needle={piece.rows_done()}/></span>
+      <strong>{piece.name}</strong>
+      <small>{standing(piece)}</small>
+    </button>
+    <menus.Menu class="ghost icon more" aria-label="More for {piece.name}">
+      view label() { <Icon name={icons.ellipsis_vertical}/> }
+      <menus.MenuItem on.click={@is_editing = true}>"Change particulars"</menus.MenuItem>
+      <menus.MenuItem on.click={delete(id, piece.name)}>"Delete piece"</menus.MenuItem>
+    </menus.Menu>
+    if @is_editing { <PieceForm id={id} on.close={@is_editing = false}/> }
+  </li>
+}
+
+fn standing(piece: Piece) -> Text {
+  if piece.is_finished() { return "Finished, {words.rows(piece.rows_done())}" }
+  "Row {piece.current_row()}, {words.stitches(piece.stitches())}"
+}
+
+action delete(id: Int, name: Text) {
+  skip if running
+
+  detail = "Its rules and its register will go too."
+  if await dialog.confirm(
+    "Delete {name}?",
+    detail: detail,
+    accept: "Delete",
+    is_destructive: true,
+  ) {
+    store.change("deleting {name}", basket => basket.remove(id))
+  }
+}
