@@ -96,3 +96,9 @@ dialog.slip { width: 32rem; max-width: 100%; max-height: 96dvh; padding: 0.5rem 
 @media (max-width: 34rem) {
   dialog.slip { width: 100%; margin-bottom: 0 }
 }
+
+/* A clause is one instruction in a list of them. */
+.clause { display: flex; align-items: center; gap: 0.5rem; padding-block: 0.55rem; border-bottom: 1px solid var(--ruling) }
+.clause > div { display: grid; flex: 1; min-width: 0; line-height: 1.35; overflow-wrap: anywhere }
+.clause strong { font: 600 1.15rem/1.3 var(--serif) }
+.clause small { color: var(--muted-foreground); font-size: 0.8125rem }

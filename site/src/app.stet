@@ -5,6 +5,7 @@ import widgets/toasts
 import ./screens { Screen }
 import ./store
 import ./views/drawing { Stockinette }
+import ./views/finished_screen { FinishedScreen }
 import ./views/pieces_screen { PiecesScreen }
 import ./views/plate { Plate }
 import ./views/row_screen { RowScreen }
@@ -46,6 +47,7 @@ view Book() {
 view CurrentScreen() {
   if store.piece is some(piece) {
     match screens.showing {
+      :row if piece.is_finished() => <FinishedScreen piece={piece}/>
       :row => <RowScreen piece={piece}/>
       :rules => <RulesScreen piece={piece}/>
       :pieces => <PiecesScreen/>

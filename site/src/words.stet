@@ -22,7 +22,7 @@ pub fn rows(count: Int) -> Text { count.with_noun("row", "rows") }
 pub fn row_list(numbers: [Int]) -> Text {
   last = numbers.last() else return "no rows"
   if numbers.size == 1 { return "row {last}" }
-  if numbers.size > 2 and last - numbers[0] == numbers.size - 1 {
+  if numbers.size > 2 and numbers == List.filled_by(numbers.size, index => numbers[0] + index) {
     return "rows {numbers[0]} to {last}"
   }
 

@@ -74,7 +74,10 @@ fn origin(piece: Piece, entry: Entry) -> Text {
       turn = piece.progress(id).turns + 1
       if piece.rules[id].total_turns() is some(total) { "{turn} of {total}" } else { "no. {turn}" }
     }
-    :script(_) => if piece.script?.is_mirrored == true { "mirrored" } else { "repeated" }
+    :script(_) => {
+      script = piece.script else panic("only a partner has entries from a script")
+      if script.is_mirrored { "mirrors {script.original}" } else { "as on {script.original}" }
+    }
     :by_hand(_) | :recount => "added"
   }
 }

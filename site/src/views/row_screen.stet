@@ -24,6 +24,14 @@ pub view RowScreen(piece: Piece) {
       </button>
     </div>
     <Timetable piece={piece}/>
+    if piece.rows_done() > 0 {
+      <button
+        class="link"
+        on.click={store.change_piece("finishing {piece.name}", it => it.put_away())}
+      >
+        "Finish here, with the stitches on hold"
+      </button>
+    }
   </div>
   <footer class="dock">
     <UndoButton/>

@@ -5,6 +5,7 @@ import ../knitting/piece { Piece }
 import ../knitting/rule { Rule, Stage }
 import ../words
 import ./rule_form { RuleForm }
+import ./script_list { ScriptList }
 import ./undo_button { UndoButton }
 
 pub view RulesScreen(piece: Piece) {
@@ -22,6 +23,7 @@ pub view RulesScreen(piece: Piece) {
     }
     <Outlook piece={piece}/>
     <RuleList title="In force" piece={piece} ids={@coming} on.choose={@editing = value}/>
+    if piece.script is some(script) { <ScriptList script={script}/> }
     <RuleList title="Completed" piece={piece} ids={@over} on.choose={@editing = value}/>
   </div>
   <footer class="dock">
@@ -59,7 +61,7 @@ view RuleList(title: Str, piece: Piece, ids: [Int], on.choose: Int) {
     <ul>
       for id in ids {
         rule = piece.rules.get(id) else continue
-        <li class="rule">
+        <li class="clause rule">
           <div>
             <strong>{rule.name}</strong>
             <span>{words.describe(rule.work)}</span>

@@ -1,0 +1,1 @@
+.twins { grid-template-rows: 11rem }
