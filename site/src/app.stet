@@ -8,6 +8,7 @@ import ./views/drawing { Stockinette }
 import ./views/finished_screen { FinishedScreen }
 import ./views/pieces_screen { PiecesScreen }
 import ./views/plate { Plate }
+import ./views/register_screen { RegisterScreen }
 import ./views/row_screen { RowScreen }
 import ./views/rules_screen { RulesScreen }
 
@@ -50,6 +51,7 @@ view CurrentScreen() {
       :row if piece.is_finished() => <FinishedScreen piece={piece}/>
       :row => <RowScreen piece={piece}/>
       :rules => <RulesScreen piece={piece}/>
+      :register => <RegisterScreen piece={piece}/>
       :pieces => <PiecesScreen/>
     }
   } else {

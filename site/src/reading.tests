@@ -17,3 +17,9 @@ pub fn open_piece(tab: BrowserTab, name: Str) {
   tab.click("Pieces")
   tab.click("Open {name}")
 }
+
+// Returns the row, side, change and count from each of the register's top lines.
+pub fn newest_lines(tab: BrowserTab, count: Size) -> List<Text> {
+  cells = tab.texts(css("tr:has(td button) td:not(.wrap)"))
+  cells[..3 * count].chunks(3).map(line => line.join(" "))
+}

@@ -3,6 +3,7 @@
 pub table Screen | label: Str {
   row            | "This row"
   rules          | "Rules"
+  register       | "Register"
   pieces         | "Pieces"
 }
 

@@ -155,6 +155,12 @@ pub fn Piece.ripped_to(self, rows_kept: Size) -> Piece {
   piece
 }
 
+// Records that a row was knitted differently. Returns false if some row would then run short.
+pub fn Piece.correct_row(edit self, row_index: Size, entries: [Entry]) -> Bool {
+  @register = @register.with_entries(row_index, entries) else return false
+  true
+}
+
 // Does nothing once a row has been knitted.
 pub fn Piece.cast_on_again(edit self, method: Method, cast_on: Stitches) {
   claim if old @rows_done() > 0 { identical(self, old self) }

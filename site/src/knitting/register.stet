@@ -78,6 +78,17 @@ pub fn Register.keep_first(edit self, row_count: Size) {
   @rows.truncate(row_count)
 }
 
+// Returns the register with other entries on one row, or none if some row would then run short.
+pub fn Register.with_entries(self, row_index: Size, entries: [Entry]) -> Register? {
+  var corrected = Register(@cast_on)
+  for index, row in @rows {
+    worked = if index == row_index { entries } else { row.entries[..] }
+    if not corrected.add_row(worked, row.knitted_at) { return none }
+  }
+
+  corrected
+}
+
 pub data SavedRow is Json { entries: List<Entry>, knitted_at: Moment? }
 pub data SavedRegister is Json { cast_on: Stitches, rows: List<SavedRow> }
 

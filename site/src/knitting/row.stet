@@ -7,7 +7,13 @@ import ./work { Kind, Work }
 pub type Source = rule(id: Int) | script(position: Int) | by_hand(position: Int) | recount
 pub Source is Json
 
-pub data Entry is Json { source: Source, name: Text, work: Work, is_skipped: Bool = false }
+pub data Entry is Json {
+  source: Source,
+  name: Text,
+  work: Work,
+  is_skipped: Bool = false,
+  is_corrected: Bool = false,
+}
 
 pub fn Entry.change(self) -> Int {
   if @is_skipped { 0 } else { @work.change() }

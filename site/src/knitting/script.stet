@@ -43,10 +43,9 @@ fn mirror_image(work: Work) -> Work {
   claim result.change() == work.change()
 
   match work {
-    :shape(shaping) if shaping.place == :start => :shape(Shaping { ..shaping, place: :end })
-    :shape(shaping) if shaping.place == :end => :shape(Shaping { ..shaping, place: :start })
+    :shape(shaping) => :shape(Shaping { ..shaping, place: shaping.place.opposite() })
     :cable(:left) => :cable(:right)
     :cable(:right) => :cable(:left)
-    :shape(_) | :reminder | :bind_off_all => work
+    :reminder | :bind_off_all => work
   }
 }

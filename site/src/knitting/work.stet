@@ -18,6 +18,14 @@ pub table Place | phrase: Str {
   across        | "evenly across"
 }
 
+pub fn Place.opposite(self) -> Place {
+  match self {
+    :start => :end
+    :end => :start
+    :each_end | :middle | :across => self
+  }
+}
+
 pub type Lean = left | right
 
 // At `each_end`, `stitches` is the number for one end.

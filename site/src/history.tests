@@ -1,0 +1,48 @@
+import test_tabs { css, open_tab }
+import ./reading { figures, knit, newest_lines, open_piece }
+
+with test_tabs
+
+test "the register shows each row, under a sum that gives the count" {
+  tab = open_tab("/")
+  tab.click("Skip Neck")
+  knit(tab, 1)
+  tab.click("Register")
+  expect tab.texts(css(".account dd")) == ["44", "+3", "−11", "−5", "=31"]
+  expect newest_lines(tab, 3) == ["79 RS −1 31", "78 WS  32", "77 RS −2 32"]
+  expect tab.texts(css("td p"))[..3]
+    == ["Armhole: decrease 1 at the start", "Neck: not worked", "Cable: cross to the left"]
+  tab.click("Hide plain rows")
+  expect newest_lines(tab, 5)[1..] == ["77 RS −2 32", "75 RS −2 34", "73 RS −2 36", "71 RS −6 38"]
+}
+
+test "a finished piece's sum comes to nothing" {
+  tab = open_tab("/")
+  open_piece(tab, "Left sleeve")
+  tab.click("Register")
+  expect tab.texts(css(".account dd")) == ["42", "+18", "−28", "−32", "=0"]
+  expect newest_lines(tab, 1) == ["127 RS −22 0"]
+}
+
+test "changing and removing rules leaves the register as it was" {
+  tab = open_tab("/")
+  tab.click("Register")
+  before = tab.texts(css("td"))
+  tab.click("Rules")
+  tab.click("Change Armhole")
+  tab.type("Name", "Raglan")
+  tab.type("What to do", "Increase")
+  tab.click("Save rule")
+  tab.click("Change Neck")
+  tab.click("Remove rule")
+  tab.click("Register")
+  expect tab.texts(css("td")) == before
+}
+
+test "a row's number opens the preview for ripping back to it" {
+  tab = open_tab("/")
+  tab.click("Register")
+  tab.click("Rip back to row 75")
+  tab.click("Rip out 4 rows")
+  expect figures(tab) == ["75", "Right side", "36", "34"]
+}

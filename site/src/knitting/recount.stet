@@ -1,0 +1,145 @@
+// When the count on her needle disagrees with the register, this finds the recent shaping that
+// could explain the difference.
+import ./piece { Piece }
+import ./row { Entry }
+import ./work { Kind, Place, Shaping, Stitches, shape }
+
+// How far back to look, in entries that shape the piece.
+const entries_searched = 12
+const max_explanations = 12
+
+// An entry and its place in the register.
+pub data Suspect { row_index: Size, position: Size, entry: Entry, shaping: Shaping }
+
+pub type Mistake = missed | worked_anyway | one_end_missed(Place) | miscounted(Stitches)
+
+pub data Finding { suspect: Suspect, mistake: Mistake }
+
+// One or more mistakes, newest first, that together account for the whole difference.
+pub type Explanation = List<Finding>
+
+// Returns the entry as it would be if it recorded the mistake.
+fn Finding.corrected(self) -> Entry {
+  entry = Entry { ..@suspect.entry, is_corrected: true }
+  shaping = @suspect.shaping
+  match @mistake {
+    :missed => Entry { ..entry, is_skipped: true }
+    :worked_anyway => Entry { ..entry, is_skipped: false }
+    :one_end_missed(missed_end) => Entry {
+      ..entry,
+      work: shape(shaping.kind, shaping.stitches, missed_end.opposite()),
+    }
+    :miscounted(stitches) => Entry { ..entry, work: shape(shaping.kind, stitches, shaping.place) }
+  }
+}
+
+fn Finding.effect(self) -> Int { @corrected().change() - @suspect.entry.change() }
+
+// Returns the simplest explanations first, and among those the most recent.
+pub fn explain(piece: Piece, counted: Stitches) -> List<Explanation> {
+  claim every explanation in result { with_corrections(piece, explanation)?.stitches() == counted }
+
+  difference = counted - piece.stitches()
+  if difference == 0 { return [] }
+  suspects = recent_shaping(piece)
+  var found = List<Explanation>()
+  for candidate in single_mistakes(suspects) + several_misses(suspects) {
+    if found.size == max_explanations { break }
+    if candidate.sum(finding => finding.effect()) != difference { continue }
+
+    // The sum can be right, and yet leave a row in between with too few stitches.
+    if with_corrections(piece, candidate)?.stitches() == counted { found.push(candidate) }
+  }
+
+  found
+}
+
+fn recent_shaping(piece: Piece) -> List<Suspect> {
+  var suspects = List<Suspect>()
+  for row_index, row in reverse piece.register.rows {
+    if suspects.size >= entries_searched { break }
+    for position, entry in row.entries {
+      :shape(shaping) = entry.work else continue
+      suspects.push(Suspect { row_index, position, entry, shaping })
+    }
+  }
+
+  suspects
+}
+
+fn single_mistakes(suspects: [Suspect]) -> List<Explanation> {
+  var candidates = List<Explanation>()
+  for suspect in suspects {
+    for mistake in likely_mistakes(suspect) { candidates.push([Finding { suspect, mistake }]) }
+  }
+
+  candidates
+}
+
+fn likely_mistakes(suspect: Suspect) -> List<Mistake> {
+  if suspect.entry.is_skipped { return [:worked_anyway] }
+  var mistakes: List<Mistake> = [:missed]
+  if suspect.shaping.place == :each_end {
+    mistakes += [:one_end_missed(:end), :one_end_missed(:start)]
+  }
+
+  // She may have been out by one, or have worked it twice.
+  asked = suspect.shaping.stitches
+  for number in Set.of([asked - 1, asked + 1, asked * 2]) {
+    if Stitches.of(number) is some(stitches) { mistakes.push(:miscounted(stitches)) }
+  }
+
+  mistakes
+}
+
+// Any two entries may have been missed. So may every recent turn of one instruction, which is what
+// happens to a knitter who overlooks the words "at the same time".
+fn several_misses(suspects: [Suspect]) -> List<Explanation> {
+  worked = suspects.filter(suspect => not suspect.entry.is_skipped)
+  misses = worked.map(suspect => Finding { suspect, mistake: :missed })
+  var candidates = List<Explanation>()
+  for index, oldest in misses {
+    for newer in misses[..index] { candidates.push([newer, oldest]) }
+    run = misses[..index + 1].filter(miss => miss.suspect.entry.name == oldest.suspect.entry.name)
+    if run.size > 2 { candidates.push(run) }
+  }
+
+  candidates
+}
+
+// Returns the piece with these mistakes written into its register, or none if they can't be true.
+pub fn with_corrections(take piece: Piece, findings: [Finding]) -> Piece? {
+  for finding in findings {
+    suspect = finding.suspect
+    var entries = copy (try piece.register.rows.get(suspect.row_index)).entries
+    if entries.get(suspect.position) != suspect.entry { return none }
+    entries[suspect.position] = finding.corrected()
+    if not piece.correct_row(suspect.row_index, entries) { return none }
+  }
+
+  piece
+}
+
+// Returns the increase or decrease that would make up for a miss on the current row. It's at the
+// same edge of the fabric, which is the row's other end if the other side is facing.
+pub fn Finding.remedy(self, piece: Piece) -> Shaping? {
+  if @suspect.shaping.kind == :bind_off { return none }
+  place = match @mistake {
+    :missed => @suspect.shaping.place
+    :one_end_missed(missed_end) => missed_end
+    :worked_anyway | :miscounted(_) => return none
+  }
+
+  is_same_side = piece.method.side_of(@suspect.row_index + 1) == piece.side()
+  Shaping { ..@suspect.shaping, place: if is_same_side { place } else { place.opposite() } }
+}
+
+// Takes her count on trust. The difference is entered as shaping on the last row, so the sum holds.
+pub fn accept_count(edit piece: Piece, counted: Stitches) {
+  last = copy piece.register.rows.last() else return piece.cast_on_again(piece.method, counted)
+  difference = counted - piece.stitches()
+  stitches = Stitches.of(difference.abs()) else return
+  kind: Kind = if difference > 0 { :increase } else { :decrease }
+  entry = Entry { source: :recount, name: "Recount", work: shape(kind, stitches, :across) }
+  _ = piece.correct_row(piece.rows_done() - 1, last.entries + [entry])
+}

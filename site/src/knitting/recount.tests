@@ -1,0 +1,58 @@
+import ./examples { Few, Step, follow, front, knit_rows, repeating }
+
+// Returns the row and the mistake of each finding.
+fn causes(piece: Piece, counted: Stitches) -> List<List<(Int, Mistake)>> {
+  explain(piece, counted)
+    .map(findings => findings.map(it => (it.suspect.row_index + 1, it.mistake)))
+}
+
+// It has 26 stitches, after increases on rows 1, 3 and 5.
+fn sleeve() -> Piece {
+  var piece = Piece("Sleeve", :flat_from_right_side, 20)
+  piece.add_rule(repeating("Widen", shape(:increase, 1, :each_end), 1, 2, none))
+  knit_rows(edit piece, 5)
+  piece
+}
+
+test "a count that's short points to the increases that could have been missed" {
+  expect causes(sleeve(), 26) == []
+  expect causes(sleeve(), 25)[..2] == [[(5, :one_end_missed(:end))], [(5, :one_end_missed(:start))]]
+  expect causes(sleeve(), 24) == [[(5, :missed)], [(3, :missed)], [(1, :missed)]]
+  expect causes(sleeve(), 22)[0] == [(5, :missed), (3, :missed)]
+  expect causes(sleeve(), 20) == [[(5, :missed), (3, :missed), (1, :missed)]]
+  expect causes(sleeve(), 9) == []
+}
+
+test "a count that's over points to a skip that was worked, or an increase that was doubled" {
+  var piece = sleeve()
+  knit_rows(edit piece, 1)
+  piece.set_skipped(:rule(1), true)
+  knit_rows(edit piece, 1)
+  expect causes(piece, 28)[..2] == [[(7, :worked_anyway)], [(5, :miscounted(2))]]
+}
+
+test "a miss is made up at the same edge of the fabric" {
+  var piece = sleeve()
+  missed_at_end = explain(piece, 25)[0][0]
+  expect missed_at_end.corrected().work == shape(:increase, 1, :start)
+  expect missed_at_end.remedy(piece)?.place == :start
+  knit_rows(edit piece, 1)
+  expect missed_at_end.remedy(piece)?.place == :end
+}
+
+test "a decrease that she really missed is among the explanations" (turn: Few, rows_since: Few) {
+  row = 2 * turn + 1
+  var recorded = front(), real = front()
+  knit_rows(edit recorded, row + rows_since)
+  knit_rows(edit real, row - 1)
+  real.set_skipped(real.due()[0].source, true)
+  knit_rows(edit real, 1 + rows_since)
+  expect causes(recorded, real.stitches()).has([(row, :missed)])
+}
+
+test "her count can be accepted without a reason" (steps: List<Step>, counted: Stitches) {
+  var piece = front()
+  follow(edit piece, steps)
+  accept_count(edit piece, counted)
+  expect piece.stitches() == counted
+}
