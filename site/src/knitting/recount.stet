@@ -35,7 +35,7 @@ fn Finding.corrected(self) -> Entry {
 
 fn Finding.effect(self) -> Int { @corrected().change() - @suspect.entry.change() }
 
-// Returns the simplest explanations first, and among those the most recent.
+// Returns the likeliest kinds of mistake first, and the most recent of each kind.
 pub fn explain(piece: Piece, counted: Stitches) -> List<Explanation> {
   claim every explanation in result { with_corrections(piece, explanation)?.stitches() == counted }
 
@@ -92,19 +92,24 @@ fn likely_mistakes(suspect: Suspect) -> List<Mistake> {
   mistakes
 }
 
-// Any two entries may have been missed. So may every recent turn of one instruction, which is what
-// happens to a knitter who overlooks the words "at the same time".
+// A knitter who overlooks the words "at the same time" misses every recent turn of one instruction,
+// and one who is distracted misses a whole row. Two unrelated misses are less likely, so come last.
 fn several_misses(suspects: [Suspect]) -> List<Explanation> {
   worked = suspects.filter(suspect => not suspect.entry.is_skipped)
   misses = worked.map(suspect => Finding { suspect, mistake: :missed })
-  var candidates = List<Explanation>()
+  var related = List<Explanation>(), pairs = List<Explanation>()
   for index, oldest in misses {
-    for newer in misses[..index] { candidates.push([newer, oldest]) }
-    run = misses[..index + 1].filter(miss => miss.suspect.entry.name == oldest.suspect.entry.name)
-    if run.size > 2 { candidates.push(run) }
+    since = misses[..index + 1]
+    run = since.filter(miss => miss.suspect.entry.name == oldest.suspect.entry.name)
+    row = since.filter(miss => miss.suspect.row_index == oldest.suspect.row_index)
+    if run.size > 1 { related.push(run) }
+    if row.size > 1 and row != run { related.push(row) }
+    for newer in misses[..index] {
+      if (newer.effect() > 0) == (oldest.effect() > 0) { pairs.push([newer, oldest]) }
+    }
   }
 
-  candidates
+  related + pairs.filter(pair => not related.has(pair))
 }
 
 // Returns the piece with these mistakes written into its register, or none if they can't be true.
@@ -132,6 +137,16 @@ pub fn Finding.remedy(self, piece: Piece) -> Shaping? {
 
   is_same_side = piece.method.side_of(@suspect.row_index + 1) == piece.side()
   Shaping { ..@suspect.shaping, place: if is_same_side { place } else { place.opposite() } }
+}
+
+// Corrects the register. With `makes_up`, it also adds what was missed to the current row.
+pub fn record_mistakes(edit piece: Piece, findings: [Finding], makes_up: Bool) {
+  piece = with_corrections(piece, findings) else return
+  if not makes_up { return }
+  for finding in findings {
+    shaping = finding.remedy(piece) else continue
+    piece.add_by_hand(finding.suspect.entry.name, :shape(shaping))
+  }
 }
 
 // Takes her count on trust. The difference is entered as shaping on the last row, so the sum holds.

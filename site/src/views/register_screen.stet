@@ -91,17 +91,14 @@ fn lines_of(piece: Piece) -> List<Line> {
 }
 
 fn entry_words(entry: Entry) -> Text {
-  what: Text = if entry.work == :reminder {
-    entry.name
-  } else {
-    "{entry.name}: {words.describe(entry.work).lower_ascii()}"
+  var text = copy entry.name
+  if entry.is_skipped {
+    text += ": not worked"
+  } else if entry.work != :reminder {
+    text += ": {words.describe(entry.work).lower_ascii()}"
   }
 
-  if entry.is_skipped {
-    "{entry.name}: not worked"
-  } else if entry.source is :by_hand(_) {
-    "{what} (added)"
-  } else {
-    what
-  }
+  if entry.source is :by_hand(_) { text += " (added)" }
+  if entry.is_corrected { text += " (corrected)" }
+  text
 }

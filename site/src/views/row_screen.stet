@@ -3,13 +3,14 @@ import widgets/relative_time { RelativeTime }
 import ../knitting/piece { Piece }
 import ../store
 import ./add_shaping { AddShaping }
+import ./check_count { CheckCount }
 import ./due_list { DueList }
 import ./figures { Figures }
 import ./rip_back { RipBack }
 import ./timetable { Timetable }
 import ./undo_button { UndoButton }
 
-type OpenSlip = add_shaping | rip_back(row: Int)
+type OpenSlip = add_shaping | check_count | rip_back(row: Int)
 
 pub view RowScreen(piece: Piece) {
   var slip: OpenSlip? = none
@@ -19,6 +20,7 @@ pub view RowScreen(piece: Piece) {
     <DueList piece={piece}/>
     <div class="pair tools">
       <button on.click={@slip = :add_shaping}>"Add shaping"</button>
+      <button on.click={@slip = :check_count}>"Check count"</button>
       <button disabled={piece.rows_done() == 0} on.click={@slip = :rip_back(piece.rows_done())}>
         "Rip back"
       </button>
@@ -40,6 +42,15 @@ pub view RowScreen(piece: Piece) {
   match @slip {
     none => {}
     some(:add_shaping) => <AddShaping piece={piece} on.close={@slip = none}/>
+    some(:check_count) => <CheckCount
+      piece={piece}
+      on.close={@slip = none}
+      on.rip={@slip = :rip_back(value)}
+      on.count_row={
+        count_row()
+        @slip = none
+      }
+    />
     some(:rip_back(row)) => <RipBack piece={piece} suggested_row={row} on.close={@slip = none}/>
   }
 }
@@ -47,11 +58,12 @@ pub view RowScreen(piece: Piece) {
 // A thumb can bounce, and no row is knitted this quickly.
 const bounce_time = 400ms
 
-action count_row(description: Text) {
+action count_row() {
   skip if running
 
-  now = Clock.now()
-  store.change_piece(description, piece => piece.knit(now))
+  piece = store.piece else return
+  (description, now) = ("row {piece.current_row()} of {piece.name}", Clock.now())
+  store.change_piece(description, it => it.knit(now))
   await sleep(bounce_time)
 }
 
@@ -60,7 +72,7 @@ view RowButton(piece: Piece) {
     class="primary thumb"
     aria-label="Row {piece.current_row()} done"
     disabled={piece.planned_row() is none}
-    on.click={count_row("row {piece.current_row()} of {piece.name}")}
+    on.click={count_row()}
   >
     <strong>"Row {piece.current_row()} done"</strong>
     // This answers the question that every counter raises: did I tap for the last row?

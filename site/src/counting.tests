@@ -1,0 +1,94 @@
+import test_tabs { BrowserTab, css, open_tab }
+import ./reading { due, figures, knit, newest_lines }
+
+with test_tabs
+
+fn check_count(tab: BrowserTab, count: Int) {
+  tab.click("Check count")
+  tab.type("Stitches on your needle", "{count}")
+  tab.click("Check")
+}
+
+test "a verdict goes as soon as the number is changed" {
+  tab = open_tab("/")
+  check_count(tab, 32)
+  expect tab.is_visible("That agrees with the register.")
+  tab.type("Stitches on your needle", "33")
+  expect not tab.is_visible("That agrees with the register.")
+}
+
+test "one stitch too many points to the latest decreases, and one can be recorded as missed" {
+  tab = open_tab("/")
+  check_count(tab, 33)
+  expect tab.is_visible("That's 1 more than the 32 you should have.")
+  tab.click("Show 8 more")
+  expect tab.texts(css(".explanation")) == [
+    "Armhole was missed on row 77.",
+    "Neck was missed on row 77.",
+    "Armhole was missed on row 75.",
+    "Neck was missed on row 75.",
+    "Armhole was missed on row 73.",
+    "Neck was missed on row 73.",
+    "Underarm had 4 stitches, not 5, at the start on row 71.",
+    "Neck was missed on row 71.",
+    "Bust had 2 stitches, not 1, at the start on row 55.",
+    "Bust had 2 stitches, not 1, at the start on row 49.",
+    "Bust had 2 stitches, not 1, at the start on row 43.",
+    "Waist was missed on row 29.",
+  ]
+
+  tab.click("Neck was missed on row 75.")
+  tab.click("Record it as it is")
+  expect figures(tab) == ["79", "Right side", "33", "31"]
+  tab.click("Register")
+  expect newest_lines(tab, 5)
+    == ["78 WS  33", "77 RS −2 33", "76 WS  35", "75 RS −1 35", "74 WS  36"]
+  expect tab.is_visible("Neck: not worked (corrected)")
+}
+
+test "a missed neck decrease is made up at the neck edge, from the wrong side" {
+  tab = open_tab("/")
+  knit(tab, 1)
+  check_count(tab, 31)
+  tab.click("Neck was missed on row 79.")
+  tab.click("Make it up on row 80")
+  expect figures(tab) == ["80", "Wrong side", "31", "30"]
+    and due(tab) == ["Decrease 1 at the start"]
+}
+
+test "an overlooked instruction offers to rip back to its first row" {
+  tab = open_tab("/")
+  check_count(tab, 36)
+  expect tab.texts(css(".explanation")) == ["Neck was missed on rows 71, 73, 75 and 77."]
+  tab.click("Rip to row 71…")
+  tab.click("Rip out 8 rows")
+  expect figures(tab) == ["71", "Right side", "44", "38"]
+}
+
+test "two stitches too many point first to a whole row" {
+  tab = open_tab("/")
+  check_count(tab, 34)
+  expect tab.texts(css(".explanation")) == [
+    "Armhole and Neck were missed on row 77.",
+    "Armhole was missed on rows 75 and 77.",
+    "Neck was missed on rows 75 and 77.",
+    "Armhole and Neck were missed on row 75.",
+  ]
+}
+
+test "a row that was knitted without a tap can be counted" {
+  tab = open_tab("/")
+  check_count(tab, 30)
+  tab.click("Yes, count it")
+  expect figures(tab) == ["80", "Wrong side", "30", "30"] and tab.count(css("dialog")) == 0
+}
+
+test "a count that nothing explains can be accepted, and the sum still holds" {
+  tab = open_tab("/")
+  check_count(tab, 20)
+  expect tab.is_visible("That's 12 fewer than the 32 you should have.")
+  expect tab.is_visible("No likely slip in the recent shaping explains that.")
+  tab.click("Just carry on from 20")
+  tab.click("Register")
+  expect tab.texts(css(".account dd")) == ["44", "+3", "−22", "−5", "=20"]
+}

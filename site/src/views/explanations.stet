@@ -1,0 +1,84 @@
+// The possible reasons for a wrong count, and what she can do about the one that she picks.
+import ../knitting/piece { Piece }
+import ../knitting/recount { Explanation, Finding, record_mistakes }
+import ../store
+import ../words
+
+const first_shown = 4
+
+pub view Explanations(piece: Piece, explanations: [Explanation], on.close, on.rip: Int) {
+  var picked = 0
+  var shows_all = false
+
+  <section>
+    <h3>"What may have happened"</h3>
+    <div role="radiogroup" aria-label="What may have happened">
+      for index, explanation in explanations if @shows_all or index < first_shown key index {
+        <label class="explanation">
+          <input
+            type="radio"
+            name="explanation"
+            checked={index == @picked}
+            on.change={@picked = index}
+          />
+          <span>{sentence(explanation)}</span>
+        </label>
+      }
+    </div>
+    if explanations.size > first_shown and not @shows_all {
+      <button class="link" on.click={@shows_all = true}>
+        "Show {explanations.size - first_shown} more"
+      </button>
+    }
+  </section>
+  if explanations.get(@picked) is some(findings) {
+    <Remedies piece={piece} findings={findings} on.close={on.close()} on.rip={on.rip(value)}/>
+  }
+}
+
+view Remedies(piece: Piece, findings: Explanation, on.close, on.rip: Int) {
+  live earliest_row = findings[findings.size - 1].suspect.row_index + 1
+
+  fn record(makes_up: Bool) {
+    mistakes = copy findings
+    store.change_piece("the correction", it => record_mistakes(edit it, mistakes, makes_up))
+    on.close()
+  }
+
+  <div class="remedies">
+    if findings.all(finding => finding.remedy(piece) is not none) {
+      <button class="primary" on.click={record(true)}>
+        "Make it up on row {piece.current_row()}"
+      </button>
+    }
+    <div class="pair">
+      <button on.click={record(false)}>"Record it as it is"</button>
+      <button on.click={on.rip(@earliest_row)}>"Rip to row {@earliest_row}…"</button>
+    </div>
+  </div>
+}
+
+fn sentence(findings: [Finding]) -> Text {
+  names = findings.map(finding => finding.suspect.entry.name)
+  rows = findings.reversed().map(finding => finding.suspect.row_index + 1)
+  if findings.size > 1 and rows.all(row => row == rows[0]) {
+    "{names.join(" and ")} were missed on row {rows[0]}."
+  } else if findings.size > 1 and names.all(name => name == names[0]) {
+    "{names[0]} was missed on {words.row_list(rows)}."
+  } else {
+    findings.map(finding => finding_words(finding)).join(" ")
+  }
+}
+
+fn finding_words(finding: Finding) -> Text {
+  asked = finding.suspect.shaping
+  what: Text = match finding.mistake {
+    :missed => "was missed on"
+    :worked_anyway => "was worked after all on"
+    :one_end_missed(place) => "was missed {place.phrase} of"
+    :miscounted(count) =>
+      "had {words.stitches(count)}, not {asked.stitches}, {asked.place.phrase} on"
+  }
+
+  "{finding.suspect.entry.name} {what} row {finding.suspect.row_index + 1}."
+}
