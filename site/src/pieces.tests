@@ -61,3 +61,29 @@ test "deleting asks first, and can empty the basket" {
   expect tab.has_text(css(".leaf"), "Nothing is on the needles.")
     and tab.is_visible("Start a piece")
 }
+
+test "a saved copy brings the knitting back after it's been cleared" {
+  tab = open_tab("/")
+  knit(tab, 2)
+  tab.click("Pieces")
+  tab.click("Save a copy")
+  tab.click("Clear all, for a new project")
+  tab.click("Delete")
+  expect tab.count(css(".pieces li")) == 0
+  tab.click("Bring back the sample cardigan")
+  expect tab.texts(css(".in-hand small")) == ["Row 79, 32 stitches"]
+
+  tab.add_file("copy.json", "application/json", tab.downloads()[0].body)
+  tab.type(css("input[type=file]"), "copy.json")
+  tab.click("Replace")
+  expect tab.texts(css(".in-hand small")) == ["Row 81, 30 stitches"]
+}
+
+test "some other file replaces nothing" {
+  tab = open_tab("/")
+  tab.click("Pieces")
+  tab.add_file("other.json", "application/json", each(`{"a":1}`, "knit 2").bytes)
+  tab.type(css("input[type=file]"), "other.json")
+  expect tab.is_visible("That file has no knitting that this page can read.")
+  expect tab.count(css(".pieces li")) == 4
+}

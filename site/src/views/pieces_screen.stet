@@ -8,6 +8,7 @@ import ../screens
 import ../store
 import ../words
 import ./drawing { Drawing }
+import ./housekeeping { Housekeeping }
 import ./piece_form { PieceForm }
 import ./undo_button { UndoButton }
 
@@ -21,6 +22,7 @@ pub view PiecesScreen() {
     <ul class="pieces" tabindex="-1">
       for id, piece in store.basket.pieces key id { <PieceCard id={id} piece={piece}/> }
     </ul>
+    <Housekeeping/>
   </div>
   <footer class="dock">
     <UndoButton/>
