@@ -1,4 +1,5 @@
 // At the Same Time is a row counter for knitting instructions that overlap.
+import site
 import widgets/dialog
 import widgets/tabs
 import widgets/toasts
@@ -11,6 +12,16 @@ import ./views/plate { Plate }
 import ./views/register_screen { RegisterScreen }
 import ./views/row_screen { RowScreen }
 import ./views/rules_screen { RulesScreen }
+
+const config = site.Config {
+  offline: site.Offline { files: ["icon.png"] },
+  install: site.Install {
+    name: "At the Same Time",
+    icon: "icon.png",
+    short_name: "Same Time",
+    theme_color: "#1f3350",
+  },
+}
 
 view Page() {
   <div class="desk">

@@ -87,3 +87,16 @@ test "some other file replaces nothing" {
   expect tab.is_visible("That file has no knitting that this page can read.")
   expect tab.count(css(".pieces li")) == 4
 }
+
+test "the choice to keep the screen on is remembered, and rows still count" {
+  tab = open_tab("/")
+  tab.click("Pieces")
+  tab.click("Keep the screen on while I knit")
+  tab.reload()
+  tab.hide()
+  tab.show()
+  knit(tab, 1)
+  expect figures(tab)[0] == "80"
+  tab.click("Pieces")
+  expect tab.is_checked("Keep the screen on while I knit")
+}

@@ -4,6 +4,7 @@ import json
 import uploads
 import widgets/dialog
 import widgets/toasts
+import ../device
 import ../knitting/basket { Basket }
 import ../knitting/sample
 import ../store
@@ -11,6 +12,15 @@ import ../store
 pub view Housekeeping() {
   <section class="stack">
     <h2>"On this device"</h2>
+    <label>
+      <input
+        type="checkbox"
+        role="switch"
+        checked={device.keeps_screen_on}
+        on.change={device.keep_screen_on(checked)}
+      />
+      "Keep the screen on while I knit"
+    </label>
     <small class="muted">"Your knitting is kept in this browser, and nowhere else."</small>
     <div class="pair">
       <button on.click={Files.download(File([json.encode(store.basket)], "knitting.json"))}>
