@@ -82,6 +82,12 @@ pub fn Piece.next_turn(self, rule_id: Int) -> Int? {
 
 // Returns everything that falls due on the current row, including what's been marked as skipped.
 pub fn Piece.due(self) -> List<Entry> {
+  // However many rules coincide, none is left out, and none appears before its row.
+  claim every id, rule in @rules {
+    result.any(entry => entry.source == :rule(id) and entry.work == rule.work)
+      == (@next_turn(id) == @current_row())
+  }
+
   var entries = List<Entry>()
   if @script is some(script) and script.rows.get(@rows_done()) is some(instructions) {
     for position, repeated in instructions {
@@ -117,6 +123,9 @@ pub fn Piece.knit(edit self, now: Moment?) -> ignorable Bool {
   }
 
   claim @register.rows[..done] == old @register.rows
+
+  // She ends the row on the count that the screen promised.
+  claim if result { @stitches() == (old @planned_row())?.stitches }
 
   if @is_finished() or not @register.add_row(@due(), now) { return false }
   @departures = Departures {}

@@ -48,7 +48,7 @@ pub fn explain(piece: Piece, counted: Stitches) -> List<Explanation> {
     if candidate.sum(finding => finding.effect()) != difference { continue }
 
     // The sum can be right, and yet leave a row in between with too few stitches.
-    if with_corrections(piece, candidate)?.stitches() == counted { found.push(candidate) }
+    if with_corrections(copy piece, candidate)?.stitches() == counted { found.push(candidate) }
   }
 
   found
@@ -141,7 +141,7 @@ pub fn Finding.remedy(self, piece: Piece) -> Shaping? {
 
 // Corrects the register. With `makes_up`, it also adds what was missed to the current row.
 pub fn record_mistakes(edit piece: Piece, findings: [Finding], makes_up: Bool) {
-  piece = with_corrections(piece, findings) else return
+  piece = with_corrections(copy piece, findings) else return
   if not makes_up { return }
   for finding in findings {
     shaping = finding.remedy(piece) else continue

@@ -80,6 +80,12 @@ pub fn Register.keep_first(edit self, row_count: Size) {
 
 // Returns the register with other entries on one row, or none if some row would then run short.
 pub fn Register.with_entries(self, row_index: Size, entries: [Entry]) -> Register? {
+  claim if result is some(other) {
+    other.cast_on == @cast_on and other.rows.size == @rows.size and every i in 0..@rows.size {
+      other.rows[i].entries == if i == row_index { entries } else { @rows[i].entries[..] }
+    }
+  }
+
   var corrected = Register(@cast_on)
   for index, row in @rows {
     worked = if index == row_index { entries } else { row.entries[..] }

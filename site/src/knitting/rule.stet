@@ -61,8 +61,8 @@ pub fn Rule.next_row(self, progress: Progress, current_row: Int) -> Int? {
 }
 
 // Returns the rows of the rule's next turns, up to `limit` of them.
-pub fn Rule.coming_rows(self, take progress: Progress, current_row: Int, limit: Size) -> List<Int> {
-  var rows = List<Int>()
+pub fn Rule.coming_rows(self, so_far: Progress, current_row: Int, limit: Size) -> List<Int> {
+  var rows = List<Int>(), progress = so_far
   for _ in 0..limit {
     row = @next_row(progress, current_row) else break
     rows.push(row)

@@ -16,10 +16,18 @@ pub fn as_worked(rows: [Row]) -> List<List<Instruction>> {
 // In flat knitting, stitches are bound off at the start of a row. So the mirror image of such a
 // bind-off waits for the next row, which starts at the opposite edge.
 pub fn mirror(rows: [List<Instruction>], is_flat: Bool) -> List<List<Instruction>> {
+  // No shaping is lost or doubled on the way.
+  claim result.sum(change_of) == rows.sum(change_of)
+
   var mirrored = List<List<Instruction>>(), waiting = List<Instruction>()
-  for row in rows {
+  for at, row in rows {
+    invariant mirrored.sum(change_of) + change_of(waiting) == rows[..at].sum(change_of)
+
+    spec carried = change_of(waiting)
     var instructions = replace(edit waiting, [])
-    for instruction in row {
+    for position, instruction in row {
+      invariant change_of(instructions) + change_of(waiting) == carried + change_of(row[..position])
+
       if is_flat and instruction.work is :shape(Shaping { kind: :bind_off, place: :start, .. }) {
         waiting.push(instruction)
       } else {
@@ -37,6 +45,10 @@ pub fn mirror(rows: [List<Instruction>], is_flat: Bool) -> List<List<Instruction
 
   if not waiting.is_empty() { mirrored.push(waiting) }
   mirrored
+}
+
+spec fn change_of(instructions: List<Instruction>) -> Int {
+  instructions.sum(instruction => instruction.work.change())
 }
 
 fn mirror_image(work: Work) -> Work {
