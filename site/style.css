@@ -16,6 +16,7 @@
   --ruling: light-dark(#d3cab4, #3a3f49);
   --wash: light-dark(#ece5d2, #242932);
   --secondary: var(--wash);
+  --primary-text: light-dark(#1f3350, #b4c4dc);
   --red: light-dark(#9c2a20, #f09a8c);
 }
 

@@ -12,7 +12,9 @@ test "the first visit opens on a row where three rules fall due" {
 
 test "each tap moves on a row, and a reload keeps the place" {
   tab = open_tab("/")
+  expect tab.count(css(".welcome")) == 1
   knit(tab, 1)
+  expect tab.count(css(".welcome")) == 0
   expect figures(tab) == ["80", "Wrong side", "30", "30"]
   expect tab.is_visible("Nothing falls due. Work the row as set.")
   knit(tab, 3)
@@ -97,11 +99,11 @@ test "the timetable shows where the rules will coincide" {
   expect tab.texts(css(".lane > *")).chunks(11).map(cells => cells.join("|")) == [
     "Row|79|80|81|82|83|84|85|86|87|88",
     "Armhole|−1||||−1||||−1|",
-    "Neck|−1||||−1||||−1|",
     "Cable|×||||||×|||",
+    "Neck|−1||||−1||||−1|",
   ]
-  tab.click("Skip Cable")
-  expect tab.attribute(css(".lane:last-child"), "aria-label") == "Cable on row 85"
+  tab.click("Skip Neck")
+  expect tab.attribute(css(".lane:last-child"), "aria-label") == "Neck on rows 83 and 87"
 }
 
 test "the drawing has the neck on the left and the armhole on the right" {
@@ -112,4 +114,18 @@ test "the drawing has the neck on the left and the armhole on the right" {
   expect (tab.attribute(css(".rest"), "points") else "").contains(" 52,-357 52,-357 ")
   expect tab.count(css(".cable")) == 11
   expect tab.has_text(css(".plate"), "with 78 rows knitted and 41 more planned.")
+}
+
+test "every screen fits a small phone, with the button under the thumb" {
+  tab = open_tab("/")
+  tab.resize(320, 568)
+  button = tab.bounding_box(css(".thumb"))
+  expect button.height >= 80 and button.x + button.width <= 320 and button.y + button.height <= 568
+  for screen in ["This row", "Rules", "Pieces", "Register"] {
+    tab.click(screen)
+    expect not tab.overflows_horizontally(css("html"))
+      and not tab.overflows_horizontally(css(".leaf"))
+  }
+
+  expect not tab.overflows_horizontally(css(".lines"))
 }

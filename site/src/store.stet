@@ -24,6 +24,7 @@ pub var last_change: Text? = none
 
 pub live basket = @slot.value
 pub live piece: Piece? = if @basket.in_hand is some(id) { @basket.pieces.get(id) } else { none }
+pub live is_first_visit = @slot.found is none and not @slot.is_unreadable
 pub live has_save_failed = @slot.has_failed
 pub live is_unreadable = @slot.is_unreadable
 

@@ -35,5 +35,6 @@ pub fn timetable(take piece: Piece, row_count: Size) -> List<Lane> {
     }
   }
 
-  lanes.values()
+  // Sorting stops the lanes from trading places as the rows go by.
+  lanes.values().sorted_by(lane => lane.name[..])
 }

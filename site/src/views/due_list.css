@@ -9,8 +9,8 @@ ul { min-height: 10.5rem }
 li { display: flex; align-items: center; min-height: 3.5rem; border-bottom: 1px solid var(--ruling) }
 li > div { display: grid; flex: 1; min-width: 0; padding-block: 0.3rem; overflow-wrap: anywhere }
 li small { color: var(--muted-foreground); font-size: 0.8125rem; line-height: 1.3 }
-li strong { font: 600 1.25rem/1.2 var(--serif) }
-li button { padding-inline: 0.6rem; font-size: 0.875rem; text-decoration: underline }
+li strong { font: 600 min(1.25rem, 5.4vw) / 1.2 var(--serif) }
+li button { margin-right: 0.2rem; padding-inline: 0.4rem; font-size: 0.875rem; text-decoration: underline }
 .skipped strong { color: var(--muted-foreground); text-decoration: line-through var(--red) }
 .nothing { padding-right: 3.8rem; color: var(--muted-foreground); font: italic 1.05rem var(--serif) }
 

@@ -16,4 +16,4 @@
 .lines :global(tr > :nth-child(4)) { border-left: 1px solid var(--red) }
 .lines :global(td:nth-child(n + 4)), .lines button { font: 600 1.05rem var(--serif) }
 .lines button { min-width: 2rem; min-height: 2rem }
-.lines p { margin: 0 }
+.lines p { margin: 0; text-wrap: wrap }

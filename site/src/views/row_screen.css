@@ -1,3 +1,4 @@
+.welcome { margin: -0.5rem 0; color: var(--muted-foreground); font: italic 0.95rem var(--serif) }
 .tools button { padding-inline: 0; font-size: min(0.9375rem, 4.2vw) }
 
 .thumb { min-height: 5.5rem; white-space: normal }

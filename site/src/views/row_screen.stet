@@ -16,6 +16,9 @@ pub view RowScreen(piece: Piece) {
   var slip: OpenSlip? = none
 
   <div class="leaf">
+    if store.is_first_visit {
+      <p class="welcome">"This cardigan is a sample. Start your own in Pieces."</p>
+    }
     <Figures piece={piece} count_caption="Stitches now"/>
     <DueList piece={piece}/>
     <div class="pair tools">
