@@ -1,0 +1,47 @@
+import json
+import test_tabs { css, open_tab, role, wait }
+import ./knitting/basket { Basket }
+import ./knitting/examples { knit_rows, repeating }
+import ./knitting/piece { Piece }
+import ./knitting/work { shape }
+import ./reading { figures, knit, open_piece }
+
+with test_tabs
+
+test "she's told if her saved knitting can't be read" {
+  tab = open_tab("/")
+  tab.store(:unsent, "basket", "tangled")
+  tab.reload()
+  expect tab.has_text(role(:alert), "couldn't be read")
+}
+
+test "a form closes if another tab picks up a different piece" {
+  (first, second) = (open_tab("/"), open_tab("/"))
+  first.click("Rip back")
+  expect first.count(css("dialog")) == 1
+  open_piece(second, "Right sleeve")
+  wait(1s)
+  expect first.count(css("dialog")) == 0 and figures(first)[0] == "49"
+}
+
+test "a shawl of a thousand rows keeps count" {
+  set_time_limit(120s)
+  var shawl = Piece("Shawl", :flat_from_right_side, 3), basket = Basket()
+  shawl.add_rule(repeating("Edges", shape(:increase, 1, :each_end), 1, 2, 999))
+  for gap in 3..=8 {
+    shawl.add_rule(repeating("Cable {gap}", :cable(:left), 1, gap, none))
+  }
+
+  knit_rows(edit shawl, 1000)
+  basket.add(shawl)
+
+  tab = open_tab("/")
+  tab.store(:unsent, "basket", json.encode(basket))
+  knit(tab, 2)
+  expect figures(tab) == ["1003", "Right side", "1005", "1007"]
+}
+
+test "no run of random steps breaks the page" {
+  set_time_limit(5m)
+  simulate(only: [], () => open_tab("/").run_random_steps(30))
+}
