@@ -3,6 +3,7 @@ import site
 import widgets/dialog
 import widgets/tabs
 import widgets/toasts
+import ./device
 import ./screens { Screen }
 import ./store
 import ./views/drawing { Stockinette }
@@ -26,7 +27,7 @@ const config = site.Config {
 view Page() {
   <div class="desk">
     <Book/>
-    if store.piece is some(piece) { <Plate piece={piece}/> }
+    if device.is_wide and store.piece is some(piece) { <Plate piece={piece}/> }
     <Stockinette/>
     <dialog.ConfirmDialog/>
     <toasts.ToastList/>

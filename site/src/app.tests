@@ -119,6 +119,7 @@ test "the drawing has the neck on the left and the armhole on the right" {
 test "every screen fits a small phone, with the button under the thumb" {
   tab = open_tab("/")
   tab.resize(320, 568)
+  expect tab.count(css(".plate")) == 0
   button = tab.bounding_box(css(".thumb"))
   expect button.height >= 80 and button.x + button.width <= 320 and button.y + button.height <= 568
   for screen in ["This row", "Rules", "Pieces", "Register"] {

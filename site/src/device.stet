@@ -1,4 +1,4 @@
-// Keeps the screen on while she knits. A browser may refuse, and the counter works without it.
+// The device's screen: how wide it is, and whether it stays on while she knits.
 import browser
 import storage
 import ./screens
@@ -11,6 +11,7 @@ var lock: WakeLockSentinel? = none
 pub fn keep_screen_on(is_on: Bool) { @setting.set(is_on) }
 
 // A browser drops the lock whenever the page is hidden, so it's asked for again on each return.
+// It may also refuse, and the counter works just as well then.
 task hold_wake_lock {
   restart on @keeps_screen_on, screens.showing
 
@@ -24,5 +25,17 @@ task hold_wake_lock {
     }
 
     await Window.wait_for(["visibilitychange"])
+  }
+}
+
+// A phone has no room for the facing page, so it's spared working out that drawing at every tap.
+const two_pages = "(min-width: 60rem)"
+
+pub var is_wide = Window.matches_media(two_pages)
+
+task follow_width {
+  loop {
+    await Window.wait_for(["resize"])
+    @is_wide = Window.matches_media(two_pages)
   }
 }
