@@ -113,6 +113,8 @@ test "the drawing has the neck on the left and the armhole on the right" {
   expect (tab.attribute(css(".fabric"), "points") else "").contains(" 16,-234 144,-234 ")
   expect (tab.attribute(css(".rest"), "points") else "").contains(" 52,-357 52,-357 ")
   expect tab.count(css(".cable")) == 11
+  expect ["x1", "x2"].map(end => tab.attribute(css(".fabric + .cable"), end) else "")
+    == ["95", "81"]
   expect tab.has_text(css(".plate"), "with 78 rows knitted and 41 more planned.")
 }
 

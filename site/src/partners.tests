@@ -17,6 +17,7 @@ test "the second sleeve repeats the first's late increase, even once the first i
   expect tab.texts(css(".due small")) == ["Widen · as on Left sleeve"]
   tab.click("Rules")
   expect tab.is_visible("On rows 13, 21, 29, 37, 49, 53, 61, 69 and 77")
+  expect tab.is_visible("The script ends with row 127.")
 }
 
 test "the left front is finished, and mirrored for the right" {
@@ -25,7 +26,12 @@ test "the left front is finished, and mirrored for the right" {
   knit(tab, 41)
   tab.click("Make its partner")
   expect tab.value("Name") == "Right front"
+
+  // The last stitch is bound off 13 stitches from the left edge, or from the right one if mirrored.
+  twin = css(".twins svg:last-child .fabric")
+  expect (tab.attribute(twin, "points") else "").contains(" 52,-357 52,-357 ")
   tab.click("Mirror it")
+  expect (tab.attribute(twin, "points") else "").contains(" 124,-360 124,-360 ")
   tab.click("Cast on 44")
 
   knit(tab, 70)

@@ -15,6 +15,7 @@ test "each piece keeps its own place, even when another is ripped back" {
   expect tab.texts(css(".pieces strong")) == ["Back", "Left front", "Left sleeve", "Right sleeve"]
   expect tab.texts(css(".pieces small"))
     == ["Finished, 121 rows", "Row 20, 43 stitches", "Finished, 127 rows", "Row 51, 52 stitches"]
+  expect tab.attribute(css(".in-hand .needle"), "y1") == "-57"
 }
 
 test "a new piece's cast-on can be changed until a row is knitted" {

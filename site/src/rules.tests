@@ -82,3 +82,11 @@ test "a single turn whose row has gone by waits for the same side" {
   expect tab.is_visible("It will fall on row 80, on the wrong side.")
   expect tab.has_text(css(".preview"), "Row 60 is already knitted")
 }
+
+test "the form points out a rhythm that changes sides" {
+  tab = open_tab("/")
+  tab.click("Rules")
+  tab.click("Add a rule")
+  tab.type("Every … rows", "3")
+  expect tab.has_text(css(".preview"), "118, 121, 124 and so on, on both sides.")
+}
