@@ -92,3 +92,13 @@ test "a count that nothing explains can be accepted, and the sum still holds" {
   tab.click("Register")
   expect tab.texts(css(".account dd")) == ["44", "+3", "−22", "−5", "=20"]
 }
+
+test "the preview for ripping back warns that a correction will be forgotten" {
+  tab = open_tab("/")
+  check_count(tab, 31)
+  expect tab.is_checked("Armhole had 2 stitches, not 1, at the start on row 77.")
+  tab.click("Record it as it is")
+  tab.click("Rip back")
+  tab.click("One row earlier")
+  expect tab.is_visible("1 change of yours, forgotten")
+}

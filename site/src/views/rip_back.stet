@@ -110,7 +110,7 @@ fn rewound(piece: Piece, landed: Piece) -> List<Text> {
     for entry in row.entries {
       is_planned = entry.source is :rule(_) | :script(_)
       if is_planned { turns.get_or_insert(entry.name, 0) += 1 }
-      if entry.is_skipped or not is_planned { by_hand += 1 }
+      if entry.is_skipped or entry.is_corrected or not is_planned { by_hand += 1 }
     }
   }
 

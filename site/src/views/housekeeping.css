@@ -1,0 +1,2 @@
+section { --gap: 0.5rem }
+section > button { width: 100% }
