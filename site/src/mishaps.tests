@@ -3,6 +3,7 @@ import test_tabs { css, open_tab, role, wait }
 import ./knitting/basket { Basket }
 import ./knitting/examples { knit_rows, repeating }
 import ./knitting/piece { Piece }
+import ./knitting/sample
 import ./knitting/work { shape }
 import ./reading { figures, knit, open_piece }
 
@@ -13,6 +14,22 @@ test "she's told if her saved knitting can't be read" {
   tab.store(:unsent, "basket", "tangled")
   tab.reload()
   expect tab.has_text(role(:alert), "couldn't be read")
+}
+
+test "a new rule replaces none, even if the saved counter of rules has been lowered" {
+  saved = json.encode(sample.cardigan())
+  lowered = saved.replace(`"next_rule_id":9`, `"next_rule_id":6`)
+  expect lowered != saved
+
+  tab = open_tab("/")
+  tab.store(:unsent, "basket", lowered)
+  tab.click("Rules")
+  tab.click("Add a rule")
+  tab.type("Name", "Pocket")
+  tab.click("Save rule")
+  tab.click("This row")
+  expect tab.texts(css(".due small"))
+    == ["Armhole · 4 of 6", "Neck · 5 of 13", "Cable · no. 12", "Pocket · no. 1"]
 }
 
 test "a form closes if another tab picks up a different piece" {

@@ -181,21 +181,46 @@ pub fn Piece.cast_on_again(edit self, method: Method, cast_on: Stitches) {
 pub fn Piece.put_away(edit self) { @is_put_away = true }
 pub fn Piece.take_up(edit self) { @is_put_away = false }
 
-pub fn Piece.add_rule(edit self, take rule: Rule) {
-  claim identical(@register, old @register)
+// Returns the new rule's id.
+pub fn Piece.add_rule(edit self, take rule: Rule) -> ignorable Int {
+  claim identical(self, Piece { ..old self, rules: @rules, next_rule_id: @next_rule_id })
+  claim @rules.get(result) == old rule
+  claim every other: Int {
+    other == result or @rules.get(other) == (old @rules).get(other)
+  }
 
-  @rules[@next_rule_id] = rule
-  @next_rule_id += 1
+  // It replaces no rule, and inherits no turn or skip from one that was removed.
+  claim not (old @rules).has(result) and not @departures.skipped.has(:rule(result))
+  claim every row in @register.rows {
+    every entry in row.entries { entry.source != :rule(result) }
+  }
+
+  // The counter is read from saved data, so it may name an id that's taken.
+  var id = @next_rule_id
+  while @mentions_rule(id) { id += 1 }
+  @rules[id] = rule
+  @next_rule_id = id + 1
+  id
+}
+
+fn Piece.mentions_rule(self, id: Int) -> Bool {
+  @rules.has(id)
+    or @departures.skipped.has(:rule(id))
+    or @register.rows.any(row => row.has(:rule(id)))
 }
 
 pub fn Piece.change_rule(edit self, id: Int, take rule: Rule) {
-  claim identical(@register, old @register)
+  claim identical(self, Piece { ..old self, rules: @rules })
+  claim if (old @rules).has(id) { @rules.get(id) == old rule } else { not @rules.has(id) }
+  claim every other: Int { other == id or @rules.get(other) == (old @rules).get(other) }
 
   if @rules.has(id) { @rules[id] = rule }
 }
 
 pub fn Piece.remove_rule(edit self, id: Int) {
-  claim identical(@register, old @register)
+  claim identical(self, Piece { ..old self, rules: @rules })
+  claim not @rules.has(id)
+  claim every other: Int { other == id or @rules.get(other) == (old @rules).get(other) }
 
   @rules.retain((other, _) => other != id)
 }

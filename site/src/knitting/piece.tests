@@ -1,3 +1,4 @@
+import json
 import ./examples { Step, follow, front, knit_rows, repeating, rows_with }
 import ./rule { Stage }
 import ./work { shape }
@@ -69,6 +70,18 @@ test "a rule that's entered late keeps its rhythm, and isn't mistaken for a remo
   knit_rows(edit piece, 20)
   expect rows_with(piece, "Cable") == [1, 5, 9]
   expect rows_with(piece, "Bobble") == [14, 20]
+}
+
+test "a new rule doesn't inherit a removed one's turns or skip, whatever counter was saved" {
+  var piece = front()
+  if each(true, false) { knit_rows(edit piece, 4) } else { piece.set_skipped(:rule(3), true) }
+  piece.remove_rule(3)
+  piece = json.decode<Piece>(json.encode(piece).replace(`"next_rule_id":4`, `"next_rule_id":3`))
+  expect piece.next_rule_id == 3
+
+  piece.add_rule(repeating("Bobble", :reminder, 1, 1, 2))
+  knit_rows(edit piece, 3)
+  expect rows_with(piece, "Bobble").size == 2
 }
 
 test "a row that takes too many stitches waits until it's changed" {
