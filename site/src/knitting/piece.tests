@@ -1,5 +1,5 @@
 import json
-import ./examples { Step, follow, front, knit_rows, repeating, rows_with }
+import ./examples { Few, Step, follow, front, knit_rows, repeating, rows_with }
 import ./rule { Stage }
 import ./work { shape }
 
@@ -60,6 +60,27 @@ test "a changed rule carries on from its last turn, and loses none" {
   piece.change_rule(2, repeating("Neck", shape(:decrease, 1, :end), 5, 2, 3))
   knit_rows(edit piece, 10)
   expect rows_with(piece, "Neck") == [5, 9, 11]
+}
+
+test "a changed rule falls on the rows that its form lists" (
+  steps: List<Step>,
+  first_row: Few,
+  stages: List<(Few, Few?)>,
+) {
+  var piece = front()
+  follow(edit piece, steps)
+  rule = Rule {
+    name: "Stripe",
+    work: :reminder,
+    first_row: 3 * first_row,
+    stages: stages.map(((gap, times)) => Stage { gap, times }),
+  }
+
+  if not piece.knit(none) { return }
+  listed = rule.coming_rows(piece.progress(2), piece.current_row(), 40)
+  piece.change_rule(2, rule)
+  for _ in 0..40 { piece.knit(none) }
+  expect rows_with(piece, "Stripe") == listed.filter(row => row <= piece.rows_done())
 }
 
 test "a rule that's entered late keeps its rhythm, and isn't mistaken for a removed one" {

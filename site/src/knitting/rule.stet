@@ -18,14 +18,41 @@ pub data Rule is Json { name: Text, work: Work, first_row: RowNumber, stages: Li
 pub data Progress { turns: Size, last_row: Int? }
 
 pub fn progress_of(rule_id: Int, rows: [Row]) -> Progress {
+  claim result.turns == rows.count(row => is_turn(rule_id, row))
+  claim if result.last_row is some(last) {
+    1 <= last <= rows.size and is_turn(rule_id, rows[last - 1])
+  }
+
+  claim every later in (result.last_row else 0)..rows.size { not is_turn(rule_id, rows[later]) }
+
   Progress {
     turns: rows.count(row => row.has(:rule(rule_id))),
     last_row: rows.find_last_where(row => row.has(:rule(rule_id))).map(index => index + 1),
   }
 }
 
+spec fn is_turn(rule_id: Int, row: Row) -> Bool {
+  any entry in row.entries { entry.source is :rule(id) and id == rule_id }
+}
+
+spec fn all_end(stages: [Stage]) -> Bool {
+  every stage in stages { stage.times is not none }
+}
+
+spec fn turns_in(stages: [Stage]) -> Int { stages.sum(stage => Int(stage.times else 0)) }
+
+// After this many turns, the stages before `index` are used up, and that one isn't.
+spec fn is_in_stage(stages: [Stage], index: Int, turns: Int) -> Bool {
+  0 <= index < stages.size
+    and all_end(stages[..index])
+    and turns_in(stages[..index]) <= turns
+    and if stages[index].times is some(times) { turns < turns_in(stages[..index]) + times }
+}
+
 // Returns none for a rule that goes on to the end of the piece.
 pub fn Rule.total_turns(self) -> Int? {
+  claim if all_end(@stages) { result == turns_in(@stages) } else { result is none }
+
   if @stages.any(stage => stage.times is none) { return none }
   @stages.sum(stage => Int(stage.times else 0))
 }
@@ -37,6 +64,12 @@ fn Rule.gap_after(self, turns: Size) -> Repeat? {
   } else {
     result is not none
   }
+
+  claim every index, stage in @stages {
+    if is_in_stage(@stages, index, turns) { result == stage.gap }
+  }
+
+  claim result is none or any index in 0..@stages.size { is_in_stage(@stages, index, turns) }
 
   var left = turns
   for stage in @stages {
@@ -54,10 +87,26 @@ pub fn Rule.next_row(self, progress: Progress, current_row: Int) -> Int? {
   claim (result is none) == (@total_turns() is some(total) and progress.turns >= total)
   claim if result is some(row) { row >= current_row and row >= @first_row }
 
+  // The first turn is on the first row, and each later one is its stage's gap after the last.
+  claim if result is some(row) {
+    any index, stage in @stages {
+      is_in_stage(@stages, index, progress.turns) and match progress.last_row {
+        none => is_next_beat(row, @first_row, stage.gap, current_row)
+        some(last) => is_next_beat(row, max(last + stage.gap, @first_row), stage.gap, current_row)
+      }
+    }
+  }
+
   gap = try @gap_after(progress.turns)
   earliest = if progress.last_row is some(last) { max(last + gap, @first_row) } else { @first_row }
   if earliest >= current_row { return earliest }
   earliest + (current_row - earliest).ceil_div(gap) * gap
+}
+
+// Of `from`, `from + gap`, `from + 2 * gap` and so on, `row` is the first that isn't yet knitted.
+spec fn is_next_beat(row: Int, from: Int, gap: Repeat, current_row: Int) -> Bool {
+  if from >= current_row { return row == from }
+  current_row <= row < current_row + gap and (row - from) % gap == 0
 }
 
 // Returns the rows of the rule's next turns, up to `limit` of them.
