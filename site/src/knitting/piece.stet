@@ -88,22 +88,79 @@ pub fn Piece.due(self) -> List<Entry> {
       == (@next_turn(id) == @current_row())
   }
 
+  // It lists just what's asked for, in the same words, and nothing twice.
+  claim every entry in result { @asked_by(entry.source) == entry.instruction() }
+  claim has_distinct_sources(result)
+
+  // The script's row comes first and her additions last, both whole and in order.
+  spec scripted = @scripted()
+  spec extra = @departures.added
+  claim result.size
+    == scripted.size + @rules.keys().count(id => @next_turn(id) == @current_row()) + extra.size
+  claim every at in 0..scripted.size { result[at].source == :script(at) }
+  claim every at in 0..extra.size { result[result.size - extra.size + at].source == :by_hand(at) }
+
+  // Just what she skipped is marked as skipped.
+  claim every entry in result {
+    entry.is_skipped == @departures.skipped.has(entry.source) and not entry.is_corrected
+  }
+
   var entries = List<Entry>()
   if @script is some(script) and script.rows.get(@rows_done()) is some(instructions) {
     for position, repeated in instructions {
+      invariant entries.size == position
+        and every at in 0..position { entries[at].source == :script(at) }
+
       entries.push(@entry(:script(position), repeated.name, repeated.work))
     }
   }
 
   for id, rule in @rules {
+    invariant has_distinct_sources(entries)
+    invariant every entry in entries {
+      entry.source is :script(_) or (entry.source is :rule(listed) and not _rest.has(listed))
+    }
+
     if @next_turn(id) == @current_row() { entries.push(@entry(:rule(id), rule.name, rule.work)) }
   }
 
   for position, added in @departures.added {
+    invariant has_distinct_sources(entries)
+    invariant every entry in entries {
+      if entry.source is :by_hand(listed) { listed < position }
+    }
+
     entries.push(@entry(:by_hand(position), added.name, added.work))
   }
 
   entries
+}
+
+spec fn has_distinct_sources(entries: [Entry]) -> Bool {
+  every later in 0..entries.size {
+    every earlier in 0..later { entries[earlier].source != entries[later].source }
+  }
+}
+
+// What a source asks for on the current row, if anything.
+spec fn Piece.asked_by(self, source: Source) -> Instruction? {
+  match source {
+    :script(position) => @scripted().get(position)
+    :by_hand(position) => @departures.added.get(position)
+    :rule(id) if @next_turn(id) == @current_row() => {
+      rule = try @rules.get(id)
+      Instruction { name: rule.name, work: rule.work }
+    }
+    :rule(_) | :recount => none
+  }
+}
+
+spec fn Piece.scripted(self) -> [Instruction] {
+  if @script is some(script) and @rows_done() < script.rows.size {
+    script.rows[@rows_done()]
+  } else {
+    []
+  }
 }
 
 fn Piece.entry(self, source: Source, name: Str, work: Work) -> Entry {
@@ -123,6 +180,10 @@ pub fn Piece.knit(edit self, now: Moment?) -> ignorable Bool {
   }
 
   claim @register.rows[..done] == old @register.rows
+
+  // What she skipped or added was for this row alone. A row that's refused changes nothing.
+  claim if result { @departures == Departures {} } else { identical(self, old self) }
+  claim identical(@rules, old @rules)
 
   // She ends the row on the count that the screen promised.
   claim if result { @stitches() == (old @planned_row())?.stitches }
@@ -226,14 +287,31 @@ pub fn Piece.remove_rule(edit self, id: Int) {
 }
 
 pub fn Piece.set_skipped(edit self, source: Source, is_skipped: Bool) {
+  claim identical(self, Piece { ..old self, departures: @departures })
+  claim @departures.added == old @departures.added
+  claim every other: Source {
+    @departures.skipped.has(other)
+      == if other == source { is_skipped } else { (old @departures.skipped).has(other) }
+  }
+
   @departures.skipped.retain(other => other != source)
   if is_skipped { @departures.skipped.push(source) }
 }
 
 pub fn Piece.add_by_hand(edit self, name: Str, work: Work) {
+  claim identical(self, Piece { ..old self, departures: @departures })
+  claim @departures.skipped == old @departures.skipped
+  claim @departures.added == old @departures.added + [Instruction { name, work }]
+
   @departures.added.push(Instruction { name, work })
 }
 
 pub fn Piece.remove_added(edit self, position: Int) {
+  spec added = old @departures.added
+  claim identical(self, Piece { ..old self, departures: @departures })
+  claim @departures.skipped == old @departures.skipped
+  claim @departures.added
+    == if 0 <= position < added.size { added[..position] + added[position + 1..] } else { added }
+
   if 0 <= position < @departures.added.size { _ = @departures.added.remove(position) }
 }

@@ -1,7 +1,7 @@
 // One row as it's written in the register. A row has its own copy of each instruction, so it
 // doesn't depend on what the rules say later.
 import json { Json }
-import ./work { Kind, Work }
+import ./work { Instruction, Kind, Work }
 
 // Why an entry is on its row. A position tells apart the entries that one row has from that source.
 pub type Source = rule(id: Int) | script(position: Int) | by_hand(position: Int) | recount
@@ -14,6 +14,8 @@ pub data Entry is Json {
   is_skipped: Bool = false,
   is_corrected: Bool = false,
 }
+
+pub spec fn Entry.instruction(self) -> Instruction { Instruction { name: @name, work: @work } }
 
 pub fn Entry.change(self) -> Int {
   if @is_skipped { 0 } else { @work.change() }
