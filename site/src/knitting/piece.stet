@@ -27,6 +27,14 @@ pub fn Method.side_of(self, row_number: Int) -> Side {
   }
 }
 
+// Flat knitting is turned after every row, and round knitting never is.
+pub proof fn sides_alternate(method: Method, row_number: Size) {
+  require row_number >= 1
+
+  claim (method.side_of(1) == :wrong) == (method == :flat_from_wrong_side)
+  claim (method.side_of(row_number + 1) == method.side_of(row_number)) == (method == :round)
+}
+
 // What the knitter has chosen to do differently on the current row.
 pub data Departures is Json { skipped: List<Source> = [], added: List<Instruction> = [] }
 
@@ -40,6 +48,18 @@ pub type Piece {
   is_put_away: Bool = false,
   next_rule_id: Int = 1,
 }
+  // Only ripping back and correcting can touch a row that's been knitted.
+  claim every method except [rip_back, correct_row] {
+    @register.rows.starts_with(old @register.rows)
+  }
+
+  // Nothing changes a partner's script, or how a piece was cast on while it has rows.
+  claim every method { @script == old @script }
+  claim every method {
+    if old @register.rows.size > 0 {
+      @method == old @method and @register.cast_on == old @register.cast_on
+    }
+  }
 
 pub Piece is Json
 
@@ -198,6 +218,11 @@ pub fn Piece.knit(edit self, now: Moment?) -> ignorable Bool {
 pub fn Piece.rip_back(edit self, rows_kept: Size) {
   claim @register.rows == (old @register.rows)[..min(rows_kept, old @rows_done())]
   claim @register.cast_on == old @register.cast_on and identical(@rules, old @rules)
+  claim if rows_kept < old @rows_done() {
+    @departures == Departures {} and not @is_put_away
+  } else {
+    identical(self, old self)
+  }
 
   if rows_kept >= @rows_done() { return }
   @register.keep_first(rows_kept)
@@ -234,6 +259,8 @@ pub fn Piece.correct_row(edit self, row_index: Size, entries: [Entry]) -> Bool {
 // Does nothing once a row has been knitted.
 pub fn Piece.cast_on_again(edit self, method: Method, cast_on: Stitches) {
   claim if old @rows_done() > 0 { identical(self, old self) }
+  claim if old @rows_done() == 0 { @method == method and @register == Register(cast_on) }
+  claim identical(self, Piece { ..old self, method: @method, register: @register })
 
   if @rows_done() == 0 { (@method, @register) = (method, Register(cast_on)) }
 }

@@ -26,3 +26,11 @@ pub fn knitting_keeps_every_turn(take piece: Piece, id: Int, now: Moment?) -> Bo
     piece.progress(id) == before and piece.next_turn(id) == promised
   }
 }
+
+pub fn she_lands_where_the_preview_showed(take piece: Piece, rows_kept: Size) -> Bool {
+  claim result
+
+  preview = piece.ripped_to(rows_kept)
+  piece.rip_back(rows_kept)
+  piece == preview
+}

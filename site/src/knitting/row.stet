@@ -18,10 +18,15 @@ pub data Entry is Json {
 pub spec fn Entry.instruction(self) -> Instruction { Instruction { name: @name, work: @work } }
 
 pub fn Entry.change(self) -> Int {
+  claim result == @stitches_of(:increase) - @stitches_of(:decrease) - @stitches_of(:bind_off)
+
   if @is_skipped { 0 } else { @work.change() }
 }
 
 pub fn Entry.stitches_of(self, kind: Kind) -> Int {
+  // What's skipped counts for nothing, and the rest counts in full, whatever its source.
+  claim if @is_skipped { result == 0 } else { result == @work.stitches_of(kind) }
+
   if @is_skipped { 0 } else { @work.stitches_of(kind) }
 }
 
@@ -55,6 +60,12 @@ pub fn work_row(before: Int, entries: [Entry], knitted_at: Moment?) -> Row? {
   claim (result is none) == (before + entries.sum(entry => entry.change()) < 0)
   claim if result is some(row) {
     row.entries == entries and row.stitches == before + row.change() and row.stitches >= 0
+  }
+
+  // A "bind off all" that's worked takes every stitch that's left, and nothing else does.
+  spec binds_off_all = any entry in entries { entry.work == :bind_off_all and not entry.is_skipped }
+  claim if result is some(row) {
+    if binds_off_all { row.stitches == 0 } else { row.final_bind_off == 0 }
   }
 
   left = before + entries.sum(entry => entry.change())

@@ -43,6 +43,13 @@ pub fn Shaping.total(self) -> Int {
 // Returns how many stitches this work increases, decreases or binds off. Binding off all has no
 // number of its own, so the row that it's on counts those.
 pub fn Work.stitches_of(self, kind: Kind) -> Int {
+  claim result == match self {
+    :shape(shaping) if shaping.kind != kind => 0
+    :shape(Shaping { stitches, place: :each_end, .. }) => stitches + stitches
+    :shape(Shaping { stitches, .. }) => stitches
+    :cable(_) | :reminder | :bind_off_all => 0
+  }
+
   if self is :shape(shaping) and shaping.kind == kind { shaping.total() } else { 0 }
 }
 
