@@ -4,7 +4,7 @@ import json { Json }
 import ./register { Register }
 import ./row { Entry, Row, Source, work_row }
 import ./rule { Progress, Rule, progress_of }
-import ./script { Script, as_worked, mirror }
+import ./script { Script, as_worked, is_mirror_of, mirror }
 import ./work { Instruction, Stitches, Work }
 
 pub table Method       | label: Str {
@@ -70,6 +70,13 @@ pub fn Piece.new(name: Str, method: Method, cast_on: Stitches) -> Piece {
 // Returns a new piece that will repeat this one's rows, in place of following its rules.
 pub fn Piece.partner(self, name: Str, is_mirrored: Bool) -> Piece {
   claim result.register.cast_on == @register.cast_on and result.rules.size == 0
+  claim result.method == @method and result.rows_done() == 0 and not result.is_finished()
+  claim result.departures == Departures {}
+  claim if is_mirrored {
+    result.script is some(script)
+      and is_mirror_of(script.rows, as_worked(@register.rows), @method != :round)
+  }
+
   claim if not is_mirrored {
     result.script is some(script)
       and script.rows.size == @rows_done()

@@ -1,7 +1,7 @@
-// Promises that span several steps. The page calls none of these functions. Each takes the steps
-// with the real code, and is proved to return true for every input.
-import ./piece { Piece }
-import ./rule { Progress }
+// This folder has the promises that span several steps. The page calls none of its functions. Each
+// takes the steps with the real code, so that its claims can say how they end, for every input.
+import ../piece { Piece }
+import ../rule { Progress }
 
 // A turn never slips away as she knits towards it, and the row that it's on uses up just that one.
 pub fn knitting_keeps_every_turn(take piece: Piece, id: Int, now: Moment?) -> Bool {
