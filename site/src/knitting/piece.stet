@@ -53,6 +53,11 @@ pub type Piece {
     @register.rows.starts_with(old @register.rows)
   }
 
+  // No row comes to follow one that empties the needle, since a partner would stop there.
+  claim every method {
+    if (old @register).is_unbroken() { @register.is_unbroken() }
+  }
+
   // Nothing changes a partner's script, or how a piece was cast on while it has rows.
   claim every method { @script == old @script }
   claim every method {
@@ -259,6 +264,19 @@ pub fn Piece.ripped_to(self, rows_kept: Size) -> Piece {
 
 // Records that a row was knitted differently. Returns false if some row would then run short.
 pub fn Piece.correct_row(edit self, row_index: Size, entries: [Entry]) -> Bool {
+  spec was = old @register
+  claim identical(self, Piece { ..old self, register: @register })
+  claim result or @register == was
+  claim if result {
+    @rows_done() == was.rows.size and every i, row in @register.rows {
+      row.entries == if i == row_index { entries } else { was.rows[i].entries[..] }
+    }
+  }
+
+  claim if was.has_room_for(row_index, entries) {
+    result and @stitches() == was.stitches() + was.shift(row_index, entries)
+  }
+
   @register = @register.with_entries(row_index, entries) else return false
   true
 }

@@ -2,7 +2,7 @@
 // could explain the difference.
 import ./piece { Piece }
 import ./row { Entry }
-import ./work { Kind, Place, Shaping, Stitches, shape }
+import ./work { Kind, Place, Shaping, Stitches, max_stitches, shape }
 
 // How far back to look, in entries that shape the piece.
 const entries_searched = 12
@@ -151,10 +151,43 @@ pub fn record_mistakes(edit piece: Piece, findings: [Finding], makes_up: Bool) {
 
 // Takes her count on trust. The difference is entered as shaping on the last row, so the sum holds.
 pub fn accept_count(edit piece: Piece, counted: Stitches) {
+  // A piece that's bound off has nothing to count.
+  claim if (old piece).stitches() > 0 { piece.stitches() == counted }
+
+  // It only adds to the last row.
+  spec was = old piece.register.rows
+  claim piece.rows_done() == was.size and every i, row in piece.register.rows {
+    if i == was.size - 1 {
+      row.entries.starts_with(was[i].entries)
+        and every entry in row.entries[was[i].entries.size..] { entry.source == :recount }
+    } else {
+      row.entries == was[i].entries
+    }
+  }
+
+  claim identical(piece.rules, old piece.rules) and piece.departures == old piece.departures
+
   last = copy piece.register.rows.last() else return piece.cast_on_again(piece.method, counted)
-  difference = counted - piece.stitches()
-  stitches = Stitches.of(difference.abs()) else return
+  added = recount_entries(counted - piece.stitches())
+  _ = piece.correct_row(piece.rows_done() - 1, last.entries + added)
+}
+
+// That's one entry, unless the difference is more than an entry can hold.
+fn recount_entries(difference: Int) -> List<Entry> {
+  claim result.sum(entry => entry.change()) == difference
+  claim every entry in result { entry.source == :recount and entry.work is :shape(_) }
+
   kind: Kind = if difference > 0 { :increase } else { :decrease }
-  entry = Entry { source: :recount, name: "Recount", work: shape(kind, stitches, :across) }
-  _ = piece.correct_row(piece.rows_done() - 1, last.entries + [entry])
+  var entries = List<Entry>(), left = difference.abs()
+  while left > 0 {
+    invariant left >= 0
+    invariant entries.sum(entry => entry.change())
+      == difference + (if difference > 0 { -left } else { left })
+
+    stitches = min(left, max_stitches)
+    entries.push(Entry { source: :recount, name: "Recount", work: shape(kind, stitches, :across) })
+    left -= stitches
+  }
+
+  entries
 }

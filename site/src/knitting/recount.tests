@@ -1,3 +1,5 @@
+import json
+import ./basket { Basket }
 import ./examples { Few, Step, follow, front, knit_rows, repeating }
 
 // Returns the row and the mistake of each finding.
@@ -55,4 +57,33 @@ test "her count can be accepted without a reason" (steps: List<Step>, counted: S
   follow(edit piece, steps)
   accept_count(edit piece, counted)
   expect piece.stitches() == counted
+}
+
+test "her count is accepted even if it's out by more than one entry can hold" {
+  var piece = Piece("Ruffle", :round, 9999)
+  piece.add_by_hand("Gather", shape(:increase, each(1, 2, 9999), :each_end))
+  knit_rows(edit piece, 1)
+  accept_count(edit piece, 2)
+  expect piece.stitches() == 2
+}
+
+test "no explanation empties the needle before the last row, where a partner would stop" {
+  var piece = Piece("Leaf", :flat_from_right_side, 2)
+  piece.add_rule(repeating("Widen", shape(:increase, 2, :middle), 1, 2, 2))
+  piece.add_rule(repeating("Waist", shape(:decrease, 2, :middle), 2, 2, 1))
+  knit_rows(edit piece, 3)
+  expect causes(piece, 2) == [[(3, :missed)]]
+}
+
+// The first version saved this, after it had offered just such an explanation.
+const emptied_needle: [u8] = embed "golden/emptied_needle.json"
+
+test "a piece that was saved with its needle emptied still loads, and can be recounted" {
+  basket = json.decode<Basket>(emptied_needle)
+  expect json.encode(basket).bytes == emptied_needle.trim()
+
+  var piece = copy basket.pieces[1]
+  expect piece.register.rows.map(row => row.stitches) == [2, 0, 2]
+  accept_count(edit piece, 5)
+  expect piece.stitches() == 5
 }

@@ -1,7 +1,7 @@
 // The register is the record of the rows that have been knitted, and the only source of a piece's
 // stitch count.
 import json { Json }
-import ./row { Entry, Row, work_row }
+import ./row { Entry, Row, ends_piece, work_row }
 import ./work { Kind, Stitches }
 
 pub type Register { pub readonly cast_on: Stitches, pub readonly rows: List<Row> }
@@ -10,6 +10,7 @@ pub type Register { pub readonly cast_on: Stitches, pub readonly rows: List<Row>
     @rows[i].stitches == count_after(@cast_on, @rows, i) + @rows[i].change()
   }
   claim every row in @rows { row.stitches >= 0 }
+  claim every row in @rows { row.binds_off_as_told() }
 
 fn count_after(cast_on: Int, rows: [Row], row_count: Size) -> Int {
   if row_count == 0 { cast_on } else { rows[row_count - 1].stitches }
@@ -78,7 +79,27 @@ pub fn Register.keep_first(edit self, row_count: Size) {
   @rows.truncate(row_count)
 }
 
-// Returns the register with other entries on one row, or none if some row would then run short.
+// Every row had stitches to start on. This isn't a claim of the type, since an earlier version
+// could save a correction that broke it, and such a piece still has to load.
+pub spec fn Register.is_unbroken(self) -> Bool {
+  every i in 1..@rows.size { @rows[i - 1].stitches > 0 }
+}
+
+// How much the count moves if a row has these entries in place of its own.
+pub spec fn Register.shift(self, row_index: Size, entries: [Entry]) -> Int {
+  row = @rows.get(row_index) else return 0
+  entries.sum(entry => entry.change()) - row.entries.sum(entry => entry.change())
+}
+
+// That row and each later one end with stitches on the needle, both before and after the change.
+pub spec fn Register.has_room_for(self, row_index: Size, entries: [Entry]) -> Bool {
+  not ends_piece(entries) and every i in row_index..@rows.size {
+    @rows[i].stitches > 0 and @rows[i].stitches + @shift(row_index, entries) > 0
+  }
+}
+
+// Returns the register with other entries on one row, or none if some row would then run short, or
+// be left with nothing to start on.
 pub fn Register.with_entries(self, row_index: Size, entries: [Entry]) -> Register? {
   claim if result is some(other) {
     other.cast_on == @cast_on and other.rows.size == @rows.size and every i in 0..@rows.size {
@@ -86,8 +107,22 @@ pub fn Register.with_entries(self, row_index: Size, entries: [Entry]) -> Registe
     }
   }
 
+  claim if result is some(other) and @is_unbroken() { other.is_unbroken() }
+  claim if @has_room_for(row_index, entries) {
+    result is some(other) and other.stitches() == @stitches() + @shift(row_index, entries)
+  }
+
   var corrected = Register(@cast_on)
   for index, row in @rows {
+    invariant corrected.rows.size == index and corrected.cast_on == @cast_on
+    invariant if @is_unbroken() { corrected.is_unbroken() }
+    invariant if @has_room_for(row_index, entries) {
+      count_after(@cast_on, corrected.rows, index)
+        == count_after(@cast_on, @rows, index)
+          + (if index > row_index { @shift(row_index, entries) } else { 0 })
+    }
+
+    if corrected.stitches() == 0 and count_after(@cast_on, @rows, index) > 0 { return none }
     worked = if index == row_index { entries } else { row.entries[..] }
     if not corrected.add_row(worked, row.knitted_at) { return none }
   }

@@ -55,6 +55,15 @@ pub spec fn Row.tally(self, kind: Kind) -> Int {
     + (if kind == :bind_off { @final_bind_off } else { 0 })
 }
 
+pub spec fn ends_piece(entries: [Entry]) -> Bool {
+  any entry in entries { entry.work == :bind_off_all and not entry.is_skipped }
+}
+
+// A "bind off all" that's worked takes every stitch that's left, and nothing else does.
+pub spec fn Row.binds_off_as_told(self) -> Bool {
+  if ends_piece(@entries) { @stitches == 0 and @final_bind_off >= 0 } else { @final_bind_off == 0 }
+}
+
 // Works the entries on `before` stitches. Returns none if they'd take more than there are.
 pub fn work_row(before: Int, entries: [Entry], knitted_at: Moment?) -> Row? {
   claim (result is none) == (before + entries.sum(entry => entry.change()) < 0)
@@ -62,11 +71,7 @@ pub fn work_row(before: Int, entries: [Entry], knitted_at: Moment?) -> Row? {
     row.entries == entries and row.stitches == before + row.change() and row.stitches >= 0
   }
 
-  // A "bind off all" that's worked takes every stitch that's left, and nothing else does.
-  spec binds_off_all = any entry in entries { entry.work == :bind_off_all and not entry.is_skipped }
-  claim if result is some(row) {
-    if binds_off_all { row.stitches == 0 } else { row.final_bind_off == 0 }
-  }
+  claim if result is some(row) { row.binds_off_as_told() and row.knitted_at == knitted_at }
 
   left = before + entries.sum(entry => entry.change())
   if left < 0 { return none }

@@ -1,7 +1,9 @@
 // The things that a pattern can ask for on a row, and what each does to the stitch count.
 import json { Json }
 
-pub type Stitches = Int where 1 <= it <= 9999, "Enter a number of stitches from 1 to 9999."
+pub const max_stitches = 9999
+
+pub type Stitches = Int where 1 <= it <= max_stitches, "Enter a number of stitches from 1 to 9999."
 
 pub table Kind | verb: Str {
   increase     | "Increase"
