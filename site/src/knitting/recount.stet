@@ -1,8 +1,8 @@
 // When the count on her needle disagrees with the register, this finds the recent shaping that
 // could explain the difference.
 import ./piece { Piece }
-import ./row { Entry }
-import ./work { Kind, Place, Shaping, Stitches, max_stitches, shape }
+import ./row { Entry, Row }
+import ./work { Instruction, Kind, Place, Shaping, Stitches, Work, max_stitches, shape }
 
 // How far back to look, in entries that shape the piece.
 const entries_searched = 12
@@ -10,16 +10,42 @@ const max_explanations = 12
 
 // An entry and its place in the register.
 pub data Suspect { row_index: Size, position: Size, entry: Entry, shaping: Shaping }
+  where entry.work == :shape(shaping)
 
 pub type Mistake = missed | worked_anyway | one_end_missed(Place) | miscounted(Stitches)
 
-pub data Finding { suspect: Suspect, mistake: Mistake }
+pub data Finding { suspect: Suspect, mistake: Mistake } where could_happen(suspect, mistake)
+
+fn could_happen(suspect: Suspect, mistake: Mistake) -> Bool {
+  if mistake is :one_end_missed(place)
+      and not (suspect.shaping.place == :each_end and place is :start | :end) {
+    return false
+  }
+
+  suspect.entry.is_skipped == (mistake == :worked_anyway)
+}
 
 // One or more mistakes, newest first, that together account for the whole difference.
 pub type Explanation = List<Finding>
 
 // Returns the entry as it would be if it recorded the mistake.
 fn Finding.corrected(self) -> Entry {
+  claim result.source == @suspect.entry.source
+    and result.name == @suspect.entry.name
+    and result.is_corrected
+
+  spec asked = @suspect.entry.work.change()
+  claim match @mistake {
+    :missed => result.change() == 0
+    :worked_anyway => result.change() == asked
+    :one_end_missed(place) => 2 * result.change() == asked
+      and result.work is :shape(worked)
+      and worked.place is :start | :end
+      and worked.place != place
+    :miscounted(stitches) =>
+      result.work == :shape(Shaping { ..@suspect.shaping, stitches }) and not result.is_skipped
+  }
+
   entry = Entry { ..@suspect.entry, is_corrected: true }
   shaping = @suspect.shaping
   match @mistake {
@@ -114,7 +140,20 @@ fn several_misses(suspects: [Suspect]) -> List<Explanation> {
 
 // Returns the piece with these mistakes written into its register, or none if they can't be true.
 pub fn with_corrections(take piece: Piece, findings: [Finding]) -> Piece? {
+  claim if result is some(after) {
+    is_corrected_by(findings, (old piece).register.rows, after.register.rows)
+  }
+
+  claim if result is some(after) {
+    identical(after.rules, (old piece).rules)
+      and after.departures == (old piece).departures
+      and after.script == (old piece).script
+      and after.method == (old piece).method
+  }
+
   for finding in findings {
+    invariant is_corrected_by(findings, (old piece).register.rows, piece.register.rows)
+
     suspect = finding.suspect
     var entries = copy (try piece.register.rows.get(suspect.row_index)).entries
     if entries.get(suspect.position) != suspect.entry { return none }
@@ -125,9 +164,27 @@ pub fn with_corrections(take piece: Piece, findings: [Finding]) -> Piece? {
   piece
 }
 
+// No entry has come or gone, and each is as it was, or as a finding about it says.
+pub spec fn is_corrected_by(findings: [Finding], before: [Row], after: [Row]) -> Bool {
+  after.size == before.size and every index, row in after {
+    row.entries.size == before[index].entries.size and every position, entry in row.entries {
+      entry.source == before[index].entries[position].source
+        and (entry == before[index].entries[position] or any finding in findings {
+          finding.suspect.row_index == index
+            and finding.suspect.position == position
+            and entry == finding.corrected()
+        })
+    }
+  }
+}
+
 // Returns the increase or decrease that would make up for a miss on the current row. It's at the
 // same edge of the fabric, which is the row's other end if the other side is facing.
 pub fn Finding.remedy(self, piece: Piece) -> Shaping? {
+  claim (result is not none)
+    == (@suspect.shaping.kind != :bind_off and @mistake is :missed | :one_end_missed(_))
+  claim if result is some(shaping) { Work.shape(shaping).change() + @effect() == 0 }
+
   if @suspect.shaping.kind == :bind_off { return none }
   place = match @mistake {
     :missed => @suspect.shaping.place
@@ -141,12 +198,38 @@ pub fn Finding.remedy(self, piece: Piece) -> Shaping? {
 
 // Corrects the register. With `makes_up`, it also adds what was missed to the current row.
 pub fn record_mistakes(edit piece: Piece, findings: [Finding], makes_up: Bool) {
+  spec corrected = with_corrections(old piece, findings)
+  claim if corrected is some(after) {
+    piece.register == after.register
+  } else {
+    identical(piece, old piece)
+  }
+
+  claim is_corrected_by(findings, (old piece).register.rows, piece.register.rows)
+  claim identical(piece.rules, (old piece).rules)
+    and piece.departures.skipped == (old piece).departures.skipped
+  claim if makes_up and corrected is not none {
+    piece.departures.added == (old piece).departures.added + remedies(findings, old piece)
+  } else {
+    piece.departures.added == (old piece).departures.added
+  }
+
   piece = with_corrections(copy piece, findings) else return
   if not makes_up { return }
-  for finding in findings {
+  for at, finding in findings {
+    invariant piece.departures.added
+      == (old piece).departures.added + remedies(findings[..at], old piece)
+
     shaping = finding.remedy(piece) else continue
     piece.add_by_hand(finding.suspect.entry.name, :shape(shaping))
   }
+}
+
+spec fn remedies(findings: [Finding], piece: Piece) -> [Instruction] {
+  findings.filter_map(it => Instruction {
+    name: it.suspect.entry.name,
+    work: :shape(try it.remedy(piece)),
+  })
 }
 
 // Takes her count on trust. The difference is entered as shaping on the last row, so the sum holds.

@@ -52,6 +52,56 @@ test "a decrease that she really missed is among the explanations" (turn: Few, r
   expect causes(recorded, real.stitches()).has([(row, :missed)])
 }
 
+test "any one slip in the latest shaping is among the explanations" (
+  kind: Kind,
+  few: Few,
+  place: Place,
+) {
+  asked = few + 1
+  slip = each(
+    Mistake.missed,
+    :worked_anyway,
+    :one_end_missed(:start),
+    :miscounted(asked - 1),
+    :miscounted(asked + 1),
+    :miscounted(2 * asked),
+  )
+  var recorded = front()
+  knit_rows(edit recorded, 2)
+  var real = copy recorded
+  recorded.add_by_hand(
+    "Dart",
+    shape(kind, asked, if slip is :one_end_missed(_) { :each_end } else { place }),
+  )
+  recorded.set_skipped(:by_hand(0), slip == :worked_anyway)
+  match slip {
+    :missed => {}
+    :worked_anyway => real.add_by_hand("Dart", shape(kind, asked, place))
+    :one_end_missed(_) => real.add_by_hand("Dart", shape(kind, asked, :end))
+    :miscounted(stitches) => real.add_by_hand("Dart", shape(kind, stitches, place))
+  }
+
+  knit_rows(edit recorded, 3)
+  knit_rows(edit real, 3)
+  expect causes(recorded, real.stitches()).has([(3, slip)])
+}
+
+test "making up a miss ends the row on the count that was first planned" (
+  steps: List<Step>,
+  difference: Few,
+) {
+  var piece = sleeve()
+  follow(edit piece, steps)
+  planned = piece.planned_row() else return
+  counted = Stitches.of(piece.stitches() + each(1, -1) * difference) else return
+  for findings in explain(piece, counted) {
+    if findings.any(finding => finding.remedy(piece) is none) { continue }
+    var mended = copy piece
+    record_mistakes(edit mended, findings, true)
+    expect mended.planned_row()?.stitches == planned.stitches
+  }
+}
+
 test "her count can be accepted without a reason" (steps: List<Step>, counted: Stitches) {
   var piece = front()
   follow(edit piece, steps)

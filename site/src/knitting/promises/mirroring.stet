@@ -3,10 +3,10 @@ import ../piece { Method, Piece }
 import ../script { as_worked, binds_off_all, has_to_wait, is_mirror_of, reflection }
 import ../work { Instruction, Place, Shaping, Work }
 
-type Edge = left | right
+pub type Edge = left | right
 
 // A right-side row runs from the fabric's right edge to its left, and a wrong-side row runs back.
-spec fn edge_of(place: Place, method: Method, row_index: Size) -> Edge? {
+pub spec fn edge_of(place: Place, method: Method, row_index: Size) -> Edge? {
   if place != :start and place != :end { return none }
   if (place == :start) == (method.side_of(row_index + 1) == :right) { :right } else { :left }
 }

@@ -1,0 +1,59 @@
+// What becomes of a piece when she checks her count, and picks one of the explanations.
+import ../piece { Piece }
+import ../recount { Finding, explain, record_mistakes }
+import ../row { Row }
+import ../rule { progress_of }
+import ../work { Stitches }
+import ./mirroring { edge_of }
+
+pub fn she_ends_on_the_number_that_she_counted(
+  take piece: Piece,
+  counted: Stitches,
+  picked: Size,
+  makes_up: Bool,
+) -> Bool {
+  claim result
+
+  explanations = explain(piece, counted)
+  findings = explanations.get(picked) else return true
+  record_mistakes(edit piece, findings, makes_up)
+  piece.stitches() == counted
+}
+
+pub fn a_correction_moves_no_rule(
+  take piece: Piece,
+  findings: [Finding],
+  makes_up: Bool,
+  id: Int,
+) -> Bool {
+  claim result
+
+  (progress, turn) = (piece.progress(id), piece.next_turn(id))
+  record_mistakes(edit piece, findings, makes_up)
+  proof same_sources_same_progress(id, (old piece).register.rows, piece.register.rows)
+  piece.progress(id) == progress and piece.next_turn(id) == turn
+}
+
+proof fn same_sources_same_progress(id: Int, before: [Row], after: [Row]) {
+  require after.size == before.size
+  require every index, row in after { row.has(:rule(id)) == before[index].has(:rule(id)) }
+
+  claim progress_of(id, after) == progress_of(id, before)
+
+  prove every n in 0..=after.size {
+    after[..n].count(row => row.has(:rule(id))) == before[..n].count(row => row.has(:rule(id)))
+  }
+}
+
+pub proof fn a_miss_is_made_up_at_its_own_edge(piece: Piece, finding: Finding) {
+  spec missed = if finding.mistake is :one_end_missed(place) {
+    place
+  } else {
+    finding.suspect.shaping.place
+  }
+
+  claim if finding.remedy(piece) is some(remedy) {
+    edge_of(remedy.place, piece.method, piece.rows_done())
+      == edge_of(missed, piece.method, finding.suspect.row_index)
+  }
+}
