@@ -187,7 +187,7 @@ spec fn Piece.asked_by(self, source: Source) -> Instruction? {
   }
 }
 
-spec fn Piece.scripted(self) -> [Instruction] {
+pub spec fn Piece.scripted(self) -> [Instruction] {
   if @script is some(script) and @rows_done() < script.rows.size {
     script.rows[@rows_done()]
   } else {

@@ -23,12 +23,13 @@ pub fn as_worked(rows: [Row]) -> List<List<Instruction>> {
 // bind-off waits for the next row, which starts at the opposite edge.
 pub fn mirror(rows: [List<Instruction>], is_flat: Bool) -> List<List<Instruction>> {
   // No shaping is lost or doubled on the way.
-  claim result.sum(change_of) == rows.sum(change_of)
+  claim result.sum(it => change_of(it)) == rows.sum(it => change_of(it))
   claim is_mirror_of(result, rows, is_flat)
 
   var mirrored = List<List<Instruction>>(), waiting = List<Instruction>()
   for at, row in rows {
-    invariant mirrored.sum(change_of) + change_of(waiting) == rows[..at].sum(change_of)
+    invariant mirrored.sum(it => change_of(it)) + change_of(waiting)
+      == rows[..at].sum(it => change_of(it))
     invariant mirrored.size == at and waiting == carried_to(rows, at, is_flat)
     invariant every index in 0..at { mirrored[index] == mirrored_row(rows, index, is_flat) }
 
@@ -107,7 +108,7 @@ pub spec fn reflection(work: Work) -> Work {
 
 pub spec fn binds_off_all(row: [Instruction]) -> Bool { row.any(it => it.work == :bind_off_all) }
 
-spec fn change_of(instructions: List<Instruction>) -> Int {
+pub spec fn change_of(instructions: [Instruction]) -> Int {
   instructions.sum(instruction => instruction.work.change())
 }
 
