@@ -2,7 +2,9 @@
 import ../piece { Departures, Piece }
 import ../register { Register }
 import ../row { Entry, Row, ends_piece }
-import ../script { binds_off_all, change_of }
+import ../script {
+  as_worked, binds_off_all, carried_to, change_of, mirrored_row, postponed, reflected,
+}
 import ../work { Instruction }
 
 // She has added no rule to it, and has skipped and added nothing on this row.
@@ -91,4 +93,74 @@ proof fn the_script_gives_the_same_count(register: Register, index: Size) {
   claim left >= 0 and register.rows[index].stitches == if binds_off_all(worked) { 0 } else { left }
 
   skips_count_for_nothing(register.rows[index].entries, worked)
+}
+
+// Every row of the mirrored script can be counted and is worked as written, so no bind-off that
+// waits is cut off by the end of the piece.
+pub fn a_mirrored_partner_works_its_whole_script(
+  original: Piece,
+  name: Str,
+  now: Moment?,
+) -> Piece {
+  proved require original.rows_done() > 0 and original.register.is_unbroken()
+
+  claim result.is_finished() and result.stitches() == original.stitches()
+  claim result.script is some(script)
+    and result.rows_done() == script.rows.size
+    and follows(result.register, script.rows)
+
+  var partner = original.partner(name, true)
+  script = copy partner.script else return partner
+  worked = as_worked(original.register.rows)
+  spec is_flat = original.method != :round
+  for index in 0..worked.size {
+    invariant partner.rows_done() == index
+      and is_left_to_its_script(partner)
+      and partner.script == script
+    invariant follows(partner.register, script.rows)
+    invariant partner.stitches()
+      == count_before(original.register, index) - change_of(carried_to(worked, index, is_flat))
+    invariant partner.is_finished() == (index == script.rows.size)
+
+    proof the_script_gives_the_same_count(original.register, index)
+    proof a_mirrored_row_adds_up(worked, index, is_flat)
+    proof only_bind_offs_wait(worked, index, is_flat)
+    proof only_bind_offs_wait(worked, index + 1, is_flat)
+    prove worked[index] == worked_on(original.register.rows[index])
+    prove partner.scripted() == mirrored_row(worked, index, is_flat)
+    is_counted = a_partner_works_what_its_script_says(edit partner, now)
+    prove is_counted
+  }
+
+  proof only_bind_offs_wait(worked, worked.size, is_flat)
+  if not partner.is_finished() {
+    prove partner.scripted() == carried_to(worked, worked.size, is_flat)
+    _ = a_partner_works_what_its_script_says(edit partner, now)
+  }
+
+  partner
+}
+
+spec fn follows(partner: Register, script: [List<Instruction>]) -> Bool {
+  partner.rows.size <= script.size
+    and every index, row in partner.rows { worked_on(row) == script[index] }
+}
+
+proof fn only_bind_offs_wait(rows: [List<Instruction>], index: Int, is_flat: Bool) {
+  spec waiting = carried_to(rows, index, is_flat)
+  claim change_of(waiting) <= -waiting.size and not binds_off_all(waiting)
+}
+
+proof fn a_mirrored_row_adds_up(rows: [List<Instruction>], index: Size, is_flat: Bool) {
+  require index < rows.size
+
+  spec mirrored = mirrored_row(rows, index, is_flat)
+  claim change_of(mirrored) + change_of(carried_to(rows, index + 1, is_flat))
+    == change_of(carried_to(rows, index, is_flat)) + change_of(rows[index])
+  claim binds_off_all(mirrored) == binds_off_all(rows[index])
+
+  only_bind_offs_wait(rows, index, is_flat)
+  prove change_of(postponed(rows[index], is_flat)) + change_of(reflected(rows[index], is_flat))
+    == change_of(rows[index])
+  prove binds_off_all(reflected(rows[index], is_flat)) == binds_off_all(rows[index])
 }
