@@ -4,13 +4,16 @@ import widgets/dialog
 import widgets/tabs
 import widgets/toasts
 import ./device
+import ./knitting/piece { Piece }
 import ./screens { Screen }
 import ./store
+import ./views/check_count { CheckCount }
 import ./views/drawing { Stockinette }
 import ./views/finished_screen { FinishedScreen }
 import ./views/pieces_screen { PiecesScreen }
 import ./views/plate { Plate }
 import ./views/register_screen { RegisterScreen }
+import ./views/rip_back { RipBack }
 import ./views/row_screen { RowScreen }
 import ./views/rules_screen { RulesScreen }
 
@@ -23,6 +26,34 @@ const config = site.Config {
     theme_color: "#1f3350",
   },
 }
+
+// These cover every handler, including any that's added later. A piece is only changed, deleted or
+// replaced through the store's function for that, and only deleted or replaced once she has agreed.
+claim never uses Storage.set except [
+  store.change,
+  store.pick_up,
+  store.undo_last_change,
+  device.keep_screen_on,
+]
+
+claim never uses store.change except [
+  store.change_piece_by_id,
+  store.add_piece,
+  store.remove_piece,
+  store.bring_back_sample,
+  store.replace_basket,
+]
+
+claim before store.remove_piece { dialog.confirm returned true }
+claim before store.replace_basket { dialog.confirm returned true }
+
+// Every other screen can only change the piece that's in hand.
+claim never uses store.change_piece_by_id except [store.change_piece, PiecesScreen]
+claim never uses store.pick_up except [PiecesScreen]
+
+// No other form, such as a rule's, can reach the two calls that rewrite a knitted row.
+claim never uses Piece.rip_back except [RipBack]
+claim never uses Piece.correct_row except [CheckCount]
 
 view Page() {
   <div class="desk">

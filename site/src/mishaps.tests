@@ -41,6 +41,16 @@ test "a form closes if another tab picks up a different piece" {
   expect first.count(css("dialog")) == 0 and figures(first)[0] == "49"
 }
 
+test "bringing back the sample spares a piece that this tab hasn't heard of" {
+  tab = open_tab("/")
+  var basket = Basket()
+  tab.store(:unsent, "basket", json.encode(basket))
+  basket.add(Piece("Hat", :round, 80))
+  tab.store(:unsent, "basket", json.encode(basket), is_heard: false)
+  tab.click("Bring back the sample cardigan")
+  expect tab.stored(:unsent, "basket") == json.encode(basket)
+}
+
 test "a shawl of a thousand rows keeps count" {
   set_time_limit(120s)
   var shawl = Piece("Shawl", :flat_from_right_side, 3), basket = Basket()

@@ -47,6 +47,19 @@ test "a new piece's cast-on can be changed until a row is knitted" {
   expect tab.texts(css(".in-hand strong, .in-hand small")) == ["Band", "Row 2, 120 stitches"]
 }
 
+test "deleting a piece leaves the others as they were, even its partner" {
+  tab = open_tab("/")
+  tab.click("Pieces")
+  tab.click("More for Left sleeve")
+  tab.click("Delete piece")
+  tab.click("Delete")
+  expect tab.texts(css(".pieces small"))
+    == ["Finished, 121 rows", "Row 79, 32 stitches", "Row 49, 50 stitches"]
+  expect tab.texts(css(".in-hand strong")) == ["Left front"]
+  open_piece(tab, "Right sleeve")
+  expect figures(tab) == ["49", "Right side", "50", "52"]
+}
+
 test "deleting asks first, and can empty the basket" {
   tab = open_tab("/")
   tab.click("Pieces")

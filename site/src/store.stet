@@ -28,7 +28,7 @@ pub live is_first_visit = @slot.found is none and not @slot.is_unreadable
 pub live has_save_failed = @slot.has_failed
 pub live is_unreadable = @slot.is_unreadable
 
-pub fn change(description: Str, make_change: pure fn(edit Basket)) {
+fn change(description: Str, make_change: pure fn(edit Basket)) {
   before = Version { basket: @basket, last_change: @last_change }
   @slot.change(saved => make_change(edit saved))
   if @basket == before.basket { return }
@@ -38,8 +38,44 @@ pub fn change(description: Str, make_change: pure fn(edit Basket)) {
 
 // Changes the piece that's in hand.
 pub fn change_piece(description: Str, make_change: pure fn(edit Piece)) {
-  id = @basket.in_hand else return
-  change(description, saved => saved.change(id, make_change))
+  change_piece_by_id(description, @basket.in_hand else return, make_change)
+}
+
+pub fn change_piece_by_id(description: Str, id: Int, make_change: pure fn(edit Piece)) {
+  change(description, (edit saved) => {
+    claim saved.keeps_others(old saved, id)
+
+    saved.change(id, make_change)
+  })
+}
+
+pub fn add_piece(description: Str, added: Piece) {
+  change(description, (edit saved) => {
+    claim saved.keeps_others(old saved, none)
+
+    saved.add(added)
+  })
+}
+
+pub fn remove_piece(description: Str, id: Int) {
+  change(description, (edit saved) => {
+    claim saved.keeps_others(old saved, id)
+
+    saved.remove(id)
+  })
+}
+
+// This isn't confirmed, so it mustn't replace a piece that another tab has just added.
+pub fn bring_back_sample() {
+  change("bringing back the sample", (edit saved) => {
+    claim saved.keeps_others(old saved, none)
+
+    if saved.pieces.size == 0 { saved = sample.cardigan() }
+  })
+}
+
+pub fn replace_basket(description: Str, replacement: Basket) {
+  change(description, saved => saved = replacement)
 }
 
 // Picking up a piece changes no knitting, so it isn't a step for Undo.

@@ -8,14 +8,22 @@ pub type Basket {
   next_id: Int = 1,
 }
   claim every id, _ in @pieces { id < @next_id }
+  claim every method except [change, remove] { @keeps_others(old self, none) }
 
 pub Basket is Json
 
 pub fn Basket.new() -> Basket { Basket {} }
 
+// Every piece that there was is still there and unchanged, apart from the one that's named.
+pub spec fn Basket.keeps_others(self, before: Basket, named: Int?) -> Bool {
+  every id, piece in before.pieces { id == named or identical(@pieces.get(id), some(piece)) }
+}
+
 // Adds a piece, picks it up and returns its id.
 pub fn Basket.add(edit self, take piece: Piece) -> ignorable Int {
   claim every id, other in old @pieces { identical(@pieces.get(id), some(other)) }
+  claim identical(@pieces.get(result), some(old piece)) and @in_hand == result
+  claim @pieces.size == (old @pieces).size + 1
 
   id = @next_id
   @pieces[id] = piece
@@ -25,10 +33,22 @@ pub fn Basket.add(edit self, take piece: Piece) -> ignorable Int {
 }
 
 pub fn Basket.pick_up(edit self, id: Int) {
+  claim if @pieces.has(id) { @in_hand == id } else { identical(self, old self) }
+
   if @pieces.has(id) { @in_hand = id }
 }
 
 pub fn Basket.remove(edit self, id: Int) {
+  claim @keeps_others(old self, id)
+  claim every other, _ in @pieces { other != id and (old @pieces).has(other) }
+  claim if old @in_hand != id {
+    @in_hand == old @in_hand
+  } else if @in_hand is some(next) {
+    @pieces.has(next)
+  } else {
+    @pieces.size == 0
+  }
+
   @pieces.retain((other, _) => other != id)
   if @in_hand == id { @in_hand = @pieces.keys().first() }
 }

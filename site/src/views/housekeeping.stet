@@ -35,24 +35,18 @@ pub view Housekeeping() {
       </uploads.FileButton>
     </div>
     if store.basket.pieces.size == 0 {
-      <button on.click={replace_basket("bringing back the sample", sample.cardigan())}>
-        "Bring back the sample cardigan"
-      </button>
+      <button on.click={store.bring_back_sample()}>"Bring back the sample cardigan"</button>
     } else {
       <button on.click={clear()}>"Clear all, for a new project"</button>
     }
   </section>
 }
 
-fn replace_basket(description: Str, replacement: Basket) {
-  store.change(description, basket => basket = replacement)
-}
-
 action clear() {
   skip if running
 
   if await dialog.confirm("Delete every piece?", accept: "Delete", is_destructive: true) {
-    replace_basket("clearing all the pieces", Basket())
+    store.replace_basket("clearing all the pieces", Basket())
   }
 }
 
@@ -68,6 +62,6 @@ action open_copy(file: File) {
     accept: "Replace",
     is_destructive: true,
   ) {
-    replace_basket("opening a copy", opened)
+    store.replace_basket("opening a copy", opened)
   }
 }

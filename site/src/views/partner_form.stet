@@ -13,7 +13,7 @@ pub view PartnerForm(original: Piece, on.close) {
   fn cast_on() {
     title: Text = if @name.is_blank() { suggested_name(original.name) } else { @name.trim() }
     partner = original.partner(title, @is_mirrored)
-    store.change("casting on {title}", basket => basket.add(partner))
+    store.add_piece("casting on {title}", partner)
     on.close()
   }
 

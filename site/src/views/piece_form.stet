@@ -17,15 +17,12 @@ pub view PieceForm(id: Int?, on.close) {
     (stitches, chosen_method) = (@cast_on else return, @method)
     title: Text = if @name.is_blank() { "Untitled piece" } else { @name.trim() }
     if id is some(known) {
-      store.change("the change to {title}", basket => basket.change(known, it => {
+      store.change_piece_by_id("the change to {title}", known, it => {
         it.name = title
         it.cast_on_again(chosen_method, stitches)
-      }))
+      })
     } else {
-      store.change(
-        "casting on {title}",
-        basket => basket.add(Piece(title, chosen_method, stitches)),
-      )
+      store.add_piece("casting on {title}", Piece(title, chosen_method, stitches))
       screens.show(:rules)
     }
 

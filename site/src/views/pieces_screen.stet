@@ -70,6 +70,6 @@ action delete(id: Int, name: Text) {
     accept: "Delete",
     is_destructive: true,
   ) {
-    store.change("deleting {name}", basket => basket.remove(id))
+    store.remove_piece("deleting {name}", id)
   }
 }
