@@ -1,5 +1,5 @@
 import json
-import test_tabs { css, open_tab, role, wait }
+import test_tabs { BrowserTab, css, open_tab, role, wait }
 import ./knitting/basket { Basket }
 import ./knitting/examples { knit_rows, repeating }
 import ./knitting/piece { Piece }
@@ -49,6 +49,32 @@ test "bringing back the sample spares a piece that this tab hasn't heard of" {
   tab.store(:unsent, "basket", json.encode(basket), is_heard: false)
   tab.click("Bring back the sample cardigan")
   expect tab.stored(:unsent, "basket") == json.encode(basket)
+}
+
+// A tab that the phone has frozen doesn't hear what another saves.
+fn knit_to_row_89_unheard(tab: BrowserTab) {
+  var basket = sample.cardigan()
+  for _ in 79..89 { basket.change(2, it => it.knit(none)) }
+  tab.store(:unsent, "basket", json.encode(basket), is_heard: false)
+}
+
+test "Undo spares rows that this tab hasn't heard of" {
+  tab = open_tab("/")
+  knit(tab, 1)
+  knit_to_row_89_unheard(tab)
+  tab.click("Undo")
+  expect figures(tab)[0] == "89" and tab.is_disabled("Undo")
+  expect tab.is_visible("Nothing was undone, since another tab has changed your knitting.")
+}
+
+test "a tap that follows such rows is undone by itself" {
+  tab = open_tab("/")
+  knit(tab, 1)
+  knit_to_row_89_unheard(tab)
+  knit(tab, 1)
+  expect figures(tab)[0] == "90"
+  tab.click("Undo")
+  expect figures(tab)[0] == "89" and tab.is_disabled("Undo")
 }
 
 test "a shawl of a thousand rows keeps count" {

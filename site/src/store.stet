@@ -29,6 +29,7 @@ pub live has_save_failed = @slot.has_failed
 pub live is_unreadable = @slot.is_unreadable
 
 fn change(description: Str, make_change: pure fn(edit Basket)) {
+  @slot.read_again()
   before = Version { basket: @basket, last_change: @last_change }
   @slot.change(saved => make_change(edit saved))
   if @basket == before.basket { return }
@@ -81,11 +82,14 @@ pub fn replace_basket(description: Str, replacement: Basket) {
 // Picking up a piece changes no knitting, so it isn't a step for Undo.
 pub fn pick_up(id: Int) { @slot.change(saved => saved.pick_up(id)) }
 
-pub fn undo_last_change() {
+// Returns false if there turns out to be nothing to undo.
+pub fn undo_last_change() -> Bool {
+  @slot.read_again()
   var version = Version { basket: @basket, last_change: @last_change }
-  if not @history.undo(edit version) { return }
+  if not @history.undo(edit version) { return false }
   @slot.set(version.basket)
   @last_change = version.last_change
+  true
 }
 
 // Otherwise Undo would erase what another tab has done.

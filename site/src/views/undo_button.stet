@@ -5,8 +5,11 @@ import ../store
 pub view UndoButton() {
   fn undo() {
     description = copy store.last_change else return
-    store.undo_last_change()
-    toasts.show("Undid {description}.", duration: 3s)
+    if store.undo_last_change() {
+      toasts.show("Undid {description}.", duration: 3s)
+    } else {
+      toasts.show("Nothing was undone, since another tab has changed your knitting.")
+    }
   }
 
   <button class="undo" disabled={store.last_change is none} on.click={undo()}>
