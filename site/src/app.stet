@@ -16,6 +16,7 @@ import ./views/register_screen { RegisterScreen }
 import ./views/rip_back { RipBack }
 import ./views/row_screen { RowScreen }
 import ./views/rules_screen { RulesScreen }
+import ./views/unreadable_screen { UnreadableScreen }
 
 const config = site.Config {
   offline: site.Offline { files: ["icon.png"] },
@@ -29,12 +30,8 @@ const config = site.Config {
 
 // These cover every handler, including any that's added later. A piece is only changed, deleted or
 // replaced through the store's function for that, and only deleted or replaced once she has agreed.
-claim never uses Storage.set except [
-  store.change,
-  store.pick_up,
-  store.undo_last_change,
-  device.keep_screen_on,
-]
+claim never uses Storage.set except [store.save, store.discard_unreadable, device.keep_screen_on]
+claim never uses store.save except [store.change, store.pick_up, store.undo_last_change]
 
 claim never uses store.change except [
   store.change_piece_by_id,
@@ -47,7 +44,11 @@ claim never uses store.change except [
 claim before store.remove_piece { dialog.confirm returned true }
 claim before store.replace_basket { dialog.confirm returned true }
 
-// Every other screen can only change the piece that's in hand.
+// Nothing saves over knitting that can't be read, until she has agreed to discard it.
+claim before store.save { store.is_still_readable returned true }
+claim before store.discard_unreadable { dialog.confirm returned true }
+
+// Apart from Pieces, a screen can only change the piece that's in hand.
 claim never uses store.change_piece_by_id except [store.change_piece, PiecesScreen]
 claim never uses store.pick_up except [PiecesScreen]
 
@@ -68,24 +69,35 @@ view Page() {
 view Book() {
   <div class="book">
     <header class="masthead">
-      <p class="piece-name">{store.piece?.name else "No pieces yet"}</p>
+      <p class="piece-name">
+        if store.is_unreadable { "Your knitting" } else { {store.piece?.name else "No pieces yet"} }
+      </p>
       <h1>"At the Same Time"</h1>
     </header>
-    <tabs.Tabs
-      id="screens"
-      aria-label="Screens"
-      items={Screen.all}
-      selected={screens.showing}
-      on.select={screens.show(value)}
-    >
-      view label(screen) { {screen.label} }
-    </tabs.Tabs>
-    <StorageProblems/>
-    <main>
-      // The key closes any form if another tab picks up a different piece.
-      <tabs.Panel id="screens"><CurrentScreen key={store.basket.in_hand}/></tabs.Panel>
-    </main>
+    if store.is_unreadable {
+      <SaveFailure/>
+      <UnreadableScreen/>
+    } else {
+      <Screens/>
+    }
   </div>
+}
+
+view Screens() {
+  <tabs.Tabs
+    id="screens"
+    aria-label="Screens"
+    items={Screen.all}
+    selected={screens.showing}
+    on.select={screens.show(value)}
+  >
+    view label(screen) { {screen.label} }
+  </tabs.Tabs>
+  <SaveFailure/>
+  <main>
+    // The key closes any form if another tab picks up a different piece.
+    <tabs.Panel id="screens"><CurrentScreen key={store.basket.in_hand}/></tabs.Panel>
+  </main>
 }
 
 view CurrentScreen() {
@@ -102,15 +114,10 @@ view CurrentScreen() {
   }
 }
 
-view StorageProblems() {
+view SaveFailure() {
   if store.has_save_failed {
     <p class="alert danger" role="alert">
       "This browser couldn't save your rows. Note where you are before you close the page."
-    </p>
-  }
-  if store.is_unreadable {
-    <p class="alert danger" role="alert">
-      "Your saved knitting couldn't be read, so this is the sample cardigan."
     </p>
   }
 }

@@ -56,6 +56,19 @@ test "she's told if a row couldn't be saved" {
   expect tab.has_text(role(:alert), "couldn't save your rows")
 }
 
+test "rows that couldn't be saved still count, and are saved once there's room" {
+  tab = open_tab("/")
+  knit(tab, 1)
+  tab.set_storage_full(true)
+  knit(tab, 3)
+  expect figures(tab)[0] == "83"
+  tab.click("Undo")
+  tab.set_storage_full(false)
+  knit(tab, 2)
+  tab.reload()
+  expect figures(tab)[0] == "84"
+}
+
 test "shaping can be skipped and restored" {
   tab = open_tab("/")
   tab.click("Skip Armhole")

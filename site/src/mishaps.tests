@@ -1,5 +1,5 @@
 import json
-import test_tabs { BrowserTab, css, open_tab, role, wait }
+import test_tabs { BrowserTab, css, open_tab, wait }
 import ./knitting/basket { Basket }
 import ./knitting/examples { knit_rows, repeating }
 import ./knitting/piece { Piece }
@@ -8,13 +8,6 @@ import ./knitting/work { shape }
 import ./reading { figures, knit, open_piece }
 
 with test_tabs
-
-test "she's told if her saved knitting can't be read" {
-  tab = open_tab("/")
-  tab.store(:unsent, "basket", "tangled")
-  tab.reload()
-  expect tab.has_text(role(:alert), "couldn't be read")
-}
 
 test "a new rule replaces none, even if the saved counter of rules has been lowered" {
   saved = json.encode(sample.cardigan())

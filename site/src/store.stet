@@ -8,9 +8,11 @@ import ./knitting/sample
 // The basket at one time, and the words for the change that had left it so.
 data Version { basket: Basket, last_change: Text? }
 
+const key = "basket"
+
 // `:unsent` keeps the latest taps even if the phone kills the browser.
 live slot = storage.slot(
-  "basket",
+  key,
   sample.cardigan(),
   area: :unsent,
   shows_notice: false,
@@ -23,15 +25,29 @@ var history = undo.History<Version>.new(max_steps: 30)
 pub var last_change: Text? = none
 
 pub live basket = @slot.value
-pub live piece: Piece? = if @basket.in_hand is some(id) { @basket.pieces.get(id) } else { none }
+
+pub live piece: Piece? = if not @is_unreadable and @basket.in_hand is some(id) {
+  @basket.pieces.get(id)
+} else {
+  none
+}
+
 pub live is_first_visit = @slot.found is none and not @slot.is_unreadable
 pub live has_save_failed = @slot.has_failed
 pub live is_unreadable = @slot.is_unreadable
 
-fn change(description: Str, make_change: pure fn(edit Basket)) {
+// A tab that was frozen has missed what the others saved, so this looks again.
+fn is_still_readable() -> Bool {
   @slot.read_again()
+  not @is_unreadable
+}
+
+fn save(make_change: pure fn(edit Basket)) { @slot.change(saved => make_change(edit saved)) }
+
+fn change(description: Str, make_change: pure fn(edit Basket)) {
+  if not is_still_readable() { return }
   before = Version { basket: @basket, last_change: @last_change }
-  @slot.change(saved => make_change(edit saved))
+  save(make_change)
   if @basket == before.basket { return }
   @history.record(before)
   @last_change = description
@@ -80,16 +96,25 @@ pub fn replace_basket(description: Str, replacement: Basket) {
 }
 
 // Picking up a piece changes no knitting, so it isn't a step for Undo.
-pub fn pick_up(id: Int) { @slot.change(saved => saved.pick_up(id)) }
+pub fn pick_up(id: Int) {
+  if is_still_readable() { save(saved => saved.pick_up(id)) }
+}
 
 // Returns false if there turns out to be nothing to undo.
 pub fn undo_last_change() -> Bool {
-  @slot.read_again()
+  if not is_still_readable() { return false }
   var version = Version { basket: @basket, last_change: @last_change }
   if not @history.undo(edit version) { return false }
-  @slot.set(version.basket)
+  save(saved => saved = copy version.basket)
   @last_change = version.last_change
   true
+}
+
+pub fn saved_text() -> Text? { Storage.get(:unsent, key) }
+
+// It saves an empty basket, since the slot already has the sample, and would see nothing to save.
+pub fn discard_unreadable() {
+  if not is_still_readable() { @slot.set(Basket()) }
 }
 
 // Otherwise Undo would erase what another tab has done.

@@ -1,0 +1,68 @@
+import json
+import test_tabs { BrowserTab, css, open_tab, role }
+import ./knitting/sample
+import ./reading { figures, knit }
+
+with test_tabs
+
+fn open_with(saved: Str) -> BrowserTab {
+  tab = open_tab("/")
+  tab.store(:unsent, "basket", saved)
+  tab.reload()
+  tab
+}
+
+test "she's told if her saved knitting can't be read, and it's kept for her to take away" {
+  whole = json.encode(sample.cardigan())
+  damaged: Text = match each(0..4) {
+    0 => "tangled"
+    1 => whole.first_bytes(whole.size / 2)
+    2 => whole.replace(`"cast_on":44`, `"cast_on":4`)
+    else => whole.replace(`"next_id":5`, `"next_id":2`)
+  }
+
+  tab = open_with(damaged)
+  expect tab.has_text(role(:alert), "couldn't be read")
+  expect tab.texts(css("button")) == ["Save it as a file", "Start again"]
+  expect tab.count(css(".plate")) == 0 and not tab.is_visible("Left front")
+  tab.click("Save it as a file")
+  expect tab.downloads()[0].text() == damaged
+
+  tab.click("Start again")
+  tab.click("Cancel")
+  tab.reload()
+  expect tab.has_text(role(:alert), "couldn't be read") and tab.stored(:unsent, "basket") == damaged
+}
+
+test "once she discards it, rows are saved again" {
+  tab = open_with("tangled")
+  tab.click("Start again")
+  tab.click("Discard")
+  expect tab.is_visible("Open a copy") and tab.stored(:unsent, "basket.unread") == "tangled"
+  tab.click("Bring back the sample cardigan")
+  knit(tab, 1)
+  tab.reload()
+  expect figures(tab)[0] == "80" and tab.count(css(".alert")) == 0
+}
+
+test "a tap doesn't save over what can't be read, even if this tab hasn't heard of it" {
+  tab = open_tab("/")
+  knit(tab, 1)
+  (screen, button) =
+    each(("This row", "Row 80 done"), ("This row", "Undo"), ("Pieces", "Open Back"))
+  tab.click(screen)
+  tab.store(:unsent, "basket", "tangled", is_heard: false)
+  tab.click(button)
+  expect tab.stored(:unsent, "basket") == "tangled"
+  expect tab.is_visible("Your saved knitting couldn't be read.")
+}
+
+test "discarding spares knitting that another tab has put back meanwhile" {
+  tab = open_with("tangled")
+  tab.click("Start again")
+  var basket = sample.cardigan()
+  basket.change(2, it => it.rip_back(9))
+  tab.store(:unsent, "basket", json.encode(basket), is_heard: each(true, false))
+  tab.click("Discard")
+  expect figures(tab)[0] == "10"
+}
