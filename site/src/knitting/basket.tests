@@ -1,5 +1,8 @@
 import json
-import ./examples { front, knit_rows }
+import ./examples { Step, follow, front, knit_rows }
+import ./recount { accept_count }
+import ./rule { Rule }
+import ./work { Stitches }
 
 test "ripping back one piece leaves the other alone" {
   var piece = front(), basket = Basket()
@@ -18,4 +21,24 @@ test "removing the piece in hand picks up another, if there is one" {
   expect basket.in_hand == first
   basket.remove(first)
   expect basket.in_hand is none
+}
+
+test "whatever she has done reads back from its saved text" (
+  before: List<Step>,
+  rule: Rule,
+  counted: Stitches,
+  now: Moment,
+  after: List<Step>,
+  is_mirrored: Bool,
+) {
+  var piece = front(), basket = Basket()
+  follow(edit piece, before)
+  piece.add_rule(rule)
+  accept_count(edit piece, counted)
+  piece.knit(now)
+  follow(edit piece, after)
+  piece.put_away()
+  basket.add(piece)
+  basket.add(piece.partner(rule.name, is_mirrored))
+  expect json.try_decode<Basket>(json.encode(basket)) == basket
 }

@@ -141,11 +141,34 @@ pub Register is StandIn {
   }
 
   fn from_stand_in(take saved: SavedRegister) -> Register? {
+    claim every original: Register {
+      if is_saved_as(original, saved) { result == original }
+    }
+
     var register = Register(saved.cast_on)
-    for row in saved.rows {
+    for at, row in saved.rows {
+      invariant every original: Register {
+        if is_saved_as(original, saved) { register.rows == original.rows[..at] }
+      }
+
       if not register.add_row(row.entries, row.knitted_at) { return none }
     }
 
     register
   }
+}
+
+// Whatever has been knitted, loading doesn't refuse it, and gives the same rows and counts.
+pub fn a_saved_register_loads_unchanged(register: Register) -> Bool {
+  claim result
+
+  Register.from_stand_in(register.stand_in()) == register
+}
+
+spec fn is_saved_as(register: Register, saved: SavedRegister) -> Bool {
+  register.cast_on == saved.cast_on
+    and register.rows.size == saved.rows.size
+    and every i, row in saved.rows {
+      register.rows[i].entries == row.entries and register.rows[i].knitted_at == row.knitted_at
+    }
 }
