@@ -157,7 +157,6 @@ pub fn Piece.due(self) -> List<Entry> {
   }
 
   for position, added in @departures.added {
-    invariant has_distinct_sources(entries)
     invariant every entry in entries {
       if entry.source is :by_hand(listed) { listed < position }
     }

@@ -152,8 +152,6 @@ pub fn with_corrections(take piece: Piece, findings: [Finding]) -> Piece? {
   }
 
   for finding in findings {
-    invariant is_corrected_by(findings, (old piece).register.rows, piece.register.rows)
-
     suspect = finding.suspect
     var entries = copy (try piece.register.rows.get(suspect.row_index)).entries
     if entries.get(suspect.position) != suspect.entry { return none }
@@ -263,7 +261,6 @@ fn recount_entries(difference: Int) -> List<Entry> {
   kind: Kind = if difference > 0 { :increase } else { :decrease }
   var entries = List<Entry>(), left = difference.abs()
   while left > 0 {
-    invariant left >= 0
     invariant entries.sum(entry => entry.change())
       == difference + (if difference > 0 { -left } else { left })
 

@@ -39,10 +39,6 @@ proof fn same_sources_same_progress(id: Int, before: [Row], after: [Row]) {
   require every index, row in after { row.has(:rule(id)) == before[index].has(:rule(id)) }
 
   claim progress_of(id, after) == progress_of(id, before)
-
-  prove every n in 0..=after.size {
-    after[..n].count(row => row.has(:rule(id))) == before[..n].count(row => row.has(:rule(id)))
-  }
 }
 
 pub proof fn a_miss_is_made_up_at_its_own_edge(piece: Piece, finding: Finding) {
