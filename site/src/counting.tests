@@ -102,3 +102,30 @@ test "the preview for ripping back warns that a correction will be forgotten" {
   tab.click("One row earlier")
   expect tab.is_visible("1 change of yours, forgotten")
 }
+
+test "a count that was mistyped leaves nothing behind once it's put right" {
+  tab = open_tab("/")
+  for count in [23, 32] {
+    check_count(tab, count)
+    tab.click("Just carry on from {count}")
+  }
+
+  tab.click("Finish here, with the stitches on hold")
+  tab.click("Make its partner")
+  tab.click("Cast on 44")
+  tab.click("Rules")
+  expect tab.texts(css(".script strong"))
+    == ["Work in 2×2 rib", "Cable", "Waist", "Bust", "Underarm", "Neck", "Armhole"]
+}
+
+test "a count that was mistyped can be withdrawn later, and isn't shaping to make up" {
+  tab = open_tab("/")
+  check_count(tab, 23)
+  tab.click("Just carry on from 23")
+  knit(tab, 1)
+  check_count(tab, 30)
+  expect tab.texts(css(".remedies button")) == ["Record it as it is", "Rip to row 78…"]
+  expect tab.texts(css(".explanation")) == ["The recount after row 78 was wrong."]
+  tab.click("Record it as it is")
+  expect figures(tab) == ["80", "Wrong side", "30", "30"]
+}
