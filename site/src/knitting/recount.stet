@@ -183,6 +183,9 @@ pub fn Finding.remedy(self, piece: Piece) -> Shaping? {
     == (@suspect.shaping.kind != :bind_off and @mistake is :missed | :one_end_missed(_))
   claim if result is some(shaping) { Work.shape(shaping).change() + @effect() == 0 }
 
+  // She's only told to work what a rule or a script asked for, or she did herself.
+  claim result is none or @suspect.entry.source is :rule(_) | :script(_) | :by_hand(_)
+
   if @suspect.shaping.kind == :bind_off { return none }
   place = match @mistake {
     :missed => @suspect.shaping.place

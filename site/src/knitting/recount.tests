@@ -137,3 +137,16 @@ test "a piece that was saved with its needle emptied still loads, and can be rec
   accept_count(edit piece, 5)
   expect piece.stitches() == 5
 }
+
+test "only the last count that she carries on from leaves a trace" (
+  steps: List<Step>,
+  earlier: List<Stitches>,
+  counted: Stitches,
+) {
+  var piece = front()
+  follow(edit piece, steps)
+  var counted_once = copy piece
+  accept_count(edit counted_once, counted)
+  for count in earlier + [counted] { accept_count(edit piece, count) }
+  expect piece == counted_once
+}
