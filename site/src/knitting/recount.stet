@@ -179,14 +179,14 @@ pub spec fn is_corrected_by(findings: [Finding], before: [Row], after: [Row]) ->
 // Returns the increase or decrease that would make up for a miss on the current row. It's at the
 // same edge of the fabric, which is the row's other end if the other side is facing.
 pub fn Finding.remedy(self, piece: Piece) -> Shaping? {
+  // She's only told to work what a rule or a script asked for, or she added herself.
   claim (result is not none)
-    == (@suspect.shaping.kind != :bind_off and @mistake is :missed | :one_end_missed(_))
+    == (@suspect.shaping.kind != :bind_off
+      and @suspect.entry.source is :rule(_) | :script(_) | :by_hand(_)
+      and @mistake is :missed | :one_end_missed(_))
   claim if result is some(shaping) { Work.shape(shaping).change() + @effect() == 0 }
 
-  // She's only told to work what a rule or a script asked for, or she did herself.
-  claim result is none or @suspect.entry.source is :rule(_) | :script(_) | :by_hand(_)
-
-  if @suspect.shaping.kind == :bind_off { return none }
+  if @suspect.shaping.kind == :bind_off or @suspect.entry.source == :recount { return none }
   place = match @mistake {
     :missed => @suspect.shaping.place
     :one_end_missed(missed_end) => missed_end
@@ -234,16 +234,17 @@ spec fn remedies(findings: [Finding], piece: Piece) -> [Instruction] {
 }
 
 // Takes her count on trust. The difference is entered as shaping on the last row, so the sum holds.
+// It replaces any earlier recount there, which a partner would otherwise work as well.
 pub fn accept_count(edit piece: Piece, counted: Stitches) {
   // A piece that's bound off has nothing to count.
   claim if (old piece).stitches() > 0 { piece.stitches() == counted }
 
-  // It only adds to the last row.
+  // It changes nothing but the last row's recount.
   spec was = old piece.register.rows
   claim piece.rows_done() == was.size and every i, row in piece.register.rows {
     if i == was.size - 1 {
-      row.entries.starts_with(was[i].entries)
-        and every entry in row.entries[was[i].entries.size..] { entry.source == :recount }
+      row.entries.filter(entry => entry.source != :recount)
+        == was[i].entries.filter(entry => entry.source != :recount)
     } else {
       row.entries == was[i].entries
     }
@@ -252,8 +253,10 @@ pub fn accept_count(edit piece: Piece, counted: Stitches) {
   claim identical(piece.rules, old piece.rules) and piece.departures == old piece.departures
 
   last = copy piece.register.rows.last() else return piece.cast_on_again(piece.method, counted)
-  added = recount_entries(counted - piece.stitches())
-  _ = piece.correct_row(piece.rows_done() - 1, last.entries + added)
+  kept = last.entries.filter(entry => entry.source != :recount)
+  withdrawn = last.entries.sum(entry => entry.change()) - kept.sum(entry => entry.change())
+  added = recount_entries(counted - piece.stitches() + withdrawn)
+  _ = piece.correct_row(piece.rows_done() - 1, kept + added)
 }
 
 // That's one entry, unless the difference is more than an entry can hold.

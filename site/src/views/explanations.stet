@@ -71,7 +71,11 @@ fn sentence(findings: [Finding]) -> Text {
 }
 
 fn finding_words(finding: Finding) -> Text {
-  asked = finding.suspect.shaping
+  (asked, row) = (finding.suspect.shaping, finding.suspect.row_index + 1)
+  if finding.suspect.entry.source == :recount and finding.mistake == :missed {
+    return "The recount after row {row} was wrong."
+  }
+
   what: Text = match finding.mistake {
     :missed => "was missed on"
     :worked_anyway => "was worked after all on"
@@ -80,5 +84,5 @@ fn finding_words(finding: Finding) -> Text {
       "had {words.stitches(count)}, not {asked.stitches}, {asked.place.phrase} on"
   }
 
-  "{finding.suspect.entry.name} {what} row {finding.suspect.row_index + 1}."
+  "{finding.suspect.entry.name} {what} row {row}."
 }
