@@ -1,5 +1,5 @@
 import test_tabs { BrowserTab, css, open_tab }
-import ./reading { due, figures, knit, newest_lines }
+import ./reading { due, figures, knit, newest_lines, open_piece }
 
 with test_tabs
 
@@ -128,4 +128,16 @@ test "a count that was mistyped can be withdrawn later, and isn't shaping to mak
   expect tab.texts(css(".explanation")) == ["The recount after row 78 was wrong."]
   tab.click("Record it as it is")
   expect figures(tab) == ["80", "Wrong side", "30", "30"]
+}
+
+test "an increase that was missed at one end is offered for each of a sleeve's nine" {
+  tab = open_tab("/")
+  open_piece(tab, "Left sleeve")
+  tab.click("Rip back")
+  tab.type("Land on row", "79")
+  tab.click("Rip out 49 rows")
+  check_count(tab, 59)
+  tab.click(css("dialog section .link"))
+  expect tab.is_visible("Widen was missed at the start of row 13.")
+  expect tab.count(css(".explanation")) == 2 * 9
 }
