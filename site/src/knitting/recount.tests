@@ -52,10 +52,13 @@ test "a decrease that she really missed is among the explanations" (turn: Few, r
   expect causes(recorded, real.stitches()).has([(row, :missed)])
 }
 
-test "any one slip in the latest shaping is among the explanations" (
+type Digit = Int where 0 <= it <= 9
+
+test "any one slip in the last twelve pieces of shaping is among the explanations" (
   kind: Kind,
   few: Few,
   place: Place,
+  later_darts: Digit,
 ) {
   asked = few + 1
   slip = each(
@@ -67,6 +70,7 @@ test "any one slip in the latest shaping is among the explanations" (
     :miscounted(2 * asked),
   )
   var recorded = front()
+  recorded.cast_on_again(recorded.method, 200)
   knit_rows(edit recorded, 2)
   var real = copy recorded
   recorded.add_by_hand(
@@ -83,6 +87,16 @@ test "any one slip in the latest shaping is among the explanations" (
 
   knit_rows(edit recorded, 3)
   knit_rows(edit real, 3)
+
+  // Shaping of the same size gives the most rival explanations.
+  for _ in 0..later_darts {
+    work = copy recorded.register.rows[2].entries[1].work
+    recorded.add_by_hand("Dart", work)
+    real.add_by_hand("Dart", work)
+  }
+
+  knit_rows(edit recorded, 1)
+  knit_rows(edit real, 1)
   expect causes(recorded, real.stitches()).has([(3, slip)])
 }
 
