@@ -6,7 +6,9 @@ import ./work { Instruction, Kind, Place, Shaping, Stitches, Work, max_stitches,
 
 // How far back to look, in entries that shape the piece.
 const entries_searched = 12
-const max_explanations = 12
+
+// There can be dozens of unrelated pairs of misses, so they only fill the list up to this size.
+const enough_explanations = 12
 
 // An entry and its place in the register.
 pub data Suspect { row_index: Size, position: Size, entry: Entry, shaping: Shaping }
@@ -68,10 +70,13 @@ pub fn explain(piece: Piece, counted: Stitches) -> List<Explanation> {
   difference = counted - piece.stitches()
   if difference == 0 { return [] }
   suspects = recent_shaping(piece)
+  worked = suspects.filter(suspect => not suspect.entry.is_skipped)
+  misses = worked.map(suspect => Finding { suspect, mistake: :missed })
+  likely = single_mistakes(suspects) + related_misses(misses)
   var found = List<Explanation>()
-  for candidate in single_mistakes(suspects) + several_misses(suspects) {
-    if found.size == max_explanations { break }
-    if candidate.sum(finding => finding.effect()) != difference { continue }
+  for index, candidate in likely + pairs_of(misses) {
+    if index >= likely.size and found.size >= enough_explanations { break }
+    if candidate.sum(finding => finding.effect()) != difference or found.has(candidate) { continue }
 
     // The sum can be right, and yet leave a row in between with too few stitches.
     if with_corrections(copy piece, candidate)?.stitches() == counted { found.push(candidate) }
@@ -119,23 +124,29 @@ fn likely_mistakes(suspect: Suspect) -> List<Mistake> {
 }
 
 // A knitter who overlooks the words "at the same time" misses every recent turn of one instruction,
-// and one who is distracted misses a whole row. Two unrelated misses are less likely, so come last.
-fn several_misses(suspects: [Suspect]) -> List<Explanation> {
-  worked = suspects.filter(suspect => not suspect.entry.is_skipped)
-  misses = worked.map(suspect => Finding { suspect, mistake: :missed })
-  var related = List<Explanation>(), pairs = List<Explanation>()
+// and one who is distracted misses a whole row.
+fn related_misses(misses: [Finding]) -> List<Explanation> {
+  var related = List<Explanation>()
   for index, oldest in misses {
     since = misses[..index + 1]
     run = since.filter(miss => miss.suspect.entry.name == oldest.suspect.entry.name)
     row = since.filter(miss => miss.suspect.row_index == oldest.suspect.row_index)
     if run.size > 1 { related.push(run) }
     if row.size > 1 and row != run { related.push(row) }
+  }
+
+  related
+}
+
+fn pairs_of(misses: [Finding]) -> List<Explanation> {
+  var pairs = List<Explanation>()
+  for index, older in misses {
     for newer in misses[..index] {
-      if (newer.effect() > 0) == (oldest.effect() > 0) { pairs.push([newer, oldest]) }
+      if (newer.effect() > 0) == (older.effect() > 0) { pairs.push([newer, older]) }
     }
   }
 
-  related + pairs.filter(pair => not related.has(pair))
+  pairs
 }
 
 // Returns the piece with these mistakes written into its register, or none if they can't be true.
