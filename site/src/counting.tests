@@ -141,3 +141,26 @@ test "an increase that was missed at one end is offered for each of a sleeve's n
   expect tab.is_visible("Widen was missed at the start of row 13.")
   expect tab.count(css(".explanation")) == 2 * 9
 }
+
+test "two rules that she didn't name are told apart" {
+  tab = open_tab("/")
+  tab.click("Pieces")
+  tab.click("Start a piece")
+  tab.type("Name", "Front")
+  tab.type("Stitches cast on", "40")
+  tab.click("Cast on")
+  for place in ["at the start", "at the end"] {
+    tab.click("Add a rule")
+    tab.type("Where in the row", place)
+    tab.click("Save rule")
+  }
+
+  tab.click("This row")
+  knit(tab, 6)
+  (counted, rows) = each((35, "row 5"), (37, "rows 1, 3 and 5"))
+  check_count(tab, counted)
+  for place in ["at the start", "at the end"] {
+    expect tab.texts(css(".explanation"))
+      .has("Decreases (decrease 1 {place}) was missed on {rows}.")
+  }
+}
