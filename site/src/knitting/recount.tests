@@ -100,6 +100,29 @@ test "any one slip in the last twelve pieces of shaping is among the explanation
   expect causes(recorded, real.stitches()).has([(3, slip)])
 }
 
+test "a rule that she overlooked is among the explanations, whatever the rules are called" (
+  places: (Place, Place),
+  other_start: Few,
+  turns_missed: Few,
+) {
+  var recorded = Piece("Front", :flat_from_right_side, 60)
+  neck = recorded.add_rule(repeating("Neck", shape(:decrease, 1, places.0), 1, 2, none))
+  other_name = each("Armhole", "Neck")
+  recorded.add_rule(repeating(other_name, shape(:decrease, 1, places.1), other_start, 2, none))
+  knit_rows(edit recorded, 4)
+  var real = copy recorded
+  for _ in 0..turns_missed {
+    real.set_skipped(:rule(neck), true)
+    knit_rows(edit real, 2)
+    knit_rows(edit recorded, 2)
+  }
+
+  expect explain(recorded, real.stitches()).any(
+    findings => with_corrections(copy recorded, findings)?.partner("Twin", false)
+      == real.partner("Twin", false)
+  )
+}
+
 test "making up a miss ends the row on the count that was first planned" (
   steps: List<Step>,
   difference: Few,
