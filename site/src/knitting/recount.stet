@@ -130,12 +130,20 @@ fn related_misses(misses: [Finding]) -> List<Explanation> {
   for index, oldest in misses {
     since = misses[..index + 1]
     run = since.filter(miss => miss.suspect.entry.name == oldest.suspect.entry.name)
+    turns = run.filter(miss => is_same_instruction(miss.suspect.entry, oldest.suspect.entry))
     row = since.filter(miss => miss.suspect.row_index == oldest.suspect.row_index)
-    if run.size > 1 { related.push(run) }
-    if row.size > 1 and row != run { related.push(row) }
+    for group in [turns, run, row] {
+      if group.size > 1 { related.push(group) }
+    }
   }
 
   related
+}
+
+// Several rules may share a name. A script doesn't keep their ids, so there only the work can tell.
+fn is_same_instruction(entry: Entry, other: Entry) -> Bool {
+  if entry.source is :rule(_) and other.source is :rule(_) { return entry.source == other.source }
+  entry.work == other.work
 }
 
 fn pairs_of(misses: [Finding]) -> List<Explanation> {

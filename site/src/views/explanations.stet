@@ -21,7 +21,7 @@ pub view Explanations(piece: Piece, explanations: [Explanation], on.close, on.ri
             checked={index == @picked}
             on.change={@picked = index}
           />
-          <span>{sentence(explanation)}</span>
+          <span>{sentence(piece, explanation)}</span>
         </label>
       }
     </div>
@@ -58,19 +58,26 @@ view Remedies(piece: Piece, findings: Explanation, on.close, on.rip: Int) {
   </div>
 }
 
-fn sentence(findings: [Finding]) -> Text {
-  names = findings.map(finding => finding.suspect.entry.name)
+fn sentence(piece: Piece, findings: [Finding]) -> Text {
+  names = findings.map(finding => name_of(piece, finding))
   rows = findings.reversed().map(finding => finding.suspect.row_index + 1)
   if findings.size > 1 and rows.all(row => row == rows[0]) {
     "{names.join(" and ")} were missed on row {rows[0]}."
   } else if findings.size > 1 and names.all(name => name == names[0]) {
     "{names[0]} was missed on {words.row_list(rows)}."
   } else {
-    findings.map(finding => finding_words(finding)).join(" ")
+    findings.map(finding => finding_words(piece, finding)).join(" ")
   }
 }
 
-fn finding_words(finding: Finding) -> Text {
+// A name isn't enough if two things on one row have shared it.
+fn name_of(piece: Piece, finding: Finding) -> Text {
+  entry = finding.suspect.entry
+  is_shared = piece.register.rows.any(row => row.entries.count(it => it.name == entry.name) > 1)
+  if is_shared { "{entry.name} ({words.describe(entry.work).lower_ascii()})" } else { entry.name }
+}
+
+fn finding_words(piece: Piece, finding: Finding) -> Text {
   (asked, row) = (finding.suspect.shaping, finding.suspect.row_index + 1)
   if finding.suspect.entry.source == :recount and finding.mistake == :missed {
     return "The recount after row {row} was wrong."
@@ -84,5 +91,5 @@ fn finding_words(finding: Finding) -> Text {
       "had {words.stitches(count)}, not {asked.stitches}, {asked.place.phrase} on"
   }
 
-  "{finding.suspect.entry.name} {what} row {row}."
+  "{name_of(piece, finding)} {what} row {row}."
 }
