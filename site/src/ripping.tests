@@ -49,3 +49,19 @@ test "shaping that was skipped on a ripped row falls due again" {
   tab.click("Rip out 1 row")
   expect due(tab).size == 3 and figures(tab) == ["79", "Right side", "32", "30"]
 }
+
+test "the preview warns that a removed rule won't fall due again" {
+  tab = open_tab("/")
+  tab.click("Rules")
+  tab.click("Change Underarm")
+  tab.click("Remove rule")
+  tab.click("This row")
+  tab.click("Rip back")
+  tab.type("Land on row", "70")
+  expect tab.texts(css(".rewound li")) == [
+    "Neck, by 4 turns",
+    "Armhole, by 3 turns",
+    "Cable, by 1 turn",
+    "Underarm won't come back, since you removed its rule",
+  ]
+}
