@@ -104,18 +104,27 @@ view Lines(title: Str, lines: [Text], ...section) {
 
 // Counts the turns that each instruction will get back, and the changes by hand that will be lost.
 fn rewound(piece: Piece, landed: Piece) -> List<Text> {
-  var turns = Map<Text, Int>()
+  var turns = Map<Text, Int>(), removed = Set<Text>()
   var by_hand = piece.departures.added.size + piece.departures.skipped.size
   for row in piece.register.rows[landed.rows_done()..] {
     for entry in row.entries {
       is_planned = entry.source is :rule(_) | :script(_)
-      if is_planned { turns.get_or_insert(entry.name, 0) += 1 }
       if entry.is_skipped or entry.is_corrected or not is_planned { by_hand += 1 }
+      match entry.source {
+        :rule(id) if piece.rules.get(id) is some(rule) => turns.get_or_insert(rule.name, 0) += 1
+        :rule(_) => removed.add(entry.name)
+        :script(_) => turns.get_or_insert(entry.name, 0) += 1
+        :by_hand(_) | :recount => {}
+      }
     }
   }
 
   var lines = List<Text>()
   for name, count in turns { lines.push("{name}, by {count.with_noun("turn", "turns")}") }
+  for name in removed {
+    lines.push("{name} won't come back, since you removed its rule")
+  }
+
   if by_hand > 0 {
     lines.push("{by_hand.with_noun("change", "changes")} of yours, forgotten")
   }
