@@ -70,6 +70,40 @@ test "a tap that follows such rows is undone by itself" {
   expect figures(tab)[0] == "89" and tab.is_disabled("Undo")
 }
 
+test "ripping out one row spares ten that this tab hasn't heard of" {
+  tab = open_tab("/")
+  tab.click("Rip back")
+  knit_to_row_89_unheard(tab)
+  tab.click("Rip out 1 row")
+  expect figures(tab)[0] == "89" and tab.is_visible("Rip out 11 rows")
+}
+
+test "deleting a piece spares another that has taken its id meanwhile" {
+  tab = open_tab("/")
+  for control in ["Pieces", "More for Back", "Delete piece"] { tab.click(control) }
+  var basket = Basket()
+  basket.add(Piece("Hat", :round, 80))
+  tab.store(:unsent, "basket", json.encode(basket), is_heard: each(true, false))
+  tab.click("Delete")
+  expect tab.texts(css(".pieces strong")) == ["Hat"]
+}
+
+test "a saved copy has the rows that this tab hasn't heard of" {
+  tab = open_tab("/")
+  tab.click("Pieces")
+  knit_to_row_89_unheard(tab)
+  tab.click("Save a copy")
+  expect json.decode<Basket>(tab.downloads()[0].body).pieces[2].current_row() == 89
+}
+
+test "a tab catches up as soon as she comes back to it" {
+  tab = open_tab("/")
+  tab.hide()
+  knit_to_row_89_unheard(tab)
+  tab.show()
+  expect figures(tab)[0] == "89"
+}
+
 test "a shawl of a thousand rows keeps count" {
   set_time_limit(120s)
   var shawl = Piece("Shawl", :flat_from_right_side, 3), basket = Basket()
