@@ -70,6 +70,35 @@ test "a tap that follows such rows is undone by itself" {
   expect figures(tab)[0] == "89" and tab.is_disabled("Undo")
 }
 
+test "no control changes a piece that isn't as she saw it, and her form stays open" {
+  controls = each(
+    "Row 79 done",
+    "Skip Neck",
+    "Finish here, with the stitches on hold",
+    "Add shaping|Add to row 79",
+    "Rip back|Rip out 1 row",
+    "Check count|Check|Just carry on from 33",
+    "Check count|Check|Record it as it is",
+    "Rules|Add a rule|Save rule",
+    "Rules|Change Neck|Repeats|Save rule",
+    "Rules|Change Neck|Remove rule",
+    "Pieces|More for Left front|Change particulars|Save",
+  )
+    .split('|')
+    .list()
+  tab = open_tab("/")
+  for control in controls[..controls.size - 1] {
+    tab.click(control)
+    if control == "Check count" { tab.type("Stitches on your needle", "33") }
+  }
+
+  knit_to_row_89_unheard(tab)
+  (saved, forms) = (tab.stored(:unsent, "basket"), tab.count(css("dialog")))
+  tab.click(controls[controls.size - 1])
+  expect tab.stored(:unsent, "basket") == saved and tab.count(css("dialog")) == forms
+  expect tab.is_visible("Nothing was done, since another tab has changed this piece. Look again.")
+}
+
 test "ripping out one row spares ten that this tab hasn't heard of" {
   tab = open_tab("/")
   tab.click("Rip back")
