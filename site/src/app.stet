@@ -4,6 +4,7 @@ import widgets/dialog
 import widgets/tabs
 import widgets/toasts
 import ./device
+import ./knitting/basket { Basket }
 import ./knitting/piece { Piece }
 import ./screens { Screen }
 import ./store
@@ -47,6 +48,10 @@ claim before store.replace_basket { dialog.confirm returned true }
 // Nothing saves over knitting that can't be read, until she has agreed to discard it.
 claim before store.save { store.is_still_readable returned true }
 claim before store.discard_unreadable { dialog.confirm returned true }
+
+// A piece is only changed or deleted if it's still as she saw it.
+claim before Basket.change(_, id, _) { store.is_still_as_seen(id, _) returned true }
+claim before Basket.remove(_, id) { store.is_still_as_seen(id, _) returned true }
 
 // Apart from Pieces, a screen can only change the piece that's in hand.
 claim never uses store.change_piece_by_id except [store.change_piece, PiecesScreen]

@@ -65,6 +65,8 @@ test "a tap that follows such rows is undone by itself" {
   knit(tab, 1)
   knit_to_row_89_unheard(tab)
   knit(tab, 1)
+  expect figures(tab)[0] == "89"
+  knit(tab, 1)
   expect figures(tab)[0] == "90"
   tab.click("Undo")
   expect figures(tab)[0] == "89" and tab.is_disabled("Undo")

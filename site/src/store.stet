@@ -1,6 +1,7 @@
 // The basket as it's saved in this browser. Every change to it goes through this file.
 import storage
 import extra/undo
+import widgets/toasts
 import ./knitting/basket { Basket }
 import ./knitting/piece { Piece }
 import ./knitting/sample
@@ -42,6 +43,21 @@ fn is_still_readable() -> Bool {
   not @is_unreadable
 }
 
+task catch_up {
+  loop {
+    await Window.wait_for(["visibilitychange"])
+    @slot.read_again()
+  }
+}
+
+// She decided by what she saw, so she's asked to look again if another tab has changed it since.
+fn is_still_as_seen(id: Int, seen: Piece) -> Bool {
+  if not is_still_readable() { return false }
+  if @basket.pieces.get(id) == seen { return true }
+  toasts.show("Nothing was done, since another tab has changed this piece. Look again.")
+  false
+}
+
 fn save(make_change: pure fn(edit Basket)) { @slot.change(saved => make_change(edit saved)) }
 
 fn change(description: Str, make_change: pure fn(edit Basket)) {
@@ -53,17 +69,26 @@ fn change(description: Str, make_change: pure fn(edit Basket)) {
   @last_change = description
 }
 
-// Changes the piece that's in hand.
-pub fn change_piece(description: Str, make_change: pure fn(edit Piece)) {
-  change_piece_by_id(description, @basket.in_hand else return, make_change)
+// Changes the piece that's in hand. Returns false if it's no longer as this tab showed it.
+pub fn change_piece(description: Str, make_change: pure fn(edit Piece)) -> ignorable Bool {
+  seen = copy @piece else return false
+  change_piece_by_id(description, @basket.in_hand else return false, seen, make_change)
 }
 
-pub fn change_piece_by_id(description: Str, id: Int, make_change: pure fn(edit Piece)) {
+pub fn change_piece_by_id(
+  description: Str,
+  id: Int,
+  seen: Piece,
+  make_change: pure fn(edit Piece),
+) -> ignorable Bool {
+  if not is_still_as_seen(id, seen) { return false }
   change(description, (edit saved) => {
     claim saved.keeps_others(old saved, id)
 
     saved.change(id, make_change)
   })
+
+  true
 }
 
 pub fn add_piece(description: Str, added: Piece) {
@@ -74,7 +99,8 @@ pub fn add_piece(description: Str, added: Piece) {
   })
 }
 
-pub fn remove_piece(description: Str, id: Int) {
+pub fn remove_piece(description: Str, id: Int, seen: Piece) {
+  if not is_still_as_seen(id, seen) { return }
   change(description, (edit saved) => {
     claim saved.keeps_others(old saved, id)
 
@@ -108,6 +134,10 @@ pub fn undo_last_change() -> Bool {
   save(saved => saved = copy version.basket)
   @last_change = version.last_change
   true
+}
+
+pub fn latest_basket() -> Basket? {
+  if is_still_readable() { @basket } else { none }
 }
 
 pub fn saved_text() -> Text? { Storage.get(:unsent, key) }

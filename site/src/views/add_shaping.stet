@@ -11,8 +11,8 @@ pub view AddShaping(piece: Piece, on.close) {
   fn add() {
     work = @draft.work() else return
     name: Text = if @reason.is_blank() { "Extra" } else { @reason.trim() }
-    store.change_piece("adding to row {piece.current_row()}", it => it.add_by_hand(name, work))
-    on.close()
+    description = "adding to row {piece.current_row()}"
+    if store.change_piece(description, it => it.add_by_hand(name, work)) { on.close() }
   }
 
   <Slip title="Add shaping" on.close={on.close()}>

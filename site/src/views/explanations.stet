@@ -41,8 +41,9 @@ view Remedies(piece: Piece, findings: Explanation, on.close, on.rip: Int) {
 
   fn record(makes_up: Bool) {
     mistakes = copy findings
-    store.change_piece("the correction", it => record_mistakes(edit it, mistakes, makes_up))
-    on.close()
+    if store.change_piece("the correction", it => record_mistakes(edit it, mistakes, makes_up)) {
+      on.close()
+    }
   }
 
   <div class="remedies">

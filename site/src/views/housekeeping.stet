@@ -23,9 +23,7 @@ pub view Housekeeping() {
     </label>
     <small class="muted">"Your knitting is kept in this browser, and nowhere else."</small>
     <div class="pair">
-      <button on.click={Files.download(File([json.encode(store.basket)], "knitting.json"))}>
-        "Save a copy"
-      </button>
+      <button on.click={save_copy()}>"Save a copy"</button>
       <uploads.FileButton
         accept=".json"
         multiple={false}
@@ -40,6 +38,11 @@ pub view Housekeeping() {
       <button on.click={clear()}>"Clear all, for a new project"</button>
     }
   </section>
+}
+
+fn save_copy() {
+  basket = store.latest_basket() else return
+  Files.download(File([json.encode(basket)], "knitting.json"))
 }
 
 action clear() {

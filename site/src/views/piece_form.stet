@@ -17,10 +17,13 @@ pub view PieceForm(id: Int?, on.close) {
     (stitches, chosen_method) = (@cast_on else return, @method)
     title: Text = if @name.is_blank() { "Untitled piece" } else { @name.trim() }
     if id is some(known) {
-      store.change_piece_by_id("the change to {title}", known, it => {
+      seen = copy @piece else return
+      is_saved = store.change_piece_by_id("the change to {title}", known, seen, it => {
         it.name = title
         it.cast_on_again(chosen_method, stitches)
       })
+
+      if not is_saved { return }
     } else {
       store.add_piece("casting on {title}", Piece(title, chosen_method, stitches))
       screens.show(:rules)

@@ -49,7 +49,7 @@ view PieceCard(id: Int, piece: Piece) {
     <menus.Menu class="ghost icon more" aria-label="More for {piece.name}">
       view label() { <Icon name={icons.ellipsis_vertical}/> }
       <menus.MenuItem on.click={@is_editing = true}>"Change particulars"</menus.MenuItem>
-      <menus.MenuItem on.click={delete(id, piece.name)}>"Delete piece"</menus.MenuItem>
+      <menus.MenuItem on.click={delete(id, piece)}>"Delete piece"</menus.MenuItem>
     </menus.Menu>
     if @is_editing { <PieceForm id={id} on.close={@is_editing = false}/> }
   </li>
@@ -60,16 +60,16 @@ fn standing(piece: Piece) -> Text {
   "Row {piece.current_row()}, {words.stitches(piece.stitches())}"
 }
 
-action delete(id: Int, name: Text) {
+action delete(id: Int, piece: Piece) {
   skip if running
 
   detail = "Its rules and its register will go too."
   if await dialog.confirm(
-    "Delete {name}?",
+    "Delete {piece.name}?",
     detail: detail,
     accept: "Delete",
     is_destructive: true,
   ) {
-    store.remove_piece("deleting {name}", id)
+    store.remove_piece("deleting {piece.name}", id, piece)
   }
 }

@@ -21,18 +21,17 @@ pub view RuleForm(piece: Piece, id: Int?, on.close) {
 
   fn save() {
     rule = @draft.rule() else return
-    if id is some(known) {
+    is_saved = if id is some(known) {
       store.change_piece("the change to {rule.name}", it => it.change_rule(known, rule))
     } else {
       store.change_piece("adding {rule.name}", it => it.add_rule(rule))
     }
 
-    on.close()
+    if is_saved { on.close() }
   }
 
   fn remove(known: Int) {
-    store.change_piece("removing a rule", it => it.remove_rule(known))
-    on.close()
+    if store.change_piece("removing a rule", it => it.remove_rule(known)) { on.close() }
   }
 
   <Slip title={if id is none { "New rule" } else { "Change a rule" }} on.close={on.close()}>
