@@ -95,6 +95,18 @@ test "added shaping is for one row, and comes back if the tap is undone" {
   expect figures(tab) == ["79", "Right side", "32", "30"]
 }
 
+test "a thumb that bounces removes one addition" {
+  tab = open_tab("/")
+  for note in ["Dart", "Pocket"] {
+    tab.click("Add shaping")
+    tab.type("Note", note)
+    tab.click("Add to row 79")
+  }
+
+  tab.double_click("Remove Dart")
+  expect tab.texts(css(".due small"))[3..] == ["Pocket · added"]
+}
+
 test "a row that takes too many stitches can't be counted" {
   tab = open_tab("/")
   tab.click("Add shaping")
