@@ -97,14 +97,18 @@ test "added shaping is for one row, and comes back if the tap is undone" {
 
 test "a thumb that bounces removes one addition" {
   tab = open_tab("/")
-  for note in ["Dart", "Pocket"] {
+  notes = each(["Dart", "Pocket", "Pleat"], ["Dart", "Dart", "Dart"])
+  for note in notes {
     tab.click("Add shaping")
     tab.type("Note", note)
     tab.click("Add to row 79")
   }
 
-  tab.double_click("Remove Dart")
-  expect tab.texts(css(".due small"))[3..] == ["Pocket · added"]
+  var listed = tab.texts(css(".due small"))
+  position = each(3..6)
+  tab.double_click(css(".due li:nth-child({position + 1}) button"))
+  _ = listed.remove(position)
+  expect tab.texts(css(".due small")) == listed
 }
 
 test "a row that takes too many stitches can't be counted" {
