@@ -10,7 +10,10 @@ pub view DueList(piece: Piece) {
   <section class="due">
     <h2>"Due on this row"</h2>
     <ul tabindex="-1">
-      for entry in @entries key entry.source { <DueEntry piece={piece} entry={entry}/> }
+      // Removing an addition moves the next one up. With a new key, its button ignores a bounce.
+      for entry in @entries key (entry.source, piece.departures.added.size) {
+        <DueEntry piece={piece} entry={entry}/>
+      }
       if @entries.is_empty() {
         <li class="nothing">"Nothing falls due. Work the row as set."</li>
       }
