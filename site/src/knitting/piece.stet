@@ -290,8 +290,19 @@ pub fn Piece.cast_on_again(edit self, method: Method, cast_on: Stitches) {
 }
 
 // Ends the piece with its stitches still live, as on a holder.
-pub fn Piece.put_away(edit self) { @is_put_away = true }
-pub fn Piece.take_up(edit self) { @is_put_away = false }
+pub fn Piece.put_away(edit self) {
+  claim @is_finished()
+  claim identical(self, Piece { ..old self, is_put_away: @is_put_away })
+
+  @is_put_away = true
+}
+
+pub fn Piece.take_up(edit self) {
+  claim @is_finished() == (@register.stitches() == 0)
+  claim identical(self, Piece { ..old self, is_put_away: @is_put_away })
+
+  @is_put_away = false
+}
 
 // Returns the new rule's id.
 pub fn Piece.add_rule(edit self, take rule: Rule) -> ignorable Int {
