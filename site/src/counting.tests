@@ -1,5 +1,5 @@
 import test_tabs { BrowserTab, css, open_tab }
-import ./reading { due, figures, knit, newest_lines, open_piece }
+import ./reading { due, figures, knit, newest_lines, open_on_row, open_piece }
 
 with test_tabs
 
@@ -163,4 +163,33 @@ test "two rules that she didn't name are told apart" {
     expect tab.texts(css(".explanation"))
       .has("Decreases (decrease 1 {place}) was missed on {rows}.")
   }
+}
+
+test "a neck that she never worked is found on row 88, and keeps its rhythm" {
+  tab = open_tab("/")
+  knit(tab, 9)
+  expect figures(tab) == ["88", "Wrong side", "26", "26"]
+  check_count(tab, 33)
+  expect tab.texts(css(".explanation")) == ["Neck was missed on its 7 turns from row 71 to row 87."]
+  expect tab.is_visible("Rip to row 71…")
+  tab.click("Record it as it is")
+  expect figures(tab) == ["88", "Wrong side", "33", "33"]
+  tab.click("Rules")
+  expect tab.texts(css(".rule strong, .standing small"))[..2] == ["Neck", "next: row 91"]
+}
+
+test "a neck that she never worked is found at the shoulder" {
+  tab = open_on_row("Left front", 117)
+  expect figures(tab)[2] == "20"
+  check_count(tab, 33)
+  expect tab.texts(css(".explanation"))
+    == ["Neck was missed on its 13 turns from row 71 to row 111."]
+}
+
+test "a cap that she never worked is found on a partner" {
+  tab = open_on_row("Right sleeve", 127)
+  expect figures(tab)[2] == "22"
+  check_count(tab, 50)
+  expect tab.texts(css(".explanation"))
+    == ["Cap was missed on its 14 turns from row 99 to row 125."]
 }

@@ -1,5 +1,18 @@
 // Steps and readings that the page tests share.
-import test_tabs { BrowserTab, css, wait }
+import json
+import test_tabs { BrowserTab, css, open_tab, wait }
+import ./knitting/sample
+
+// Opens the sample with one piece knitted on to a row, which is quicker than tapping for each.
+pub fn open_on_row(name: Str, row: Int) -> BrowserTab {
+  var basket = sample.cardigan()
+  id = basket.pieces.keys().first_where(id => basket.pieces[id].name == name) else panic("no piece")
+  for _ in basket.pieces[id].current_row()..row { basket.change(id, it => it.knit(none)) }
+  basket.pick_up(id)
+  tab = open_tab("/")
+  tab.store(:unsent, "basket", json.encode(basket))
+  tab
+}
 
 pub fn knit(tab: BrowserTab, rows: Int) {
   for _ in 0..rows {
