@@ -193,3 +193,20 @@ test "a cap that she never worked is found on a partner" {
   expect tab.texts(css(".explanation"))
     == ["Cap was missed on its 14 turns from row 99 to row 125."]
 }
+
+test "a long run leaves out a skipped turn, and has one name though the rule was renamed" {
+  tab = open_tab("/")
+  tab.click("Skip Neck")
+  knit(tab, 1)
+  tab.click("Rules")
+  tab.click("Change Neck")
+  tab.type("Name", "V-neck")
+  tab.click("Save rule")
+  tab.click("This row")
+  knit(tab, 12)
+  check_count(tab, 33)
+  expect tab.texts(css(".explanation"))
+    == ["V-neck was missed on its 7 turns from row 71 to row 91."]
+  tab.click("Make it up on row 92")
+  expect figures(tab) == ["92", "Wrong side", "33", "26"]
+}

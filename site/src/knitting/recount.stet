@@ -1,10 +1,10 @@
-// When the count on her needle disagrees with the register, this finds the recent shaping that
-// could explain the difference.
+// When the count on her needle disagrees with the register, this finds the shaping that could
+// explain the difference.
 import ./piece { Piece }
 import ./row { Entry, Row }
 import ./work { Instruction, Kind, Place, Shaping, Stitches, Work, max_stitches, shape }
 
-// How far back to look, in entries that shape the piece.
+// How far back to look, in entries that shape the piece. An overlooked instruction has no limit.
 const entries_searched = 12
 
 // There can be dozens of unrelated pairs of misses, so they only fill the list up to this size.
@@ -69,26 +69,39 @@ pub fn explain(piece: Piece, counted: Stitches) -> List<Explanation> {
 
   difference = counted - piece.stitches()
   if difference == 0 { return [] }
-  suspects = recent_shaping(piece)
-  worked = suspects.filter(suspect => not suspect.entry.is_skipped)
-  misses = worked.map(suspect => Finding { suspect, mistake: :missed })
-  likely = single_mistakes(suspects) + related_misses(misses)
+  suspects = latest_shaping(piece, entries_searched)
+  misses = as_missed(suspects)
   var found = List<Explanation>()
-  for index, candidate in likely + pairs_of(misses) {
-    if index >= likely.size and found.size >= enough_explanations { break }
-    if candidate.sum(finding => finding.effect()) != difference or found.has(candidate) { continue }
-
-    // The sum can be right, and yet leave a row in between with too few stitches.
-    if with_corrections(copy piece, candidate)?.stitches() == counted { found.push(candidate) }
+  for candidate in single_mistakes(suspects) + related_misses(misses) {
+    if not found.has(candidate) and gives_count(piece, candidate, counted) { found.push(candidate) }
   }
 
-  found
+  var pairs = List<Explanation>()
+  for candidate in pairs_of(misses) {
+    if found.size + pairs.size >= enough_explanations { break }
+    if not found.has(candidate) and gives_count(piece, candidate, counted) { pairs.push(candidate) }
+  }
+
+  // These are listed before the pairs, but take none of their room.
+  for candidate in overlooked_instructions(piece, difference) {
+    if found.has(candidate) or pairs.has(candidate) { continue }
+    if gives_count(piece, candidate, counted) { found.push(candidate) }
+  }
+
+  found + pairs
 }
 
-fn recent_shaping(piece: Piece) -> List<Suspect> {
+// The sum can be right, and yet leave a row in between with too few stitches.
+fn gives_count(piece: Piece, findings: [Finding], counted: Stitches) -> Bool {
+  piece.stitches() + findings.sum(finding => finding.effect()) == counted
+    and with_corrections(copy piece, findings)?.stitches() == counted
+}
+
+// Goes back a whole row at a time until it has enough entries, or else to the cast-on.
+fn latest_shaping(piece: Piece, enough: Int?) -> List<Suspect> {
   var suspects = List<Suspect>()
   for row_index, row in reverse piece.register.rows {
-    if suspects.size >= entries_searched { break }
+    if enough is some(count) and suspects.size >= count { break }
     for position, entry in row.entries {
       :shape(shaping) = entry.work else continue
       suspects.push(Suspect { row_index, position, entry, shaping })
@@ -96,6 +109,11 @@ fn recent_shaping(piece: Piece) -> List<Suspect> {
   }
 
   suspects
+}
+
+fn as_missed(suspects: [Suspect]) -> List<Finding> {
+  worked = suspects.filter(suspect => not suspect.entry.is_skipped)
+  worked.map(suspect => Finding { suspect, mistake: :missed })
 }
 
 fn single_mistakes(suspects: [Suspect]) -> List<Explanation> {
@@ -144,6 +162,48 @@ fn related_misses(misses: [Finding]) -> List<Explanation> {
 fn is_same_instruction(entry: Entry, other: Entry) -> Bool {
   if entry.source is :rule(_) and other.source is :rule(_) { return entry.source == other.source }
   entry.work == other.work
+}
+
+// The instruction that an entry is a turn of. A script keeps no rule's id, so its instructions go
+// by their name and work, and by their order if one row has several that are alike.
+type Origin = rule(id: Int) | script(Instruction, alike_before: Size)
+
+fn Suspect.origin(self, piece: Piece) -> Origin? {
+  match @entry.source {
+    :rule(id) => :rule(id)
+    :script(position) => {
+      // The entry may have been corrected, so this goes by what the script asked for.
+      row = try piece.script?.rows.get(@row_index)
+      asked = try row.get(position)
+      :script(asked, row[..position].count(other => other == asked))
+    }
+    :by_hand(_) | :recount => none
+  }
+}
+
+pub fn is_one_instruction(piece: Piece, findings: [Finding]) -> Bool {
+  origin = findings.first()?.suspect.origin(piece) else return false
+  findings.all(finding => finding.suspect.origin(piece) == origin)
+}
+
+// Returns each run of one instruction's turns, from its latest back, that adds up to the
+// difference.
+fn overlooked_instructions(piece: Piece, difference: Int) -> List<Explanation> {
+  var turns = Map<Origin, List<Finding>>()
+  for miss in as_missed(latest_shaping(piece, none)) {
+    turns.get_or_insert(miss.suspect.origin(piece) else continue, []).push(miss)
+  }
+
+  var runs = List<Explanation>()
+  for _, misses in turns {
+    var effect = 0
+    for index, oldest in misses {
+      effect += oldest.effect()
+      if effect == difference { runs.push(misses[..index + 1]) }
+    }
+  }
+
+  runs
 }
 
 fn pairs_of(misses: [Finding]) -> List<Explanation> {

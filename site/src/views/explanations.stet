@@ -1,10 +1,11 @@
 // The possible reasons for a wrong count, and what she can do about the one that she picks.
 import ../knitting/piece { Piece }
-import ../knitting/recount { Explanation, Finding, record_mistakes }
+import ../knitting/recount { Explanation, Finding, is_one_instruction, record_mistakes }
 import ../store
 import ../words
 
 const first_shown = 4
+const turns_spelled_out = 6
 
 pub view Explanations(piece: Piece, explanations: [Explanation], on.close, on.rip: Int) {
   var picked = 0
@@ -60,8 +61,14 @@ view Remedies(piece: Piece, findings: Explanation, on.close, on.rip: Int) {
 }
 
 fn sentence(piece: Piece, findings: [Finding]) -> Text {
-  names = findings.map(finding => name_of(piece, finding))
   rows = findings.reversed().map(finding => finding.suspect.row_index + 1)
+
+  // A rule that was changed along the way goes by its latest turn's name.
+  if findings.size > 1 and is_one_instruction(piece, findings) {
+    return "{name_of(piece, findings[0])} was missed on {turns_words(rows)}."
+  }
+
+  names = findings.map(finding => name_of(piece, finding))
   if findings.size > 1 and rows.all(row => row == rows[0]) {
     "{names.join(" and ")} were missed on row {rows[0]}."
   } else if findings.size > 1 and names.all(name => name == names[0]) {
@@ -69,6 +76,11 @@ fn sentence(piece: Piece, findings: [Finding]) -> Text {
   } else {
     findings.map(finding => finding_words(piece, finding)).join(" ")
   }
+}
+
+fn turns_words(rows: [Int]) -> Text {
+  if rows.size <= turns_spelled_out { return words.row_list(rows) }
+  "its {rows.size} turns from row {rows[0]} to row {rows[rows.size - 1]}"
 }
 
 // A name isn't enough if two things on one row have shared it.
