@@ -59,7 +59,7 @@ claim never uses store.pick_up except [PiecesScreen]
 
 // No other form, such as a rule's, can reach the two calls that rewrite a knitted row.
 claim never uses Piece.rip_back except [RipBack]
-claim never uses Piece.correct_row except [CheckCount]
+claim never uses Piece.correct_rows except [CheckCount]
 
 view Page() {
   <div class="desk">

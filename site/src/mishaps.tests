@@ -150,6 +150,13 @@ test "a shawl of a thousand rows keeps count" {
   tab.store(:unsent, "basket", json.encode(basket))
   knit(tab, 2)
   expect figures(tab) == ["1003", "Right side", "1005", "1007"]
+
+  tab.click("Check count")
+  tab.type("Stitches on your needle", "3")
+  tab.click("Check")
+  expect tab.is_visible("Edges was missed on its 501 turns from row 1 to row 1001.")
+  tab.click("Record it as it is")
+  expect figures(tab) == ["1003", "Right side", "3", "5"]
 }
 
 test "no run of random steps breaks the page" {

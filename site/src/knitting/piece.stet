@@ -49,7 +49,7 @@ pub type Piece {
   next_rule_id: Int = 1,
 }
   // Only ripping back and correcting can touch a row that's been knitted.
-  claim every method except [rip_back, correct_row] {
+  claim every method except [rip_back, correct_rows] {
     @register.rows.starts_with(old @register.rows)
   }
 
@@ -261,22 +261,24 @@ pub fn Piece.ripped_to(self, rows_kept: Size) -> Piece {
   piece
 }
 
-// Records that a row was knitted differently. Returns false if some row would then run short.
-pub fn Piece.correct_row(edit self, row_index: Size, entries: [Entry]) -> Bool {
+// Records that the rows were knitted with these entries. Returns false if one would then run short.
+pub fn Piece.correct_rows(edit self, entries: [List<Entry>]) -> Bool {
+  require entries.size == @register.rows.size
+
   spec was = old @register
   claim identical(self, Piece { ..old self, register: @register })
   claim result or @register == was
   claim if result {
-    @rows_done() == was.rows.size and every i, row in @register.rows {
-      row.entries == if i == row_index { entries } else { was.rows[i].entries[..] }
+    @rows_done() == was.rows.size and every i, row in @register.rows { row.entries == entries[i] }
+  }
+
+  claim every i in 0..entries.size {
+    if was.differs_only_on(i, entries) and was.has_room_for(i, entries[i]) {
+      result and @stitches() == was.stitches() + was.shift(i, entries[i])
     }
   }
 
-  claim if was.has_room_for(row_index, entries) {
-    result and @stitches() == was.stitches() + was.shift(row_index, entries)
-  }
-
-  @register = @register.with_entries(row_index, entries) else return false
+  @register = @register.with_entries(entries) else return false
   true
 }
 

@@ -73,17 +73,25 @@ pub fn explain(piece: Piece, counted: Stitches) -> List<Explanation> {
   misses = as_missed(suspects)
   var found = List<Explanation>()
   for candidate in single_mistakes(suspects) + related_misses(misses) {
+    invariant every it in found { gives_count(piece, it, counted) }
+
     if not found.has(candidate) and gives_count(piece, candidate, counted) { found.push(candidate) }
   }
 
+  // Misses that partly cancel out are too rare to take a pair's place.
+  room = enough_explanations - found.count(findings => is_one_way(findings))
   var pairs = List<Explanation>()
   for candidate in pairs_of(misses) {
-    if found.size + pairs.size >= enough_explanations { break }
+    invariant every it in pairs { gives_count(piece, it, counted) }
+
+    if pairs.size >= room { break }
     if not found.has(candidate) and gives_count(piece, candidate, counted) { pairs.push(candidate) }
   }
 
   // These are listed before the pairs, but take none of their room.
   for candidate in overlooked_instructions(piece, difference) {
+    invariant every it in found { gives_count(piece, it, counted) }
+
     if found.has(candidate) or pairs.has(candidate) { continue }
     if gives_count(piece, candidate, counted) { found.push(candidate) }
   }
@@ -93,6 +101,8 @@ pub fn explain(piece: Piece, counted: Stitches) -> List<Explanation> {
 
 // The sum can be right, and yet leave a row in between with too few stitches.
 fn gives_count(piece: Piece, findings: [Finding], counted: Stitches) -> Bool {
+  claim if result { with_corrections(piece, findings)?.stitches() == counted }
+
   piece.stitches() + findings.sum(finding => finding.effect()) == counted
     and with_corrections(copy piece, findings)?.stitches() == counted
 }
@@ -210,11 +220,16 @@ fn pairs_of(misses: [Finding]) -> List<Explanation> {
   var pairs = List<Explanation>()
   for index, older in misses {
     for newer in misses[..index] {
-      if (newer.effect() > 0) == (older.effect() > 0) { pairs.push([newer, older]) }
+      if is_one_way([newer, older]) { pairs.push([newer, older]) }
     }
   }
 
   pairs
+}
+
+// They all leave her with more stitches, or all with fewer.
+fn is_one_way(findings: [Finding]) -> Bool {
+  findings.all(finding => finding.effect() > 0) or findings.all(finding => finding.effect() < 0)
 }
 
 // Returns the piece with these mistakes written into its register, or none if they can't be true.
@@ -230,14 +245,15 @@ pub fn with_corrections(take piece: Piece, findings: [Finding]) -> Piece? {
       and after.method == (old piece).method
   }
 
+  // They're entered together, since some of them could leave a row short without the others.
+  var entries = piece.register.entries_by_row()
   for finding in findings {
     suspect = finding.suspect
-    var entries = copy (try piece.register.rows.get(suspect.row_index)).entries
-    if entries.get(suspect.position) != suspect.entry { return none }
-    entries[suspect.position] = finding.corrected()
-    if not piece.correct_row(suspect.row_index, entries) { return none }
+    if (try entries.get(suspect.row_index)).get(suspect.position) != suspect.entry { return none }
+    entries[suspect.row_index][suspect.position] = finding.corrected()
   }
 
+  if not piece.correct_rows(entries) { return none }
   piece
 }
 
@@ -335,7 +351,9 @@ pub fn accept_count(edit piece: Piece, counted: Stitches) {
   kept = last.entries.filter(entry => entry.source != :recount)
   withdrawn = last.entries.sum(entry => entry.change()) - kept.sum(entry => entry.change())
   added = recount_entries(counted - piece.stitches() + withdrawn)
-  _ = piece.correct_row(piece.rows_done() - 1, kept + added)
+  var entries = piece.register.entries_by_row()
+  entries[piece.rows_done() - 1] = kept + added
+  _ = piece.correct_rows(entries)
 }
 
 // That's one entry, unless the difference is more than an entry can hold.

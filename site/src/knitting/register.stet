@@ -98,33 +98,44 @@ pub spec fn Register.has_room_for(self, row_index: Size, entries: [Entry]) -> Bo
   }
 }
 
-// Returns the register with other entries on one row, or none if some row would then run short, or
+pub spec fn Register.differs_only_on(self, row_index: Size, entries: [List<Entry>]) -> Bool {
+  entries.size == @rows.size
+    and every i, row in @rows { i == row_index or entries[i] == row.entries }
+}
+
+pub fn Register.entries_by_row(self) -> List<List<Entry>> { @rows.map(row => row.entries) }
+
+// Returns the register with these entries on its rows, or none if some row would then run short, or
 // be left with nothing to start on.
-pub fn Register.with_entries(self, row_index: Size, entries: [Entry]) -> Register? {
+pub fn Register.with_entries(self, entries: [List<Entry>]) -> Register? {
+  require entries.size == @rows.size
   claim if result is some(other) {
-    other.cast_on == @cast_on and other.rows.size == @rows.size and every i in 0..@rows.size {
-      other.rows[i].entries == if i == row_index { entries } else { @rows[i].entries[..] }
-    }
+    other.cast_on == @cast_on
+      and other.rows.size == @rows.size
+      and every i in 0..@rows.size { other.rows[i].entries == entries[i] }
   }
 
   claim if result is some(other) and @is_unbroken() { other.is_unbroken() }
-  claim if @has_room_for(row_index, entries) {
-    result is some(other) and other.stitches() == @stitches() + @shift(row_index, entries)
+  claim every i in 0..@rows.size {
+    if @differs_only_on(i, entries) and @has_room_for(i, entries[i]) {
+      result is some(other) and other.stitches() == @stitches() + @shift(i, entries[i])
+    }
   }
 
   var corrected = Register(@cast_on)
   for index, row in @rows {
     invariant corrected.rows.size == index and corrected.cast_on == @cast_on
     invariant if @is_unbroken() { corrected.is_unbroken() }
-    invariant if @has_room_for(row_index, entries) {
-      count_after(@cast_on, corrected.rows, index)
-        == count_after(@cast_on, @rows, index)
-          + (if index > row_index { @shift(row_index, entries) } else { 0 })
+    invariant every i in 0..@rows.size {
+      if @differs_only_on(i, entries) and @has_room_for(i, entries[i]) {
+        count_after(@cast_on, corrected.rows, index)
+          == count_after(@cast_on, @rows, index)
+            + (if index > i { @shift(i, entries[i]) } else { 0 })
+      }
     }
 
     if corrected.stitches() == 0 and count_after(@cast_on, @rows, index) > 0 { return none }
-    worked = if index == row_index { entries } else { row.entries[..] }
-    if not corrected.add_row(worked, row.knitted_at) { return none }
+    if not corrected.add_row(entries[index], row.knitted_at) { return none }
   }
 
   corrected
