@@ -210,3 +210,20 @@ test "a long run leaves out a skipped turn, and has one name though the rule was
   tab.click("Make it up on row 92")
   expect figures(tab) == ["92", "Wrong side", "33", "26"]
 }
+
+test "a row that was tapped too soon is asked about, and its button only opens the preview" {
+  tab = open_tab("/")
+  knit(tab, 1)
+  check_count(tab, 32)
+  expect tab.texts(css(".too-soon span, .explanation"))[..2] == [
+    "It's the right count for before row 79. Did you tap for that row too soon?",
+    "Armhole and Neck were missed on row 79.",
+  ]
+
+  saved = tab.stored(:unsent, "basket")
+  tab.click("Yes, go back…")
+  expect tab.texts(css("dialog .figures dd")) == ["79", "Right side", "32"]
+  expect tab.stored(:unsent, "basket") == saved
+  tab.click("Rip out 1 row")
+  expect figures(tab) == ["79", "Right side", "32", "30"]
+}
