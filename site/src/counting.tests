@@ -227,3 +227,42 @@ test "a row that was tapped too soon is asked about, and its button only opens t
   tab.click("Rip out 1 row")
   expect figures(tab) == ["79", "Right side", "32", "30"]
 }
+
+test "she's asked about the tap for just the count that she had before it, if that disagrees" {
+  set_time_limit(120s)
+  (name, row) =
+    each(("Left front", 79), ("Left front", 80), ("Right sleeve", 49), ("Right sleeve", 98))
+  tab = open_on_row(name, row)
+  before = try figures(tab)[2].to_int()
+  knit(tab, 1)
+  after = try figures(tab)[2].to_int()
+  tab.click("Check count")
+  for counted in min(before, after) - 1..=max(before, after) + 1 {
+    tab.type("Stitches on your needle", "{counted}")
+    tab.click("Check")
+    expect tab.is_visible("Yes, go back…") == (counted == before and counted != after)
+  }
+}
+
+test "the count before row 1 is the cast-on, and there's no tap to ask about until then" {
+  tab = open_tab("/")
+  tab.click("Rip back")
+  tab.type("Land on row", "1")
+  tab.click("Rip out 78 rows")
+  check_count(tab, 45)
+  expect not tab.is_visible("Yes, go back…")
+  for control in ["Close", "Add shaping", "Add to row 1", "Row 1 done"] { tab.click(control) }
+  check_count(tab, 44)
+  tab.click("Yes, go back…")
+  expect tab.texts(css("dialog .figures dd")) == ["1", "Right side", "44"]
+}
+
+test "a row that holds a recount wasn't tapped too soon" {
+  tab = open_tab("/")
+  knit(tab, each(0, 1))
+  check_count(tab, 23)
+  tab.click("Just carry on from 23")
+  check_count(tab, 32)
+  expect tab.is_visible("That's 9 more than the 23 you should have.")
+  expect not tab.is_visible("Yes, go back…")
+}
