@@ -328,6 +328,14 @@ spec fn remedies(findings: [Finding], piece: Piece) -> [Instruction] {
   })
 }
 
+// If the last row holds a recount, the difference that it made isn't just that of knitting it.
+pub fn may_have_tapped_too_soon(piece: Piece, counted: Stitches) -> Bool {
+  last = piece.register.rows.last() else return false
+  counted != piece.stitches()
+    and counted == piece.register.stitches_before(piece.rows_done() - 1)
+    and not last.has(:recount)
+}
+
 // Takes her count on trust. The difference is entered as shaping on the last row, so the sum holds.
 // It replaces any earlier recount there, which a partner would otherwise work as well.
 pub fn accept_count(edit piece: Piece, counted: Stitches) {

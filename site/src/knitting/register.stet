@@ -26,6 +26,11 @@ pub fn Register.stitches(self) -> Int {
   count_after(@cast_on, @rows, @rows.size)
 }
 
+// Returns the stitches that a row began on.
+pub fn Register.stitches_before(self, row_index: Size) -> Int {
+  count_after(@cast_on, @rows, row_index)
+}
+
 // The cast-on plus increases, less decreases and bind-offs.
 spec fn balance(cast_on: Int, rows: [Row]) -> Int {
   cast_on + tally(rows, :increase) - tally(rows, :decrease) - tally(rows, :bind_off)

@@ -5,5 +5,5 @@
 .wrong { color: var(--red) }
 .remark { margin-top: 0.75rem }
 
-.untapped { display: flex; align-items: center; gap: 0.5rem; margin: 0 0 0.75rem; color: var(--foreground); font-size: 0.875rem }
+.untapped, .too-soon { display: flex; align-items: center; gap: 0.5rem; margin: 0 0 0.75rem; color: var(--foreground); font-size: 0.875rem }
 .accept { justify-content: center; margin-block: -0.5rem; text-align: center }

@@ -1,6 +1,6 @@
 // She counts the stitches on her needle, and is shown what could explain any difference.
 import ../knitting/piece { Piece }
-import ../knitting/recount { accept_count, explain }
+import ../knitting/recount { accept_count, explain, may_have_tapped_too_soon }
 import ../knitting/work { Stitches }
 import ../store
 import ./explanations { Explanations }
@@ -57,6 +57,14 @@ view Disagreement(piece: Piece, counted: Stitches, on.close, on.rip: Int, on.cou
     <p class="untapped">
       "It's the right count for after row {piece.current_row()}. Did you knit it without tapping?"
       <button on.click={on.count_row()}>"Yes, count it"</button>
+    </p>
+  }
+  if may_have_tapped_too_soon(piece, counted) {
+    <p class="too-soon">
+      <span>
+        "It's the right count for before row {piece.rows_done()}. Did you tap for that row too soon?"
+      </span>
+      <button on.click={on.rip(piece.rows_done())}>"Yes, go back…"</button>
     </p>
   }
   if @explanations.is_empty() {

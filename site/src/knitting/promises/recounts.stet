@@ -1,6 +1,6 @@
 // What becomes of a piece when she checks her count, and picks one of the explanations.
 import ../piece { Piece }
-import ../recount { Finding, explain, record_mistakes }
+import ../recount { Finding, explain, may_have_tapped_too_soon, record_mistakes }
 import ../row { Row }
 import ../rule { progress_of }
 import ../work { Stitches }
@@ -18,6 +18,17 @@ pub fn she_ends_on_the_number_that_she_counted(
   findings = explanations.get(picked) else return true
   record_mistakes(edit piece, findings, makes_up)
   piece.stitches() == counted
+}
+
+// She's asked if her needle is still as it was before a tap that changed the count, and only then.
+// Ripping out that row brings the register back to her needle.
+pub fn a_tap_that_came_too_soon_is_noticed(take piece: Piece, counted: Stitches, now: Moment?) -> Bool {
+  claim result
+
+  (before, done) = (piece.stitches(), piece.rows_done())
+  if not piece.knit(now) { return true }
+  may_have_tapped_too_soon(piece, counted) == (counted == before and piece.stitches() != before)
+    and piece.ripped_to(done).stitches() == before
 }
 
 pub fn a_correction_moves_no_rule(
