@@ -51,3 +51,12 @@ test "a piece can be finished with live stitches, and taken up again" {
   tab.click("Keep knitting")
   expect figures(tab) == ["79", "Right side", "32", "30"]
 }
+
+test "a mirrored sleeve has its underarm on the same two rows, as the form says" {
+  tab = open_tab("/")
+  open_piece(tab, "Left sleeve")
+  tab.click("Make its partner")
+  expect tab.has_text(css("dialog small"), "a pair swaps its bind-offs")
+  for control in ["Mirror it", "Cast on 42", "Rules"] { tab.click(control) }
+  expect tab.is_visible("On rows 97 and 98")
+}

@@ -1,6 +1,7 @@
 import ./examples { Step, follow, front, knit_rows, repeating, rows_with }
 import ./piece { Method, Piece }
-import ./work { shape }
+import ./sample
+import ./work { Stitches, shape }
 
 fn knitted_partner(original: Piece, is_mirrored: Bool) -> Piece {
   var partner = original.partner("Partner", is_mirrored)
@@ -68,4 +69,46 @@ test "a bind-off doesn't wait past the row that binds off all" {
   piece.add_by_hand("Top", :bind_off_all)
   knit_rows(edit piece, 1)
   expect works(knitted_partner(piece, true)) == works(piece)
+}
+
+fn bind_off(stitches: Stitches) -> Work { shape(:bind_off, stitches, :start) }
+fn counts(piece: Piece) -> List<Int> { piece.register.rows.map(row => row.stitches) }
+
+test "the sleeve's pair of bind-offs stays clear of its cap when it's mirrored" {
+  sleeve = knitted_partner(sample.cardigan().pieces[3], true)
+  expect works(sleeve)[96..99] == [[bind_off(5)], [bind_off(5)], [shape(:decrease, 1, :each_end)]]
+  expect counts(sleeve)[95..99] == [60, 55, 50, 48]
+}
+
+test "the back's two pairs at the shoulders keep their rows when they're mirrored" {
+  back = knitted_partner(sample.cardigan().pieces[1], true)
+  step = bind_off(10)
+  expect works(back)[116..] == [[step], [step], [step], [step], [:bind_off_all]]
+  expect counts(back)[115..] == [68, 58, 48, 38, 28, 0]
+}
+
+test "of three bind-offs running, the first two swap and the third waits" {
+  var piece = Piece("Steps", :flat_from_right_side, 30)
+  piece.add_rule(repeating("A", bind_off(2), 3, 1, 1))
+  piece.add_rule(repeating("B", bind_off(5), 4, 1, 1))
+  piece.add_rule(repeating("C", bind_off(3), 5, 1, 1))
+  knit_rows(edit piece, 6)
+  piece.put_away()
+  partner = knitted_partner(piece, true)
+  expect works(partner) == [[], [], [bind_off(5)], [bind_off(2)], [], [bind_off(3)]]
+  expect ["B", "A", "C"].map(name => rows_with(partner, name)) == [[3], [4], [6]]
+  expect counts(partner)[2..] == [25, 23, 23, 20]
+}
+
+test "a pair waits a row if a swap would empty the needle, or run short" {
+  second = each(10, 11)
+  var piece = Piece("Steps", :flat_from_right_side, 10)
+  piece.add_rule(repeating("A", bind_off(2), 1, 1, 1))
+  piece.add_rule(repeating("Gather", shape(:increase, 5, :middle), 2, 1, 1))
+  piece.add_rule(repeating("B", bind_off(second), 2, 1, 1))
+  knit_rows(edit piece, 3)
+  piece.put_away()
+  partner = knitted_partner(piece, true)
+  expect ["A", "B"].map(name => rows_with(partner, name)) == [[2], [3]]
+  expect counts(partner) == [10, 13, 13 - second]
 }

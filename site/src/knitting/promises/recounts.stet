@@ -22,7 +22,11 @@ pub fn she_ends_on_the_number_that_she_counted(
 
 // She's asked if her needle is still as it was before a tap that changed the count, and only then.
 // Ripping out that row brings the register back to her needle.
-pub fn a_tap_that_came_too_soon_is_noticed(take piece: Piece, counted: Stitches, now: Moment?) -> Bool {
+pub fn a_tap_that_came_too_soon_is_noticed(
+  take piece: Piece,
+  counted: Stitches,
+  now: Moment?,
+) -> Bool {
   claim result
 
   (before, done) = (piece.stitches(), piece.rows_done())
