@@ -1,4 +1,5 @@
-import ./examples { Step, follow, front, knit_rows, repeating, rows_with }
+import json
+import ./examples { Few, Step, follow, front, knit_rows, repeating, rows_with }
 import ./piece { Method, Piece }
 import ./sample
 import ./work { Stitches, shape }
@@ -111,4 +112,81 @@ test "a pair waits a row if a swap would empty the needle, or run short" {
   partner = knitted_partner(piece, true)
   expect ["A", "B"].map(name => rows_with(partner, name)) == [[2], [3]]
   expect counts(partner) == [10, 13, 13 - second]
+}
+
+data DrawnRow { bound_off: (Few?, Few?), increased: Few? }
+
+// Each instruction has a name of its own. The piece stops at a row that can't be knitted.
+fn drawn_piece(cast_on: Stitches, rows: [DrawnRow], ends_bound_off: Bool) -> Piece {
+  var piece = Piece("Drawn", :flat_from_right_side, cast_on)
+  for at, row in rows {
+    if row.bound_off.0 is some(stitches) { piece.add_by_hand("Step {at}", bind_off(stitches)) }
+    if row.bound_off.1 is some(stitches) { piece.add_by_hand("Step {at}b", bind_off(2 * stitches)) }
+    if row.increased is some(stitches) {
+      piece.add_by_hand("Gather {at}", shape(:increase, 3 * stitches, :middle))
+    }
+
+    if ends_bound_off and at == rows.size - 1 { piece.add_by_hand("Top", :bind_off_all) }
+    if not piece.knit(none) { break }
+  }
+
+  piece
+}
+
+test "each instruction is mirrored once, on the row that pairing the bind-offs gives it" (
+  drawn: List<DrawnRow>,
+  ends_bound_off: Bool,
+) {
+  piece = drawn_piece(each(3, 9, 200), drawn, ends_bound_off)
+  if piece.rows_done() == 0 { return }
+  rows = piece.register.rows
+  bound_off = rows.map(row => row.entries.sum(entry => entry.stitches_of(:bind_off)))
+  var moves = rows.map(row => if row.entries.any(entry => entry.ends_piece()) { 0 } else { 1 })
+  var first = 0
+  while first + 1 < rows.size {
+    is_pair = bound_off[first] > 0 and bound_off[first + 1] > 0
+    if is_pair and rows[first].stitches + bound_off[first] > bound_off[first + 1] {
+      moves[first + 1] = -1
+    }
+
+    first += if is_pair { 2 } else { 1 }
+  }
+
+  partner = knitted_partner(piece, true)
+  expect partner.stitches() == piece.stitches()
+  expect works(partner).sum(row => row.size) == works(piece).sum(row => row.size)
+  for at, row in rows {
+    for entry in row.entries {
+      to = at + (if entry.name.starts_with("Step") { moves[at] } else { 0 })
+      expect rows_with(partner, entry.name) == [to + 1]
+      expect partner.register.rows[to].entries.any(
+        it => it.name == entry.name and it.work == entry.work
+      )
+    }
+  }
+}
+
+test "a bind-off that was skipped has no part in a pair" {
+  var piece = Piece("Steps", :flat_from_right_side, 30)
+  piece.add_rule(repeating("Step", bind_off(2), 1, 1, 3))
+  piece.set_skipped(:rule(1), true)
+  knit_rows(edit piece, 3)
+  expect rows_with(knitted_partner(piece, true), "Step") == [2, 3]
+}
+
+test "rounds have no pairs" {
+  var piece = Piece("Steps", :round, 30)
+  for row in 1..=2 { piece.add_rule(repeating("Step", bind_off(row), row, 1, 1)) }
+  knit_rows(edit piece, 2)
+  expect works(knitted_partner(piece, true))
+    == [[shape(:bind_off, 1, :end)], [shape(:bind_off, 2, :end)]]
+}
+
+// An earlier version saved this partner, of a piece that binds off on rows 1 and 2.
+const late_pair: [u8] = embed "golden/late_pair.json"
+
+test "a partner that's already made keeps its script" {
+  var partner = json.decode<Piece>(late_pair)
+  knit_rows(edit partner, 3)
+  expect rows_with(partner, "Step") == [2, 3] and partner.is_finished()
 }
