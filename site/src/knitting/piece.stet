@@ -4,7 +4,7 @@ import json { Json }
 import ./register { Register }
 import ./row { Entry, Row, Source, work_row }
 import ./rule { Progress, Rule, progress_of }
-import ./script { Script, as_worked, is_mirror_of, mirror }
+import ./script { Original, Script, is_mirror_of, mirror }
 import ./work { Instruction, Stitches, Work }
 
 pub table Method       | label: Str {
@@ -79,7 +79,7 @@ pub fn Piece.partner(self, name: Str, is_mirrored: Bool) -> Piece {
   claim result.departures == Departures {}
   claim if is_mirrored {
     result.script is some(script)
-      and is_mirror_of(script.rows, as_worked(@register.rows), @method != :round)
+      and is_mirror_of(script.rows, Original(@register.rows, @method != :round))
   }
 
   claim if not is_mirrored {
@@ -93,8 +93,8 @@ pub fn Piece.partner(self, name: Str, is_mirrored: Bool) -> Piece {
       }
   }
 
-  worked = as_worked(@register.rows)
-  rows = if is_mirrored { mirror(worked, @method != :round) } else { worked }
+  worked = Original(@register.rows, @method != :round)
+  rows = if is_mirrored { mirror(worked) } else { worked.rows }
   script = Script { original: @name, is_mirrored, rows }
   Piece { name, method: @method, register: Register(@register.cast_on), script }
 }

@@ -17,41 +17,44 @@ pub fn as_worked(rows: [Row]) -> List<List<Instruction>> {
   rows.map(row => row.worked().map(entry => Instruction { name: entry.name, work: entry.work }))
 }
 
+// What's to be mirrored. `counts` has the stitches that were left after each row.
+pub data Original { rows: List<List<Instruction>>, counts: List<Int>, is_flat: Bool }
+  where counts.size == rows.size
+
+pub fn Original.new(rows: [Row], is_flat: Bool) -> Original {
+  Original { rows: as_worked(rows), counts: rows.map(row => row.stitches), is_flat }
+}
+
 // Moves each instruction to the opposite edge of the fabric.
 //
 // In flat knitting, stitches are bound off at the start of a row. So the mirror image of such a
-// bind-off waits for the next row, which starts at the opposite edge.
-pub fn mirror(rows: [List<Instruction>], is_flat: Bool) -> List<List<Instruction>> {
+// bind-off waits for the next row, which starts at the opposite edge. The row before does too, and
+// that's where the second of a pair goes, so that the two swap.
+pub fn mirror(original: Original) -> List<List<Instruction>> {
   // No shaping is lost or doubled on the way.
-  claim result.sum(it => change_of(it)) == rows.sum(it => change_of(it))
-  claim is_mirror_of(result, rows, is_flat)
+  claim result.sum(it => change_of(it)) == original.rows.sum(it => change_of(it))
+  claim is_mirror_of(result, original)
 
+  early = early_rows(original)
   var mirrored = List<List<Instruction>>(), waiting = List<Instruction>()
-  for at, row in rows {
+  for at, row in original.rows {
     invariant mirrored.sum(it => change_of(it)) + change_of(waiting)
-      == rows[..at].sum(it => change_of(it))
-    invariant mirrored.size == at and waiting == carried_to(rows, at, is_flat)
-    invariant every index in 0..at { mirrored[index] == mirrored_row(rows, index, is_flat) }
+      == original.rows[..at].sum(it => change_of(it)) + change_of(original.advanced_from(at))
+    invariant mirrored.size == at and waiting == original.carried_to(at)
+    invariant every index in 0..at { mirrored[index] == original.mirrored_row(index) }
 
-    spec carried = change_of(waiting)
     var instructions = replace(edit waiting, [])
-    for position, instruction in row {
-      invariant change_of(instructions) + change_of(waiting) == carried + change_of(row[..position])
-      invariant waiting == postponed(row[..position], is_flat)
-      invariant instructions == carried_to(rows, at, is_flat) + reflected(row[..position], is_flat)
-
-      if is_flat and instruction.work is :shape(Shaping { kind: :bind_off, place: :start, .. }) {
-        waiting.push(instruction)
-      } else {
-        instructions.push(Instruction { ..instruction, work: mirror_image(instruction.work) })
-      }
-    }
+    if early.has(at + 1) { instructions += original.opening_bind_offs(at + 1) }
+    if not early.has(at) { waiting = original.opening_bind_offs(at) }
+    instructions += mirror_images(row, original.is_flat)
 
     // No row follows one that binds off all, so nothing can wait there.
     if row.any(instruction => instruction.work == :bind_off_all) {
       instructions = replace(edit waiting, []) + instructions
     }
 
+    prove instructions == original.mirrored_row(at) and waiting == original.carried_to(at + 1)
+    proof a_mirrored_row_adds_up(original, at)
     mirrored.push(instructions)
   }
 
@@ -59,41 +62,103 @@ pub fn mirror(rows: [List<Instruction>], is_flat: Bool) -> List<List<Instruction
   mirrored
 }
 
+// Returns the index of the second row of each pair that swaps its bind-offs.
+fn early_rows(original: Original) -> Set<Int> {
+  claim every index: Int { result.has(index) == original.comes_early(index) }
+
+  var early = Set<Int>(), ends_pair = false
+  for at in 1..original.rows.size {
+    invariant ends_pair == original.ends_pair(at - 1)
+    invariant every index: Int {
+      early.has(index) == (index < at and original.comes_early(index))
+    }
+
+    (first, second) = (original.opening_bind_offs(at - 1), original.opening_bind_offs(at))
+    ends_pair = not ends_pair and not first.is_empty() and not second.is_empty()
+    left = original.counts[at - 1]
+      - first.sum(it => it.work.change())
+      + second.sum(it => it.work.change())
+    if ends_pair and left > 0 { early.add(at) }
+  }
+
+  early
+}
+
+fn Original.opening_bind_offs(self, index: Size) -> List<Instruction> {
+  claim result == @moved_from(index)
+
+  @rows[index].filter(instruction => changes_row(instruction.work, @is_flat))
+}
+
+fn mirror_images(row: [Instruction], is_flat: Bool) -> List<Instruction> {
+  claim result == reflected(row, is_flat)
+
+  staying = row.filter(instruction => not changes_row(instruction.work, is_flat))
+  staying.map(instruction => Instruction { ..instruction, work: mirror_image(instruction.work) })
+}
+
+fn changes_row(work: Work, is_flat: Bool) -> Bool {
+  claim result == has_to_move(work, is_flat)
+
+  is_flat and work is :shape(Shaping { kind: :bind_off, place: :start, .. })
+}
+
 // It has the same rows, and one more only if the last leaves a bind-off waiting.
-pub spec fn is_mirror_of(
-  mirrored: [List<Instruction>],
-  rows: [List<Instruction>],
-  is_flat: Bool,
-) -> Bool {
-  left_over = carried_to(rows, rows.size, is_flat)
-  mirrored.size == rows.size + (if left_over.size > 0 { 1 } else { 0 })
-    and (if left_over.size > 0 { mirrored[rows.size] == left_over })
-    and every index in 0..rows.size { mirrored[index] == mirrored_row(rows, index, is_flat) }
+pub spec fn is_mirror_of(mirrored: [List<Instruction>], original: Original) -> Bool {
+  size = original.rows.size
+  left_over = original.carried_to(size)
+  mirrored.size == size + (if left_over.size > 0 { 1 } else { 0 })
+    and (if left_over.size > 0 { mirrored[size] == left_over })
+    and every index in 0..size { mirrored[index] == original.mirrored_row(index) }
 }
 
-// A row has the bind-offs that waited for it, and then the reflections of its own instructions.
-pub spec fn mirrored_row(rows: [List<Instruction>], index: Int, is_flat: Bool) -> [Instruction] {
-  row = rows.get(index) else return []
-  cannot_wait: [Instruction] = if binds_off_all(row) { postponed(row, is_flat) } else { [] }
-  cannot_wait + carried_to(rows, index, is_flat) + reflected(row, is_flat)
+// A row has the bind-offs that moved to it, and then the reflections of its own instructions.
+pub spec fn Original.mirrored_row(self, index: Int) -> [Instruction] {
+  row = @rows.get(index) else return []
+  cannot_wait: [Instruction] = if binds_off_all(row) { @postponed_from(index) } else { [] }
+  cannot_wait + @carried_to(index) + @advanced_from(index + 1) + reflected(row, @is_flat)
 }
 
-pub spec fn carried_to(rows: [List<Instruction>], index: Int, is_flat: Bool) -> [Instruction] {
-  previous = rows.get(index - 1) else return []
-  if binds_off_all(previous) { [] } else { postponed(previous, is_flat) }
+pub spec fn Original.carried_to(self, index: Int) -> [Instruction] {
+  previous = @rows.get(index - 1) else return []
+  if binds_off_all(previous) { [] } else { @postponed_from(index - 1) }
 }
 
-pub spec fn postponed(row: [Instruction], is_flat: Bool) -> [Instruction] {
-  row.filter(it => has_to_wait(it.work, is_flat))
+pub spec fn Original.postponed_from(self, index: Int) -> [Instruction] {
+  if @comes_early(index) { [] } else { @moved_from(index) }
+}
+
+pub spec fn Original.advanced_from(self, index: Int) -> [Instruction] {
+  if @comes_early(index) { @moved_from(index) } else { [] }
+}
+
+// A pair swaps if its first row would still end with stitches on the needle.
+pub spec fn Original.comes_early(self, index: Int) -> Bool {
+  count = @counts.get(index - 1) else return false
+  @ends_pair(index)
+    and count - change_of(@moved_from(index - 1)) + change_of(@moved_from(index)) > 0
+}
+
+// Rows are paired from the earliest on, whether or not the pair can then swap.
+pub spec fn Original.ends_pair(self, index: Int) -> Bool {
+  index > 0
+    and @moved_from(index - 1).size > 0
+    and @moved_from(index).size > 0
+    and not @ends_pair(index - 1)
+}
+
+pub spec fn Original.moved_from(self, index: Int) -> [Instruction] {
+  row = @rows.get(index) else return []
+  row.filter(it => has_to_move(it.work, @is_flat))
 }
 
 pub spec fn reflected(row: [Instruction], is_flat: Bool) -> [Instruction] {
   row
-    .filter(it => not has_to_wait(it.work, is_flat))
+    .filter(it => not has_to_move(it.work, is_flat))
     .map(it => Instruction { name: it.name, work: reflection(it.work) })
 }
 
-pub spec fn has_to_wait(work: Work, is_flat: Bool) -> Bool {
+pub spec fn has_to_move(work: Work, is_flat: Bool) -> Bool {
   is_flat and work is :shape(shaping) and shaping.kind == :bind_off and shaping.place == :start
 }
 
@@ -121,4 +186,39 @@ fn mirror_image(work: Work) -> Work {
     :cable(:right) => :cable(:left)
     :reminder | :bind_off_all => work
   }
+}
+
+pub proof fn only_bind_offs_move(original: Original, index: Int) {
+  spec moved = original.moved_from(index)
+  claim change_of(moved) <= -moved.size and not binds_off_all(moved)
+}
+
+proof fn a_row_is_moved_or_reflected(original: Original, index: Size) {
+  require index < original.rows.size
+
+  spec row = original.rows[index]
+  claim change_of(original.moved_from(index)) + change_of(reflected(row, original.is_flat))
+    == change_of(row)
+  claim binds_off_all(reflected(row, original.is_flat)) == binds_off_all(row)
+
+  spec staying = row.filter(it => not has_to_move(it.work, original.is_flat))
+  prove change_of(reflected(row, original.is_flat)) == change_of(staying)
+}
+
+pub proof fn a_mirrored_row_adds_up(original: Original, index: Size) {
+  require index < original.rows.size
+
+  spec mirrored = original.mirrored_row(index)
+  claim change_of(mirrored)
+      + change_of(original.carried_to(index + 1))
+      + change_of(original.advanced_from(index))
+    == change_of(original.rows[index])
+      + change_of(original.carried_to(index))
+      + change_of(original.advanced_from(index + 1))
+  claim binds_off_all(mirrored) == binds_off_all(original.rows[index])
+
+  only_bind_offs_move(original, index - 1)
+  only_bind_offs_move(original, index)
+  only_bind_offs_move(original, index + 1)
+  a_row_is_moved_or_reflected(original, index)
 }

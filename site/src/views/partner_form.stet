@@ -30,7 +30,10 @@ pub view PartnerForm(original: Piece, on.close) {
       <label><input type="checkbox" role="switch" checked={edit @is_mirrored}/> "Mirror it"</label>
       <small>
         "Mirroring moves shaping to the other edge, and crosses cables the other way."
-        if original.method != :round { " A bind-off at the start of a row comes one row later." }
+        if original.method != :round {
+          " Consecutive rows that bind off at the start are paired from the earliest, and a pair swaps its bind-offs if that leaves stitches after its first row."
+          " Any other bind-off at the start comes one row later, unless its row binds off all."
+        }
       </small>
       <div class="actions">
         <button class="primary">"Cast on {original.register.cast_on}"</button>

@@ -1,6 +1,7 @@
 // What mirroring does to the fabric, whichever way its rows are worked.
 import ../piece { Method, Piece }
-import ../script { as_worked, binds_off_all, has_to_wait, is_mirror_of, reflection }
+import ../row { Row }
+import ../script { Original, binds_off_all, has_to_move, is_mirror_of, reflection }
 import ../work { Instruction, Place, Shaping, Work }
 
 pub type Edge = left | right
@@ -30,15 +31,25 @@ spec fn is_across_from(
   }
 }
 
+spec fn starts_with_bind_off(row: Row) -> Bool {
+  any entry in row.entries {
+    not entry.is_skipped and entry.work is :shape(Shaping { kind: :bind_off, place: :start, .. })
+  }
+}
+
 // These claims don't rely on how script.stet defines a mirror image.
 pub fn mirroring_swaps_left_and_right(original: Piece) -> List<List<Instruction>> {
-  // Only a bind-off may come a row late. On a row that binds off all, it has no edge to keep.
+  // Only a bind-off may come a row late, or a row early if that row started with one too. On a row
+  // that binds off all, it may have no edge to keep.
   claim every index, row in original.register.rows {
     every entry in row.entries {
       if not entry.is_skipped and entry.work is :shape(shaping) {
         is_across_from(shaping, index, original.method, result, index)
           or (shaping.kind == :bind_off
             and (is_across_from(shaping, index, original.method, result, index + 1)
+              or (index > 0
+                and starts_with_bind_off(original.register.rows[index - 1])
+                and is_across_from(shaping, index, original.method, result, index - 1))
               or row.entries.any(it => it.ends_piece())))
       }
     }
@@ -54,18 +65,23 @@ pub fn mirroring_swaps_left_and_right(original: Piece) -> List<List<Instruction>
   }
 
   script = original.partner("Partner", true).script else return []
-  spec worked = as_worked(original.register.rows)
-  spec is_flat = original.method != :round
+  spec worked = Original(original.register.rows, original.method != :round)
   prove every index, row in original.register.rows {
     every entry in row.entries {
       if not entry.is_skipped {
-        has_image(script.rows, index, entry.work, is_flat, row.entries.any(it => it.ends_piece()))
+        has_image(script.rows, worked, index, entry.work, row.entries.any(it => it.ends_piece()))
       }
     }
   } by {
-    prove binds_off_all(worked[index]) == row.entries.any(it => it.ends_piece())
-    each_has_an_image(script.rows, worked, is_flat, index)
-    prove worked[index].has(entry.instruction())
+    prove binds_off_all(worked.rows[index]) == row.entries.any(it => it.ends_piece())
+    each_has_an_image(script.rows, worked, index)
+    prove worked.rows[index].has(entry.instruction())
+  }
+
+  prove every index in 1..original.rows_done() {
+    if worked.comes_early(index) { starts_with_bind_off(original.register.rows[index - 1]) }
+  } by {
+    prove any it in worked.rows[index - 1] { has_to_move(it.work, worked.is_flat) }
   }
 
   script.rows
@@ -73,27 +89,26 @@ pub fn mirroring_swaps_left_and_right(original: Piece) -> List<List<Instruction>
 
 spec fn has_image(
   mirrored: [List<Instruction>],
+  original: Original,
   index: Size,
   work: Work,
-  is_flat: Bool,
   is_last: Bool,
 ) -> Bool {
-  if has_to_wait(work, is_flat) {
-    is_last or (index + 1 < mirrored.size and any it in mirrored[index + 1] { it.work == work })
+  if has_to_move(work, original.is_flat) {
+    is_last
+      or (index + 1 < mirrored.size and any it in mirrored[index + 1] { it.work == work })
+      or (original.comes_early(index)
+        and 0 < index <= mirrored.size
+        and any it in mirrored[index - 1] { it.work == work })
   } else {
     index < mirrored.size and any it in mirrored[index] { it.work == reflection(work) }
   }
 }
 
-proof fn each_has_an_image(
-  mirrored: [List<Instruction>],
-  rows: [List<Instruction>],
-  is_flat: Bool,
-  index: Size,
-) {
-  require is_mirror_of(mirrored, rows, is_flat) and index < rows.size
+proof fn each_has_an_image(mirrored: [List<Instruction>], original: Original, index: Size) {
+  require is_mirror_of(mirrored, original) and index < original.rows.size
 
-  claim every it in rows[index] {
-    has_image(mirrored, index, it.work, is_flat, binds_off_all(rows[index]))
+  claim every it in original.rows[index] {
+    has_image(mirrored, original, index, it.work, binds_off_all(original.rows[index]))
   }
 }

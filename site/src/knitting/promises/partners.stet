@@ -2,9 +2,7 @@
 import ../piece { Departures, Piece }
 import ../register { Register }
 import ../row { Entry, Row, ends_piece }
-import ../script {
-  as_worked, binds_off_all, carried_to, change_of, mirrored_row, postponed, reflected,
-}
+import ../script { Original, a_mirrored_row_adds_up, binds_off_all, change_of, only_bind_offs_move }
 import ../work { Instruction }
 
 // She has added no rule to it, and has skipped and added nothing on this row.
@@ -111,30 +109,36 @@ pub fn a_mirrored_partner_works_its_whole_script(
 
   var partner = original.partner(name, true)
   script = copy partner.script else return partner
-  worked = as_worked(original.register.rows)
-  spec is_flat = original.method != :round
-  for index in 0..worked.size {
+  worked = Original(original.register.rows, original.method != :round)
+  for index in 0..worked.rows.size {
     invariant partner.rows_done() == index
       and is_left_to_its_script(partner)
       and partner.script == script
     invariant follows(partner.register, script.rows)
     invariant partner.stitches()
-      == count_before(original.register, index) - change_of(carried_to(worked, index, is_flat))
+      == count_before(original.register, index)
+        - change_of(worked.carried_to(index))
+        + change_of(worked.advanced_from(index))
     invariant partner.is_finished() == (index == script.rows.size)
 
     proof the_script_gives_the_same_count(original.register, index)
-    proof a_mirrored_row_adds_up(worked, index, is_flat)
-    proof only_bind_offs_wait(worked, index, is_flat)
-    proof only_bind_offs_wait(worked, index + 1, is_flat)
-    prove worked[index] == worked_on(original.register.rows[index])
-    prove partner.scripted() == mirrored_row(worked, index, is_flat)
+    proof a_mirrored_row_adds_up(worked, index)
+    proof only_bind_offs_move(worked, index - 1)
+    proof only_bind_offs_move(worked, index)
+    prove worked.counts[index] == original.register.rows[index].stitches
+    prove if worked.comes_early(index + 1) {
+      not worked.comes_early(index) and index + 1 < worked.rows.size
+    }
+
+    prove worked.rows[index] == worked_on(original.register.rows[index])
+    prove partner.scripted() == worked.mirrored_row(index)
     is_counted = a_partner_works_what_its_script_says(edit partner, now)
     prove is_counted
   }
 
-  proof only_bind_offs_wait(worked, worked.size, is_flat)
+  proof only_bind_offs_move(worked, worked.rows.size - 1)
   if not partner.is_finished() {
-    prove partner.scripted() == carried_to(worked, worked.size, is_flat)
+    prove partner.scripted() == worked.carried_to(worked.rows.size)
     _ = a_partner_works_what_its_script_says(edit partner, now)
   }
 
@@ -144,23 +148,4 @@ pub fn a_mirrored_partner_works_its_whole_script(
 spec fn follows(partner: Register, script: [List<Instruction>]) -> Bool {
   partner.rows.size <= script.size
     and every index, row in partner.rows { worked_on(row) == script[index] }
-}
-
-proof fn only_bind_offs_wait(rows: [List<Instruction>], index: Int, is_flat: Bool) {
-  spec waiting = carried_to(rows, index, is_flat)
-  claim change_of(waiting) <= -waiting.size and not binds_off_all(waiting)
-}
-
-proof fn a_mirrored_row_adds_up(rows: [List<Instruction>], index: Size, is_flat: Bool) {
-  require index < rows.size
-
-  spec mirrored = mirrored_row(rows, index, is_flat)
-  claim change_of(mirrored) + change_of(carried_to(rows, index + 1, is_flat))
-    == change_of(carried_to(rows, index, is_flat)) + change_of(rows[index])
-  claim binds_off_all(mirrored) == binds_off_all(rows[index])
-
-  only_bind_offs_wait(rows, index, is_flat)
-  prove change_of(postponed(rows[index], is_flat)) + change_of(reflected(rows[index], is_flat))
-    == change_of(rows[index])
-  prove binds_off_all(reflected(rows[index], is_flat)) == binds_off_all(rows[index])
 }
