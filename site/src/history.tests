@@ -1,5 +1,8 @@
+import json
 import test_tabs { css, open_tab }
-import ./reading { figures, knit, newest_lines, open_piece }
+import ./knitting/basket { Basket }
+import ./knitting/sample
+import ./reading { due, figures, knit, newest_lines, open_piece }
 
 with test_tabs
 
@@ -37,6 +40,30 @@ test "changing and removing rules leaves the register as it was" {
   tab.click("Remove rule")
   tab.click("Register")
   expect tab.texts(css("td")) == before
+}
+
+test "changing a partner's rule leaves its rows and its script as they were" {
+  tab = open_tab("/")
+  open_piece(tab, "Right sleeve")
+  tab.click("Register")
+  before = tab.texts(css("td"))
+  tab.click("Rules")
+  tab.click("Add a rule")
+  tab.type("Name", "Stripe")
+  tab.type("What to do", "Just remind me")
+  tab.type("First on row", "51")
+  tab.click("Save rule")
+  tab.click("Change Stripe")
+  tab.type("First on row", "53")
+  tab.click("Save rule")
+  expect tab.is_visible("next: row 53")
+
+  tab.click("This row")
+  expect figures(tab) == ["49", "Right side", "50", "52"] and due(tab) == ["Increase 1 at each end"]
+  tab.click("Register")
+  expect tab.texts(css("td")) == before
+  register = json.decode<Basket>(try tab.stored(:unsent, "basket")).pieces[4].register
+  expect register.rows.size == 48 and register == sample.cardigan().pieces[4].register
 }
 
 test "a row's number opens the preview for ripping back to it" {
