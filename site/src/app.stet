@@ -35,7 +35,7 @@ claim never uses Storage.set except [store.save, store.discard_unreadable, devic
 claim never uses store.save except [store.change, store.pick_up, store.undo_last_change]
 
 claim never uses store.change except [
-  store.change_piece_by_id,
+  store.change_if_as_seen,
   store.add_piece,
   store.remove_piece,
   store.bring_back_sample,
@@ -56,6 +56,10 @@ claim before Basket.remove(_, id) { store.is_still_as_seen(id, _) returned true 
 // Apart from Pieces, a screen can only change the piece that's in hand.
 claim never uses store.change_piece_by_id except [store.change_piece, PiecesScreen]
 claim never uses store.pick_up except [PiecesScreen]
+
+// Outside these two forms, a change to a piece has to be proved to keep its knitted rows.
+claim never uses store.rewrite_piece except [RipBack, CheckCount]
+claim never uses store.change_if_as_seen except [store.change_piece_by_id, store.rewrite_piece]
 
 // No other form, such as a rule's, can reach the two calls that rewrite a knitted row.
 claim never uses Piece.rip_back except [RipBack]

@@ -66,6 +66,34 @@ test "changing a partner's rule leaves its rows and its script as they were" {
   expect register.rows.size == 48 and register == sample.cardigan().pieces[4].register
 }
 
+test "no rule, skip, addition or new name changes what's saved of any piece's rows or script" {
+  set_time_limit(120s)
+  (name, due_now) = each(("Left front", "Neck"), ("Right sleeve", "Widen"))
+  knitted = sample.cardigan().pieces.values().map(piece => (piece.register, piece.script))
+  tab = open_tab("/")
+  open_piece(tab, name)
+  for controls in [
+    "Rules|Add a rule|Save rule",
+    "Change Decreases|Repeats|Save rule",
+    "Change Decreases|Remove rule",
+    "This row|Skip {due_now}",
+    "Restore {due_now}",
+    "Add shaping|Add to row {figures(tab)[0]}",
+    "Remove Extra",
+    "Pieces|More for {name}|Change particulars|Save",
+  ] {
+    before = tab.stored(:unsent, "basket")
+    for control in controls.split('|') {
+      tab.click(control)
+      if control == "Change particulars" { tab.type("Name", "Renamed") }
+    }
+
+    saved = try tab.stored(:unsent, "basket")
+    pieces = json.decode<Basket>(saved).pieces.values()
+    expect saved != before and pieces.map(piece => (piece.register, piece.script)) == knitted
+  }
+}
+
 test "a row's number opens the preview for ripping back to it" {
   tab = open_tab("/")
   tab.click("Register")

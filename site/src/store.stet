@@ -3,7 +3,7 @@ import storage
 import extra/undo
 import widgets/toasts
 import ./knitting/basket { Basket }
-import ./knitting/piece { Piece }
+import ./knitting/piece { Piece, keeps_knitting }
 import ./knitting/sample
 
 // The basket at one time, and the words for the change that had left it so.
@@ -71,6 +71,8 @@ fn change(description: Str, make_change: pure fn(edit Basket)) {
 
 // Changes the piece that's in hand. Returns false if it's no longer as this tab showed it.
 pub fn change_piece(description: Str, make_change: pure fn(edit Piece)) -> ignorable Bool {
+  proved require keeps_knitting(make_change)
+
   seen = copy @piece else return false
   change_piece_by_id(description, @basket.in_hand else return false, seen, make_change)
 }
@@ -81,6 +83,23 @@ pub fn change_piece_by_id(
   seen: Piece,
   make_change: pure fn(edit Piece),
 ) -> ignorable Bool {
+  proved require keeps_knitting(make_change)
+
+  change_if_as_seen(description, id, seen, make_change)
+}
+
+// This is like `change_piece`, but may rip out or correct rows.
+pub fn rewrite_piece(description: Str, make_change: pure fn(edit Piece)) -> Bool {
+  seen = copy @piece else return false
+  change_if_as_seen(description, @basket.in_hand else return false, seen, make_change)
+}
+
+fn change_if_as_seen(
+  description: Str,
+  id: Int,
+  seen: Piece,
+  make_change: pure fn(edit Piece),
+) -> Bool {
   if not is_still_as_seen(id, seen) { return false }
   change(description, (edit saved) => {
     claim saved.keeps_others(old saved, id)

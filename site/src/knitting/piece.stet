@@ -99,6 +99,27 @@ pub fn Piece.partner(self, name: Str, is_mirrored: Bool) -> Piece {
   Piece { name, method: @method, register: Register(@register.cast_on), script }
 }
 
+// Whatever piece it's given, the change keeps its knitted rows, what they were knitted on, and its
+// script. The type's own claims can't say that of code that puts another piece in its place.
+pub spec fn keeps_knitting(change: pure fn(edit Piece)) -> Bool {
+  every piece: Piece {
+    if changed(piece, change) returns after { after.carries_on_from(piece) }
+  }
+}
+
+fn changed(take piece: Piece, change: pure fn(edit Piece)) -> Piece {
+  change(edit piece)
+  piece
+}
+
+spec fn Piece.carries_on_from(self, before: Piece) -> Bool {
+  @register.rows.starts_with(before.register.rows)
+    and @script == before.script
+    and if before.register.rows.size > 0 {
+      @method == before.method and @register.cast_on == before.register.cast_on
+    }
+}
+
 pub fn Piece.rows_done(self) -> Size { @register.rows.size }
 pub fn Piece.current_row(self) -> Int { @rows_done() + 1 }
 pub fn Piece.side(self) -> Side { @method.side_of(@current_row()) }

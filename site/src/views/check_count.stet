@@ -47,7 +47,7 @@ view Disagreement(piece: Piece, counted: Stitches, on.close, on.rip: Int, on.cou
   live explanations = explain(piece, counted)
 
   fn accept(count: Stitches) {
-    if store.change_piece("the recount", it => accept_count(edit it, count)) { on.close() }
+    if store.rewrite_piece("the recount", it => accept_count(edit it, count)) { on.close() }
   }
 
   <p class="verdict wrong" role="status">

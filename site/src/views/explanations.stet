@@ -42,7 +42,7 @@ view Remedies(piece: Piece, findings: Explanation, on.close, on.rip: Int) {
 
   fn record(makes_up: Bool) {
     mistakes = copy findings
-    if store.change_piece("the correction", it => record_mistakes(edit it, mistakes, makes_up)) {
+    if store.rewrite_piece("the correction", it => record_mistakes(edit it, mistakes, makes_up)) {
       on.close()
     }
   }

@@ -20,7 +20,7 @@ pub view RipBack(piece: Piece, suggested_row: Int, on.close) {
 
   fn rip() {
     row = @landing_row else return
-    if not store.change_piece("ripping back {piece.name}", it => it.rip_back(row - 1)) { return }
+    if not store.rewrite_piece("ripping back {piece.name}", it => it.rip_back(row - 1)) { return }
     screens.show(:row)
     on.close()
   }
