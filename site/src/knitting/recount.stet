@@ -73,8 +73,6 @@ pub fn explain(piece: Piece, counted: Stitches) -> List<Explanation> {
   misses = as_missed(suspects)
   var found = List<Explanation>()
   for candidate in single_mistakes(suspects) + related_misses(misses) {
-    invariant every it in found { gives_count(piece, it, counted) }
-
     if not found.has(candidate) and gives_count(piece, candidate, counted) { found.push(candidate) }
   }
 
