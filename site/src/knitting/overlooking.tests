@@ -4,6 +4,7 @@ import ./piece { Piece }
 import ./recount { explain, with_corrections }
 import ./row { Entry }
 import ./rule { Rule }
+import ./sample
 import ./script { as_worked }
 import ./work { Kind, Place, Stitches, shape }
 
@@ -130,4 +131,19 @@ test "beyond the recent shaping, only misses that run to the latest turn are off
   }
 
   expect offered == [(1, [9]), (2, [9, 5]), (2, [7]), (4, [7, 3])]
+}
+
+test "an old run takes none of the twelve places that the pairs fill" {
+  var piece = copy sample.cardigan().pieces[2]
+  knit_rows(edit piece, 1)
+  rows = explain(piece, 32).map(findings => findings.map(it => it.suspect.row_index + 1))
+  expect rows.size == 13 and rows.has([29, 23])
+}
+
+test "a partner's turn that was corrected is still a turn of its instruction" {
+  var sleeve = copy sample.cardigan().pieces[4]
+  knit_rows(edit sleeve, 78)
+  sleeve = try with_corrections(copy sleeve, explain(sleeve, 23)[0])
+  expect sleeve.register.rows[124].entries[0].work == shape(:decrease, 1, :start)
+  expect explain(sleeve, 50).map(findings => findings.size) == [14]
 }
