@@ -22,6 +22,9 @@ pub data Original { rows: List<List<Instruction>>, counts: List<Int>, is_flat: B
   where counts.size == rows.size
 
 pub fn Original.new(rows: [Row], is_flat: Bool) -> Original {
+  claim result.is_flat == is_flat and result.rows == as_worked(rows)
+  claim every index, row in rows { result.counts[index] == row.stitches }
+
   Original { rows: as_worked(rows), counts: rows.map(row => row.stitches), is_flat }
 }
 
