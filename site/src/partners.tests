@@ -52,11 +52,13 @@ test "a piece can be finished with live stitches, and taken up again" {
   expect figures(tab) == ["79", "Right side", "32", "30"]
 }
 
-test "a mirrored sleeve has its underarm on the same two rows, as the form says" {
+test "a mirrored sleeve has its underarm on the same two rows" {
   tab = open_tab("/")
   open_piece(tab, "Left sleeve")
   tab.click("Make its partner")
-  expect tab.has_text(css("dialog small"), "a pair swaps its bind-offs")
+  expect tab.texts(css("dialog small")) == [
+    "Mirroring swaps left and right in shaping and cables. A flat piece's bind-off may move by a row.",
+  ]
   for control in ["Mirror it", "Cast on 42", "Rules"] { tab.click(control) }
   expect tab.is_visible("On rows 97 and 98")
 }

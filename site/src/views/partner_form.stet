@@ -29,11 +29,7 @@ pub view PartnerForm(original: Piece, on.close) {
       <label>"Name" <input maxlength="40" value={edit @name}/></label>
       <label><input type="checkbox" role="switch" checked={edit @is_mirrored}/> "Mirror it"</label>
       <small>
-        "Mirroring moves shaping to the other edge, and crosses cables the other way."
-        if original.method != :round {
-          " Consecutive rows that bind off at the start are paired from the earliest, and a pair swaps its bind-offs if that leaves stitches after its first row."
-          " Any other bind-off at the start comes one row later, unless its row binds off all."
-        }
+        "Mirroring swaps left and right in shaping and cables. A flat piece's bind-off may move by a row."
       </small>
       <div class="actions">
         <button class="primary">"Cast on {original.register.cast_on}"</button>
