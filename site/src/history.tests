@@ -101,3 +101,29 @@ test "a row's number opens the preview for ripping back to it" {
   tab.click("Rip out 4 rows")
   expect figures(tab) == ["75", "Right side", "36", "34"]
 }
+
+// This was saved when a rule could only start on a row.
+const numbered_front: Str = embed "knitting/golden/numbered_front.json"
+
+test "knitting that an earlier version saved opens unchanged, from the browser or a copy" {
+  tab = open_tab("/")
+  if each(true, false) {
+    tab.store(:unsent, "basket", numbered_front)
+  } else {
+    tab.click("Pieces")
+    tab.add_file("knitting.json", "application/json", numbered_front.bytes)
+    tab.type(css("input[type=file]"), "knitting.json")
+    tab.click("Replace")
+  }
+
+  tab.reload()
+  expect figures(tab) == ["79", "Right side", "32", "30"]
+  tab.click("Rules")
+  expect tab.texts(css(".rhythm"))[..4] == [
+    "From row 73, every 2 rows 4 times, then every 4 rows twice",
+    "From row 71, every 2 rows 5 times, then every 4 rows 8 times",
+    "From row 13, every 6 rows to the end",
+    "From row 117, every 2 rows twice",
+  ]
+  expect tab.is_visible("As things stand, you'll have 0 stitches left after row 119.")
+}

@@ -1,4 +1,5 @@
 // The wording that several screens share.
+import ./knitting/rule { Rule, Start }
 import ./knitting/work { Work }
 
 pub fn describe(work: Work) -> Text {
@@ -8,6 +9,23 @@ pub fn describe(work: Work) -> Text {
     :reminder => "Reminder"
     :bind_off_all => "Bind off all stitches"
   }
+}
+
+// Returns a phrase such as "46 rows after Underarm's first turn".
+pub fn start(rules: Map<Int, Rule>, chosen: Start) -> Text {
+  match chosen {
+    :row(row) => "on row {row}"
+    :after_first(leader, 0) => "on the row of {rule_name(rules, leader)}'s first turn"
+    :after_first(leader, count) => "{rows(count)} after {rule_name(rules, leader)}'s first turn"
+    :after_last(leader, count) => "{rows(count)} after {rule_name(rules, leader)}'s last turn"
+  }
+}
+
+// A name isn't enough if another rule has it too.
+pub fn rule_name(rules: Map<Int, Rule>, id: Int) -> Text {
+  rule = rules[id]
+  if rules.count((_, other) => other.name == rule.name) == 1 { return rule.name }
+  "{rule.name} ({describe(rule.work).lower_ascii()})"
 }
 
 // Returns a change in the count with its sign, or nothing if there's no change.

@@ -10,7 +10,7 @@ pub type Basket {
   claim every id, _ in @pieces { id < @next_id }
   claim every method except [change, remove] { @keeps_others(old self, none) }
 
-pub Basket is Json
+pub Basket is Json { is_saved = true }
 
 pub fn Basket.new() -> Basket { Basket {} }
 

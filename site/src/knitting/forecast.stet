@@ -20,6 +20,12 @@ fn has_plans(piece: Piece) -> Bool {
   piece.rules.any((id, rule) => rule.total_turns() is not none and piece.next_turn(id) is not none)
 }
 
+// Returns the rows of a rule's next turns, up to `limit` of them.
+pub fn rows_by_rhythm(piece: Piece, id: Int, limit: Size) -> List<Int> {
+  next = piece.next_turn(id) else return []
+  piece.rules[id].rows_from(next, piece.progress(id), limit)
+}
+
 // One line of the timetable, with a cell for each row from the current one on.
 pub data Lane { name: Text, cells: List<List<Work>> }
 

@@ -5,6 +5,7 @@ import ./register { Register }
 import ./row { Entry, Row, Source, work_row }
 import ./rule { Progress, Rule, progress_of }
 import ./script { Original, Script, is_mirror_of, mirror }
+import ./standing { Standing, standing_of }
 import ./work { Instruction, Stitches, Work }
 
 pub table Method       | label: Str {
@@ -128,10 +129,8 @@ pub fn Piece.is_finished(self) -> Bool { @is_put_away or @stitches() == 0 }
 
 pub fn Piece.progress(self, rule_id: Int) -> Progress { progress_of(rule_id, @register.rows) }
 
-pub fn Piece.next_turn(self, rule_id: Int) -> Int? {
-  rule = try @rules.get(rule_id)
-  rule.next_row(@progress(rule_id), @current_row())
-}
+pub fn Piece.standing(self, rule_id: Int) -> Standing { standing_of(self, rule_id, @rules.size) }
+pub fn Piece.next_turn(self, rule_id: Int) -> Int? { @standing(rule_id).next_turn() }
 
 // Returns everything that falls due on the current row, including what's been marked as skipped.
 pub fn Piece.due(self) -> List<Entry> {

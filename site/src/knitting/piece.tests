@@ -1,5 +1,6 @@
 import json
 import ./examples { Few, Step, follow, front, knit_rows, repeating, rows_with }
+import ./forecast { rows_by_rhythm }
 import ./rule { Stage }
 import ./work { shape }
 
@@ -29,7 +30,7 @@ test "a rule falls on the rows that its stages spell out" (first: u8, stages: Li
   piece.add_rule(Rule {
     name: "Stripe",
     work: :reminder,
-    first_row,
+    start: :row(first_row),
     stages: small.map(((gap, times)) => Stage { gap, times }),
   })
 
@@ -72,13 +73,13 @@ test "a changed rule falls on the rows that its form lists" (
   rule = Rule {
     name: "Stripe",
     work: :reminder,
-    first_row: 3 * first_row,
+    start: :row(3 * first_row),
     stages: stages.map(((gap, times)) => Stage { gap, times }),
   }
 
   if not piece.knit(none) { return }
-  listed = rule.coming_rows(piece.progress(2), piece.current_row(), 40)
   piece.change_rule(2, rule)
+  listed = rows_by_rhythm(piece, 2, 40)
   for _ in 0..40 { piece.knit(none) }
   expect rows_with(piece, "Stripe") == listed.filter(row => row <= piece.rows_done())
 }

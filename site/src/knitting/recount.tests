@@ -167,7 +167,10 @@ const emptied_needle: [u8] = embed "golden/emptied_needle.json"
 
 test "a piece that was saved with its needle emptied still loads, and can be recounted" {
   basket = json.decode<Basket>(emptied_needle)
-  expect json.encode(basket).bytes == emptied_needle.trim()
+  upgraded = emptied_needle
+    .replace(`[1,{"name":"Widen"`, `[1,{"stet_version":2,"name":"Widen"`)
+    .replace(`"first_row":1`, `"start":{"row":1}`)
+  expect json.encode(basket).bytes == upgraded.trim()
 
   var piece = copy basket.pieces[1]
   expect piece.register.rows.map(row => row.stitches) == [2, 0, 2]

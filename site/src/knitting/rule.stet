@@ -12,10 +12,42 @@ pub type Repeat = Int where 1 <= it <= 999, "Enter a number from 1 to 999."
 // A stage is a phrase such as "every 4 rows, 6 times". Without `times`, it goes on to the end.
 pub data Stage is Json { gap: Repeat, times: Repeat? }
 
-pub data Rule is Json { name: Text, work: Work, first_row: RowNumber, stages: List<Stage> }
+pub type Delay = Int where 0 <= it <= 999, "Enter a number from 0 to 999."
+
+// A leader is the rule that this one follows.
+pub type Start =
+  | row(RowNumber)
+  | after_first(leader: Int, rows: Delay)
+  | after_last(leader: Int, rows: Repeat)
+
+pub Start is Json
+
+pub fn Start.leader(self) -> Int? {
+  match self {
+    :after_first(leader, _) | :after_last(leader, _) => leader
+    :row(_) => none
+  }
+}
+
+pub data Rule { name: Text, work: Work, start: Start, stages: List<Stage> }
+
+pub Rule is Json {
+  version = 2
+  fn upgrade(take old: RuleV1) -> Rule {
+    Rule { name: old.name, work: old.work, start: :row(old.first_row), stages: old.stages }
+  }
+}
+
+// A rule as it was saved when it could only start on a row.
+data RuleV1 { name: Text, work: Work, first_row: RowNumber, stages: List<Stage> }
+pub RuleV1 is Json
 
 // A turn is a row on which a rule fell due, whether it was then worked or skipped.
-pub data Progress { turns: Size, last_row: Int? }
+pub data Progress { turns: Size = 0, first_row: Int? = none, last_row: Int? = none }
+
+pub fn Progress.with_turn(self, row: Int) -> Progress {
+  Progress { turns: @turns + 1, first_row: @first_row else row, last_row: row }
+}
 
 pub fn progress_of(rule_id: Int, rows: [Row]) -> Progress {
   claim result.turns == rows.count(row => is_turn(rule_id, row))
@@ -24,9 +56,18 @@ pub fn progress_of(rule_id: Int, rows: [Row]) -> Progress {
   }
 
   claim every later in (result.last_row else 0)..rows.size { not is_turn(rule_id, rows[later]) }
+  claim if result.first_row is some(first) {
+    1 <= first <= rows.size and is_turn(rule_id, rows[first - 1])
+  }
 
+  claim every index, row in rows {
+    if is_turn(rule_id, row) { result.first_row is some(first) and first <= index + 1 }
+  }
+
+  earliest = rows.find_where(row => row.has(:rule(rule_id))) else return Progress {}
   Progress {
-    turns: rows.count(row => row.has(:rule(rule_id))),
+    turns: rows[earliest..].count(row => row.has(:rule(rule_id))),
+    first_row: earliest + 1,
     last_row: rows.find_last_where(row => row.has(:rule(rule_id))).map(index => index + 1),
   }
 }
@@ -83,22 +124,22 @@ fn Rule.gap_after(self, turns: Size) -> Repeat? {
 
 // Returns the row of the rule's next turn, which is `current_row` or later. If a change to the rule
 // puts that turn on a row that's already knitted, it isn't lost, but moves on by whole gaps.
-pub fn Rule.next_row(self, progress: Progress, current_row: Int) -> Int? {
+pub fn Rule.next_row(self, first_row: Int, progress: Progress, current_row: Int) -> Int? {
   claim (result is none) == (@total_turns() is some(total) and progress.turns >= total)
-  claim if result is some(row) { row >= current_row and row >= @first_row }
+  claim if result is some(row) { row >= current_row and row >= first_row }
 
   // The first turn is on the first row, and each later one is its stage's gap after the last.
   claim if result is some(row) {
     any index, stage in @stages {
       is_in_stage(@stages, index, progress.turns) and match progress.last_row {
-        none => is_next_beat(row, @first_row, stage.gap, current_row)
-        some(last) => is_next_beat(row, max(last + stage.gap, @first_row), stage.gap, current_row)
+        none => is_next_beat(row, first_row, stage.gap, current_row)
+        some(last) => is_next_beat(row, max(last + stage.gap, first_row), stage.gap, current_row)
       }
     }
   }
 
   gap = try @gap_after(progress.turns)
-  earliest = if progress.last_row is some(last) { max(last + gap, @first_row) } else { @first_row }
+  earliest = if progress.last_row is some(last) { max(last + gap, first_row) } else { first_row }
   if earliest >= current_row { return earliest }
   earliest + (current_row - earliest).ceil_div(gap) * gap
 }
@@ -109,13 +150,13 @@ spec fn is_next_beat(row: Int, from: Int, gap: Repeat, current_row: Int) -> Bool
   current_row <= row < current_row + gap and (row - from) % gap == 0
 }
 
-// Returns the rows of the rule's next turns, up to `limit` of them.
-pub fn Rule.coming_rows(self, so_far: Progress, current_row: Int, limit: Size) -> List<Int> {
-  var rows = List<Int>(), progress = so_far
+// Returns up to `limit` rows that its rhythm gives, from that of its next turn on.
+pub fn Rule.rows_from(self, next: Int, so_far: Progress, limit: Size) -> List<Int> {
+  var rows = List<Int>(), progress = so_far, row = next
   for _ in 0..limit {
-    row = @next_row(progress, current_row) else break
     rows.push(row)
-    progress = Progress { turns: progress.turns + 1, last_row: row }
+    progress = progress.with_turn(row)
+    row = @next_row(next, progress, next) else break
   }
 
   rows

@@ -69,7 +69,7 @@ fn left_sleeve() -> Piece {
 fn stage(gap: Repeat, times: Repeat?) -> Stage { Stage { gap, times } }
 
 fn add(edit piece: Piece, name: Str, work: Work, first_row: RowNumber, stages: [Stage]) {
-  piece.add_rule(Rule { name, work, first_row, stages })
+  piece.add_rule(Rule { name, work, start: :row(first_row), stages })
 }
 
 fn skip_everything(edit piece: Piece) {

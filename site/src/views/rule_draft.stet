@@ -1,5 +1,6 @@
 // A rule as it stands in its form, where any field may still be blank.
-import ../knitting/rule { Repeat, RowNumber, Rule, Stage, once }
+import ../knitting/rule { Repeat, Rule, Stage, once }
+import ./start_fields { StartDraft }
 import ./work_fields { WorkDraft }
 
 pub data StageDraft { gap: Repeat? = 2, times: Repeat? = none }
@@ -7,7 +8,7 @@ pub data StageDraft { gap: Repeat? = 2, times: Repeat? = none }
 pub data RuleDraft {
   name: Text = "",
   work: WorkDraft = WorkDraft {},
-  first_row: RowNumber?,
+  start: StartDraft,
   repeats: Bool = true,
   stages: List<StageDraft> = [StageDraft {}],
 }
@@ -16,7 +17,7 @@ pub fn RuleDraft.of(rule: Rule) -> RuleDraft {
   RuleDraft {
     name: rule.name,
     work: WorkDraft.of(rule.work),
-    first_row: rule.first_row,
+    start: StartDraft.of(rule.start),
     repeats: rule.stages != once(),
     stages: rule.stages.map(stage => StageDraft { gap: stage.gap, times: stage.times }),
   }
@@ -29,7 +30,7 @@ pub fn RuleDraft.has_rhythm(self) -> Bool { @repeats and @can_repeat() }
 pub fn RuleDraft.rule(self) -> Rule? {
   name: Text = if @name.is_blank() { @work.choice.short_label } else { @name.trim() }
   stages = if @has_rhythm() { try @rhythm() } else { once() }
-  Rule { name, work: try @work.work(), first_row: try @first_row, stages }
+  Rule { name, work: try @work.work(), start: try @start.start(), stages }
 }
 
 fn RuleDraft.rhythm(self) -> List<Stage>? {

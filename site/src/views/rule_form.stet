@@ -1,11 +1,13 @@
 // The form for a new rule or a change to one, which spells out the rows as she types.
 import icons { Icon }
+import ../knitting/forecast { rows_by_rhythm }
 import ../knitting/piece { Piece }
-import ../knitting/rule { Progress, RowNumber, Rule }
+import ../knitting/rule { RowNumber, Rule }
 import ../store
 import ../words
 import ./rule_draft { RuleDraft, StageDraft }
 import ./slip { Slip }
+import ./start_fields { StartDraft }
 import ./work_fields { WorkFields }
 
 const rows_spelled_out = 16
@@ -13,11 +15,6 @@ const rows_spelled_out = 16
 // `id` is none for a new rule.
 pub view RuleForm(piece: Piece, id: Int?, on.close) {
   var draft = first_draft(piece, id)
-  live progress = if id is some(known) {
-    piece.progress(known)
-  } else {
-    Progress { turns: 0, last_row: none }
-  }
 
   fn save() {
     rule = @draft.rule() else return
@@ -48,7 +45,7 @@ pub view RuleForm(piece: Piece, id: Int?, on.close) {
       <WorkFields draft={edit @draft.work}/>
       <div class="pair">
         <label>
-          "First on row" <input required inputmode="numeric" value={edit @draft.first_row}/>
+          "First on row" <input required inputmode="numeric" value={edit @draft.start.row}/>
         </label>
         if @draft.can_repeat() {
           <label class="repeats">
@@ -59,7 +56,7 @@ pub view RuleForm(piece: Piece, id: Int?, on.close) {
       if @draft.has_rhythm() { <StageFields stages={edit @draft.stages}/> }
       <div class="preview" role="status">
         if @draft.rule() is some(rule) {
-          <Preview piece={piece} rule={rule} progress={@progress}/>
+          <Preview piece={piece} id={id} rule={rule}/>
         } else {
           <p>"Fill in the numbers to see which rows it falls on."</p>
         }
@@ -76,7 +73,7 @@ pub view RuleForm(piece: Piece, id: Int?, on.close) {
 
 fn first_draft(piece: Piece, id: Int?) -> RuleDraft {
   if id is some(known) and piece.rules.get(known) is some(rule) { return RuleDraft.of(rule) }
-  RuleDraft { first_row: RowNumber.of(piece.current_row()) }
+  RuleDraft { start: StartDraft { row: RowNumber.of(piece.current_row()) } }
 }
 
 view StageFields(edit stages: List<StageDraft>) {
@@ -110,8 +107,17 @@ view StageFields(edit stages: List<StageDraft>) {
   </div>
 }
 
-view Preview(piece: Piece, rule: Rule, progress: Progress) {
-  rows = rule.coming_rows(progress, piece.current_row(), rows_spelled_out + 1)
+// Returns the piece as it would be with the rule saved, and the rule's id there.
+fn with_rule(take piece: Piece, id: Int?, rule: Rule) -> (Piece, Int) {
+  if id is some(known) { piece.change_rule(known, rule) }
+  saved_as = id else piece.add_rule(rule)
+  (piece, saved_as)
+}
+
+view Preview(piece: Piece, id: Int?, rule: Rule) {
+  (tried, saved_as) = with_rule(piece, id, rule)
+  progress = tried.progress(saved_as)
+  rows = rows_by_rhythm(tried, saved_as, rows_spelled_out + 1)
 
   if rows.is_empty() {
     <p>"It has had all its turns, and won't fall due again."</p>
@@ -122,10 +128,8 @@ view Preview(piece: Piece, rule: Rule, progress: Progress) {
     <small>
       "It has had {progress.turns.with_noun("turn", "turns")}, the last on row {last}. Rows that you've knitted stay as they are."
     </small>
-  } else if rule.first_row < piece.current_row() {
-    <small>
-      "Row {rule.first_row} is already knitted and stays as it is, so the rule starts later."
-    </small>
+  } else if rule.start is :row(row) and row < piece.current_row() {
+    <small>"Row {row} is already knitted and stays as it is, so the rule starts later."</small>
   }
 }
 

@@ -11,8 +11,8 @@ import ./undo_button { UndoButton }
 pub view RulesScreen(piece: Piece) {
   var is_adding = false
   var editing: Int? = none
-  live coming =
-    piece.rules.keys().filter(id => not piece.is_finished() and piece.next_turn(id) is not none)
+  live coming = piece.rules.keys()
+    .filter(id => not piece.is_finished() and piece.standing(id) is not :over(_, _))
   live over = piece.rules.keys().filter(id => not @coming.has(id))
 
   <div class="leaf">
@@ -65,7 +65,7 @@ view RuleList(title: Str, piece: Piece, ids: [Int], on.choose: Int) {
           <div>
             <strong>{rule.name}</strong>
             <span>{words.describe(rule.work)}</span>
-            <small class="rhythm">{rhythm(rule)}</small>
+            <small class="rhythm">{rhythm(piece, rule)}</small>
           </div>
           <Standing piece={piece} id={id} rule={rule}/>
           <button class="ghost icon" aria-label="Change {rule.name}" on.click={on.choose(id)}>
@@ -90,10 +90,15 @@ view Standing(piece: Piece, id: Int, rule: Rule) {
   </div>
 }
 
-fn rhythm(rule: Rule) -> Text {
-  if rule.total_turns() == 1 { return "On row {rule.first_row}" }
-  stages = rule.stages.map(stage => stage_words(stage)).join(", then ")
-  "From row {rule.first_row}, {stages}"
+fn rhythm(piece: Piece, rule: Rule) -> Text {
+  is_once = rule.total_turns() == 1
+  start: Text = match rule.start {
+    :row(row) => if is_once { "On row {row}" } else { "From row {row}" }
+    else => "{if is_once { "Once," } else { "Starts" }} {words.start(piece.rules, rule.start)}"
+  }
+
+  if is_once { return start }
+  "{start}, {rule.stages.map(stage => stage_words(stage)).join(", then ")}"
 }
 
 fn stage_words(stage: Stage) -> Text {

@@ -16,9 +16,6 @@ pub fn knitting_keeps_every_turn(take piece: Piece, id: Int, now: Moment?) -> Bo
   prove piece.progress(id).turns == before.turns + (if promised == row { 1 } else { 0 })
   prove if promised == row { piece.progress(id).last_row == row }
   prove if promised != row { piece.progress(id).last_row == before.last_row }
-  prove if promised != row and piece.rules.get(id) is some(rule) {
-    rule.next_row(before, row + 1) == promised
-  }
 
   if promised == row {
     piece.progress(id) == Progress { turns: before.turns + 1, last_row: row }

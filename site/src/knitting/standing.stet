@@ -1,0 +1,54 @@
+// Where each of a piece's rules stands on the current row. It's worked out from the rows, so
+// ripping those back rewinds a whole chain of rules at once.
+import ./piece { Piece }
+import ./rule { Progress, Start }
+
+// These are the rows of a rule's turns. Its first may be still to come.
+pub type Standing = waiting | coming(first: Int, next: Int) | over(first: Int, last: Int)
+
+pub fn Standing.first_turn(self) -> Int? {
+  match self {
+    :waiting => none
+    :coming(first, _) | :over(first, _) => first
+  }
+}
+
+pub fn Standing.next_turn(self) -> Int? {
+  if self is :coming(_, next) { next } else { none }
+}
+
+pub fn Standing.last_turn(self) -> Int? {
+  if self is :over(_, last) { last } else { none }
+}
+
+// It follows at most `links` links from one rule to its leader.
+pub fn standing_of(piece: Piece, id: Int, links: Size) -> Standing {
+  progress = piece.progress(id)
+  if links > 0 and progress.turns == 0 and piece.rules.get(id)?.start.leader() is some(leader) {
+    return standing_given(piece, id, progress, standing_of(piece, leader, links - 1))
+  }
+
+  standing_given(piece, id, progress, :waiting)
+}
+
+fn standing_given(piece: Piece, id: Int, progress: Progress, leader: Standing) -> Standing {
+  rule = piece.rules.get(id) else return :waiting
+  start = start_row(rule.start, progress, leader) else return :waiting
+  next = rule.next_row(start, progress, piece.current_row()) else return ended(progress, start)
+  :coming(progress.first_row else next, next)
+}
+
+// Returns the row that the start gives, which may be in the past, or none while the rule waits.
+fn start_row(start: Start, progress: Progress, leader: Standing) -> Int? {
+  match start {
+    :row(row) => row
+    _ if progress.turns > 0 => progress.first_row
+    :after_first(_, rows) => (try leader.first_turn()) + rows
+    :after_last(_, rows) => (try leader.last_turn()) + rows
+  }
+}
+
+// If a rule had no turn, its followers count from the row where it would have started.
+fn ended(progress: Progress, start: Int) -> Standing {
+  :over(progress.first_row else start, progress.last_row else start)
+}
