@@ -1,6 +1,7 @@
 // One piece of knitting: its rules, the rows that have been knitted, and what falls due on the row
 // that's about to be.
 import json { Json }
+import ./links { flaw_in }
 import ./register { Register }
 import ./row { Entry, Row, Source, work_row }
 import ./rule { Progress, Rule, progress_of }
@@ -49,6 +50,9 @@ pub type Piece {
   is_put_away: Bool = false,
   next_rule_id: Int = 1,
 }
+  // No rule is left waiting for a turn that can't come.
+  claim flaw_in(@rules) is none
+
   // Only ripping back and correcting can touch a row that's been knitted.
   claim every method except [rip_back, correct_rows] {
     @register.rows.starts_with(old @register.rows)
@@ -326,25 +330,34 @@ pub fn Piece.take_up(edit self) {
   @is_put_away = false
 }
 
-// Returns the new rule's id.
-pub fn Piece.add_rule(edit self, take rule: Rule) -> ignorable Int {
+// Returns the new rule's id, or none if it's refused.
+pub fn Piece.add_rule(edit self, rule: Rule) -> ignorable Int? {
   claim identical(self, Piece { ..old self, rules: @rules, next_rule_id: @next_rule_id })
-  claim @rules.get(result) == old rule
+  claim if result is some(id) { @rules.get(id) == rule } else { identical(self, old self) }
   claim every other: Int {
     other == result or @rules.get(other) == (old @rules).get(other)
   }
 
   // It replaces no rule, and inherits no turn or skip from one that was removed.
-  claim not (old @rules).has(result) and not @departures.skipped.has(:rule(result))
-  claim every row in @register.rows {
-    every entry in row.entries { entry.source != :rule(result) }
+  claim if result is some(id) {
+    not (old @rules).has(id)
+      and not @departures.skipped.has(:rule(id))
+      and every row in @register.rows {
+        every entry in row.entries { entry.source != :rule(id) }
+      }
   }
 
+  id = @unused_rule_id()
+  rules = @rules_with(id, rule)
+  if flaw_in(rules) is not none { return none }
+  (@rules, @next_rule_id) = (rules, id + 1)
+  id
+}
+
+pub fn Piece.unused_rule_id(self) -> Int {
   // The counter is read from saved data, so it may name an id that's taken.
   var id = @next_rule_id
   while @mentions_rule(id) { id += 1 }
-  @rules[id] = rule
-  @next_rule_id = id + 1
   id
 }
 
@@ -354,20 +367,45 @@ fn Piece.mentions_rule(self, id: Int) -> Bool {
     or @register.rows.any(row => row.has(:rule(id)))
 }
 
-pub fn Piece.change_rule(edit self, id: Int, take rule: Rule) {
-  claim identical(self, Piece { ..old self, rules: @rules })
-  claim if (old @rules).has(id) { @rules.get(id) == old rule } else { not @rules.has(id) }
-  claim every other: Int { other == id or @rules.get(other) == (old @rules).get(other) }
-
-  if @rules.has(id) { @rules[id] = rule }
+pub fn Piece.rules_with(self, id: Int, rule: Rule) -> Map<Int, Rule> {
+  var rules = @rules
+  rules[id] = rule
+  rules
 }
 
-pub fn Piece.remove_rule(edit self, id: Int) {
+pub fn Piece.rules_without(self, id: Int) -> Map<Int, Rule> {
+  var rules = @rules
+  rules.retain((other, _) => other != id)
+  rules
+}
+
+// Returns false if the change is refused, or there's no such rule.
+pub fn Piece.change_rule(edit self, id: Int, rule: Rule) -> ignorable Bool {
   claim identical(self, Piece { ..old self, rules: @rules })
-  claim not @rules.has(id)
+  claim if result {
+    (old @rules).has(id) and @rules.get(id) == rule
+  } else {
+    identical(self, old self)
+  }
+
   claim every other: Int { other == id or @rules.get(other) == (old @rules).get(other) }
 
-  @rules.retain((other, _) => other != id)
+  rules = @rules_with(id, rule)
+  if not @rules.has(id) or flaw_in(rules) is not none { return false }
+  @rules = rules
+  true
+}
+
+// Returns false if another rule follows it.
+pub fn Piece.remove_rule(edit self, id: Int) -> ignorable Bool {
+  claim identical(self, Piece { ..old self, rules: @rules })
+  claim if result { not @rules.has(id) } else { identical(self, old self) }
+  claim every other: Int { other == id or @rules.get(other) == (old @rules).get(other) }
+
+  rules = @rules_without(id)
+  if flaw_in(rules) is not none { return false }
+  @rules = rules
+  true
 }
 
 pub fn Piece.set_skipped(edit self, source: Source, is_skipped: Bool) {

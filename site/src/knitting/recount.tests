@@ -106,7 +106,7 @@ test "a rule that she overlooked is among the explanations, whatever the rules a
   turns_missed: Few,
 ) {
   var recorded = Piece("Front", :flat_from_right_side, 60)
-  neck = recorded.add_rule(repeating("Neck", shape(:decrease, 1, places.0), 1, 2, none))
+  neck = try recorded.add_rule(repeating("Neck", shape(:decrease, 1, places.0), 1, 2, none))
   other_name = each("Armhole", "Neck")
   recorded.add_rule(repeating(other_name, shape(:decrease, 1, places.1), other_start, 2, none))
   knit_rows(edit recorded, 4)

@@ -98,6 +98,8 @@ pub fn Rule.total_turns(self) -> Int? {
   @stages.sum(stage => Int(stage.times else 0))
 }
 
+pub fn Rule.has_end(self) -> Bool { @stages.all(stage => stage.times is not none) }
+
 // Returns the gap that leads up to the next turn, or none if the rule has had all its turns.
 fn Rule.gap_after(self, turns: Size) -> Repeat? {
   claim if @total_turns() is some(total) {

@@ -107,15 +107,14 @@ view StageFields(edit stages: List<StageDraft>) {
   </div>
 }
 
-// Returns the piece as it would be with the rule saved, and the rule's id there.
-fn with_rule(take piece: Piece, id: Int?, rule: Rule) -> (Piece, Int) {
-  if id is some(known) { piece.change_rule(known, rule) }
-  saved_as = id else piece.add_rule(rule)
-  (piece, saved_as)
+// Returns the piece as it would be with the rule saved.
+fn with_rule(take piece: Piece, id: Int?, rule: Rule) -> Piece {
+  if id is some(known) { piece.change_rule(known, rule) } else { piece.add_rule(rule) }
+  piece
 }
 
 view Preview(piece: Piece, id: Int?, rule: Rule) {
-  (tried, saved_as) = with_rule(piece, id, rule)
+  (tried, saved_as) = (with_rule(piece, id, rule), id else piece.unused_rule_id())
   progress = tried.progress(saved_as)
   rows = rows_by_rhythm(tried, saved_as, rows_spelled_out + 1)
 
