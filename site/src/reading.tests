@@ -1,6 +1,8 @@
 // Steps and readings that the page tests share.
 import json
 import test_tabs { BrowserTab, css, open_tab, wait }
+import ./knitting/basket { Basket }
+import ./knitting/piece { Piece }
 import ./knitting/sample
 
 // Opens the sample with one piece knitted on to a row, which is quicker than tapping for each.
@@ -36,3 +38,25 @@ pub fn newest_lines(tab: BrowserTab, count: Size) -> List<Text> {
   cells = tab.texts(css("tr:has(td button) td:not(.wrap)"))
   cells[..3 * count].chunks(3).map(line => line.join(" "))
 }
+
+pub fn open_with(piece: Piece) -> BrowserTab {
+  var basket = Basket()
+  basket.add(piece)
+  tab = open_tab("/")
+  tab.store(:unsent, "basket", json.encode(basket))
+  tab
+}
+
+// Takes steps such as "Add a rule|Name=Neck", which clicks a control and then fills in a field.
+pub fn enter(tab: BrowserTab, steps: Str) {
+  for step in steps.split('|') {
+    (control, typed) = step.cut('=')
+    if typed is some(text) { tab.type(control, text) } else { tab.click(control) }
+  }
+}
+
+// Returns what the rule form foresees.
+pub fn preview(tab: BrowserTab) -> List<Text> { tab.texts(css(".preview > *")) }
+
+// Returns what Rules says is next for each rule.
+pub fn next_up(tab: BrowserTab) -> List<Text> { tab.texts(css(".standing small")) }

@@ -14,10 +14,19 @@ pub fn describe(work: Work) -> Text {
 // Returns a phrase such as "46 rows after Underarm's first turn".
 pub fn start(rules: Map<Int, Rule>, chosen: Start) -> Text {
   match chosen {
-    :row(row) => "on row {row}"
-    :after_first(leader, 0) => "on the row of {rule_name(rules, leader)}'s first turn"
-    :after_first(leader, count) => "{rows(count)} after {rule_name(rules, leader)}'s first turn"
-    :after_last(leader, count) => "{rows(count)} after {rule_name(rules, leader)}'s last turn"
+    :row(_) => "on {landmark(rules, chosen)}"
+    :after_first(_, 0) => "on the row of {landmark(rules, chosen)}"
+    :after_first(_, count) => "{rows(count)} after {landmark(rules, chosen)}"
+    :after_last(_, count) => "{rows(count)} after {landmark(rules, chosen)}"
+  }
+}
+
+// What a start is counted from.
+pub fn landmark(rules: Map<Int, Rule>, chosen: Start) -> Text {
+  match chosen {
+    :row(row) => "row {row}"
+    :after_first(leader, _) => "{rule_name(rules, leader)}'s first turn"
+    :after_last(leader, _) => "{rule_name(rules, leader)}'s last turn"
   }
 }
 
@@ -44,8 +53,13 @@ pub fn row_list(numbers: [Int]) -> Text {
     return "rows {numbers[0]} to {last}"
   }
 
-  others = numbers[..numbers.size - 1].map(number => "{number}").join(", ")
-  "rows {others} and {last}"
+  "rows {list(numbers.map(number => "{number}"))}"
+}
+
+// Returns "A", "A and B" or "A, B and C".
+pub fn list(items: [Text]) -> Text {
+  if items.size < 2 { return items.join("") }
+  "{items[..items.size - 1].join(", ")} and {items[items.size - 1]}"
 }
 
 expect row_list([3]) == "row 3"

@@ -20,8 +20,23 @@ fn has_plans(piece: Piece) -> Bool {
   piece.rules.any((id, rule) => rule.total_turns() is not none and piece.next_turn(id) is not none)
 }
 
-// Returns the rows of a rule's next turns, up to `limit` of them.
-pub fn rows_by_rhythm(piece: Piece, id: Int, limit: Size) -> List<Int> {
+// Returns the rows of a rule's next turns, up to `limit` of them, as far as they can be foreseen.
+// `planned` is the piece's forecast, which a fixed rule doesn't need.
+pub fn coming_rows(piece: Piece, planned: Piece, id: Int, limit: Size) -> List<Int> {
+  rule = piece.rules.get(id) else return []
+  if rule.is_fixed() { return rows_by_rhythm(piece, id, limit) }
+
+  var rows = List<Int>()
+  for index in piece.rows_done()..planned.rows_done() {
+    if rows.size == limit { break }
+    if planned.register.rows[index].has(:rule(id)) { rows.push(index + 1) }
+  }
+
+  if planned.is_finished() { return rows }
+  rows + rows_by_rhythm(planned, id, limit - rows.size)
+}
+
+fn rows_by_rhythm(piece: Piece, id: Int, limit: Size) -> List<Int> {
   next = piece.next_turn(id) else return []
   piece.rules[id].rows_from(next, piece.progress(id), limit)
 }

@@ -1,6 +1,6 @@
 import json
 import ./examples { Few, Step, follow, front, knit_rows, repeating, rows_with }
-import ./forecast { rows_by_rhythm }
+import ./forecast { as_planned, coming_rows }
 import ./rule { Stage }
 import ./work { shape }
 
@@ -79,7 +79,7 @@ test "a changed rule falls on the rows that its form lists" (
 
   if not piece.knit(none) { return }
   piece.change_rule(2, rule)
-  listed = rows_by_rhythm(piece, 2, 40)
+  listed = coming_rows(piece, as_planned(copy piece), 2, 40)
   for _ in 0..40 { piece.knit(none) }
   expect rows_with(piece, "Stripe") == listed.filter(row => row <= piece.rows_done())
 }

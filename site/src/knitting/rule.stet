@@ -100,6 +100,9 @@ pub fn Rule.total_turns(self) -> Int? {
 
 pub fn Rule.has_end(self) -> Bool { @stages.all(stage => stage.times is not none) }
 
+// Its rows depend on nothing else that happens on the piece.
+pub fn Rule.is_fixed(self) -> Bool { @start is :row(_) }
+
 // Returns the gap that leads up to the next turn, or none if the rule has had all its turns.
 fn Rule.gap_after(self, turns: Size) -> Repeat? {
   claim if @total_turns() is some(total) {

@@ -38,7 +38,11 @@ fn standing_given(piece: Piece, id: Int, progress: Progress, leader: Standing) -
   :coming(progress.first_row else next, next)
 }
 
-// Returns the row that the start gives, which may be in the past, or none while the rule waits.
+// Returns the row that a start asks for, which may be in the past, or none if that isn't known yet.
+pub fn row_asked_for(piece: Piece, start: Start) -> Int? {
+  start_row(start, Progress {}, start.leader().map(id => piece.standing(id)) else :waiting)
+}
+
 fn start_row(start: Start, progress: Progress, leader: Standing) -> Int? {
   match start {
     :row(row) => row

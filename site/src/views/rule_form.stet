@@ -1,23 +1,31 @@
 // The form for a new rule or a change to one, which spells out the rows as she types.
 import icons { Icon }
-import ../knitting/forecast { rows_by_rhythm }
+import ../knitting/links { flaw_in }
 import ../knitting/piece { Piece }
 import ../knitting/rule { RowNumber, Rule }
 import ../store
 import ../words
 import ./rule_draft { RuleDraft, StageDraft }
+import ./rule_preview { RulePreview }
 import ./slip { Slip }
-import ./start_fields { StartDraft }
+import ./start_fields { StartDraft, StartFields }
 import ./work_fields { WorkFields }
-
-const rows_spelled_out = 16
 
 // `id` is none for a new rule.
 pub view RuleForm(piece: Piece, id: Int?, on.close) {
   var draft = first_draft(piece, id)
+  var refusal: Text? = none
+  live rule_id = id else piece.unused_rule_id()
+  live flaw: Text? = if @draft.rule() is some(rule) {
+    flaw_words(piece.rules_with(@rule_id, rule))
+  } else {
+    none
+  }
 
   fn save() {
     rule = @draft.rule() else return
+    @refusal = @flaw.map(reason => "It can't be saved. {reason}")
+    if @refusal is not none { return }
     is_saved = if id is some(known) {
       store.change_piece("the change to {rule.name}", it => it.change_rule(known, rule))
     } else {
@@ -28,11 +36,14 @@ pub view RuleForm(piece: Piece, id: Int?, on.close) {
   }
 
   fn remove(known: Int) {
+    @refusal = flaw_words(piece.rules_without(known))
+      .map(reason => "{words.rule_name(piece.rules, known)} can't be removed. {reason}")
+    if @refusal is not none { return }
     if store.change_piece("removing a rule", it => it.remove_rule(known)) { on.close() }
   }
 
   <Slip title={if id is none { "New rule" } else { "Change a rule" }} on.close={on.close()}>
-    <form on.submit={save()}>
+    <form on.submit={save()} on.input={@refusal = none}>
       <label>
         "Name"
         <input
@@ -43,29 +54,30 @@ pub view RuleForm(piece: Piece, id: Int?, on.close) {
         />
       </label>
       <WorkFields draft={edit @draft.work}/>
-      <div class="pair">
-        <label>
-          "First on row" <input required inputmode="numeric" value={edit @draft.start.row}/>
-        </label>
-        if @draft.can_repeat() {
-          <label class="repeats">
-            <input type="checkbox" checked={edit @draft.repeats}/> "Repeats"
-          </label>
-        }
-      </div>
+      <StartFields draft={edit @draft.start} rules={piece.rules} id={@rule_id}/>
+      if @draft.can_repeat() {
+        <div class="ticks">
+          <label><input type="checkbox" checked={edit @draft.repeats}/> "Repeats"</label>
+        </div>
+      }
       if @draft.has_rhythm() { <StageFields stages={edit @draft.stages}/> }
       <div class="preview" role="status">
-        if @draft.rule() is some(rule) {
-          <Preview piece={piece} id={id} rule={rule}/>
+        if @flaw is some(reason) {
+          <p>{reason}</p>
+        } else if @draft.rule() is some(rule) {
+          <RulePreview piece={with_rule(copy piece, id, rule)} id={@rule_id}/>
         } else {
           <p>"Fill in the numbers to see which rows it falls on."</p>
         }
       </div>
       <div class="actions">
-        if id is some(known) {
-          <button type="button" on.click={remove(known)}>"Remove rule"</button>
-        }
-        <button class="primary">"Save rule"</button>
+        if @refusal is some(reason) { <p class="alert danger" role="alert">{reason}</p> }
+        <div class="pair">
+          if id is some(known) {
+            <button type="button" on.click={remove(known)}>"Remove rule"</button>
+          }
+          <button class="primary">"Save rule"</button>
+        </div>
       </div>
     </form>
   </Slip>
@@ -74,6 +86,12 @@ pub view RuleForm(piece: Piece, id: Int?, on.close) {
 fn first_draft(piece: Piece, id: Int?) -> RuleDraft {
   if id is some(known) and piece.rules.get(known) is some(rule) { return RuleDraft.of(rule) }
   RuleDraft { start: StartDraft { row: RowNumber.of(piece.current_row()) } }
+}
+
+// Returns the piece as it would be with the rule saved.
+fn with_rule(take piece: Piece, id: Int?, rule: Rule) -> Piece {
+  if id is some(known) { piece.change_rule(known, rule) } else { piece.add_rule(rule) }
+  piece
 }
 
 view StageFields(edit stages: List<StageDraft>) {
@@ -107,42 +125,14 @@ view StageFields(edit stages: List<StageDraft>) {
   </div>
 }
 
-// Returns the piece as it would be with the rule saved.
-fn with_rule(take piece: Piece, id: Int?, rule: Rule) -> Piece {
-  if id is some(known) { piece.change_rule(known, rule) } else { piece.add_rule(rule) }
-  piece
-}
-
-view Preview(piece: Piece, id: Int?, rule: Rule) {
-  (tried, saved_as) = (with_rule(piece, id, rule), id else piece.unused_rule_id())
-  progress = tried.progress(saved_as)
-  rows = rows_by_rhythm(tried, saved_as, rows_spelled_out + 1)
-
-  if rows.is_empty() {
-    <p>"It has had all its turns, and won't fall due again."</p>
-  } else {
-    <p>"It will fall on {spell_out(rows)}{sides(piece, rows)}."</p>
-  }
-  if progress.last_row is some(last) {
-    <small>
-      "It has had {progress.turns.with_noun("turn", "turns")}, the last on row {last}. Rows that you've knitted stay as they are."
-    </small>
-  } else if rule.start is :row(row) and row < piece.current_row() {
-    <small>"Row {row} is already knitted and stays as it is, so the rule starts later."</small>
+fn flaw_words(rules: Map<Int, Rule>) -> Text? {
+  match try flaw_in(rules) {
+    :no_leader(followers) => "{names(rules, followers)} would have no rule to follow."
+    :no_last_turn(leader, followers) => "{names(rules, followers)} can't follow {words.rule_name(rules, leader)}'s last turn if that rule goes on to the end."
+    :circle(members) => "{names(rules, members)} would wait for each other in a circle."
   }
 }
 
-fn spell_out(rows: [Int]) -> Text {
-  if rows.size <= rows_spelled_out { return words.row_list(rows) }
-  "rows {rows[..rows_spelled_out].map(row => "{row}").join(", ")} and so on"
-}
-
-fn sides(piece: Piece, rows: [Int]) -> Text {
-  side = piece.method.side_of(rows[0])
-  if piece.method == :round { return "" }
-  if rows.all(row => piece.method.side_of(row) == side) {
-    ", on the {side.name} side"
-  } else {
-    ", on both sides"
-  }
+fn names(rules: Map<Int, Rule>, ids: [Int]) -> Text {
+  words.list(ids.map(id => words.rule_name(rules, id)))
 }

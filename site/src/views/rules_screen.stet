@@ -1,6 +1,6 @@
 // A piece's rules, how far each has got, and where they'll lead.
 import icons { Icon }
-import ../knitting/forecast { as_planned }
+import ../knitting/forecast { as_planned, coming_rows }
 import ../knitting/piece { Piece }
 import ../knitting/rule { Rule, Stage }
 import ../words
@@ -11,8 +11,8 @@ import ./undo_button { UndoButton }
 pub view RulesScreen(piece: Piece) {
   var is_adding = false
   var editing: Int? = none
-  live coming = piece.rules.keys()
-    .filter(id => not piece.is_finished() and piece.standing(id) is not :over(_, _))
+  live planned = as_planned(piece)
+  live coming = piece.rules.keys().filter(id => is_in_force(piece, id))
   live over = piece.rules.keys().filter(id => not @coming.has(id))
 
   <div class="leaf">
@@ -21,10 +21,22 @@ pub view RulesScreen(piece: Piece) {
         "There are no rules yet. Enter each of the pattern's instructions as a rule of its own, and they'll be followed at the same time."
       </p>
     }
-    <Outlook piece={piece}/>
-    <RuleList title="In force" piece={piece} ids={@coming} on.choose={@editing = value}/>
+    <Outlook piece={piece} planned={@planned}/>
+    <RuleList
+      title="In force"
+      piece={piece}
+      planned={@planned}
+      ids={@coming}
+      on.choose={@editing = value}
+    />
     if piece.script is some(script) { <ScriptList script={script}/> }
-    <RuleList title="Completed" piece={piece} ids={@over} on.choose={@editing = value}/>
+    <RuleList
+      title="Completed"
+      piece={piece}
+      planned={@planned}
+      ids={@over}
+      on.choose={@editing = value}
+    />
   </div>
   <footer class="dock">
     <UndoButton/>
@@ -38,22 +50,28 @@ pub view RulesScreen(piece: Piece) {
   }
 }
 
-// She can compare this with the pattern, to catch a mistyped rule before she knits it.
-view Outlook(piece: Piece) {
-  live planned = as_planned(piece)
+fn is_in_force(piece: Piece, id: Int) -> Bool {
+  match piece.standing(id) {
+    :waiting => true
+    :coming(_, _) => not piece.is_finished()
+    :over(_, _) => false
+  }
+}
 
-  if not @planned.is_finished() and @planned.planned_row() is none {
+// She can compare this with the pattern, to catch a mistyped rule before she knits it.
+view Outlook(piece: Piece, planned: Piece) {
+  if not planned.is_finished() and planned.planned_row() is none {
     <p class="alert danger outlook">
-      "Row {@planned.current_row()} would take away more than the {words.stitches(@planned.stitches())} left by then."
+      "Row {planned.current_row()} would take away more than the {words.stitches(planned.stitches())} left by then."
     </p>
-  } else if @planned.rows_done() > piece.rows_done() {
+  } else if planned.rows_done() > piece.rows_done() {
     <p class="remark outlook">
-      "As things stand, you'll have {words.stitches(@planned.stitches())} left after row {@planned.rows_done()}."
+      "As things stand, you'll have {words.stitches(planned.stitches())} left after row {planned.rows_done()}."
     </p>
   }
 }
 
-view RuleList(title: Str, piece: Piece, ids: [Int], on.choose: Int) {
+view RuleList(title: Str, piece: Piece, planned: Piece, ids: [Int], on.choose: Int) {
   if ids.is_empty() { return }
 
   <section>
@@ -67,7 +85,7 @@ view RuleList(title: Str, piece: Piece, ids: [Int], on.choose: Int) {
             <span>{words.describe(rule.work)}</span>
             <small class="rhythm">{rhythm(piece, rule)}</small>
           </div>
-          <Standing piece={piece} id={id} rule={rule}/>
+          <Standing piece={piece} planned={planned} id={id} rule={rule}/>
           <button class="ghost icon" aria-label="Change {rule.name}" on.click={on.choose(id)}>
             <Icon name={icons.pencil}/>
           </button>
@@ -77,15 +95,17 @@ view RuleList(title: Str, piece: Piece, ids: [Int], on.choose: Int) {
   </section>
 }
 
-view Standing(piece: Piece, id: Int, rule: Rule) {
+view Standing(piece: Piece, planned: Piece, id: Int, rule: Rule) {
   turns = piece.progress(id).turns
 
   <div class="standing">
     <b>
       if rule.total_turns() is some(total) { "{turns} of {total}" } else { "{turns} so far" }
     </b>
-    if not piece.is_finished() and piece.next_turn(id) is some(row) {
+    if not piece.is_finished() and coming_rows(piece, planned, id, 1).first() is some(row) {
       <small class.now={row == piece.current_row()}>"next: row {row}"</small>
+    } else if piece.standing(id) == :waiting {
+      <small>"awaits {words.landmark(piece.rules, rule.start)}"</small>
     }
   </div>
 }
