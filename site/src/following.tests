@@ -1,4 +1,4 @@
-import test_tabs { css, role }
+import test_tabs { BrowserTab, css, open_tab, role }
 import ./knitting/examples { front, reminder }
 import ./reading { enter, next_up, open_with, preview }
 
@@ -48,4 +48,60 @@ test "a rule can't follow one that another tab has just removed" {
   saved = tab.stored(:unsent, "basket")
   tab.click("Save rule")
   expect tab.stored(:unsent, "basket") == saved and tab.count(css("dialog")) == 1
+}
+
+test "the sample's armhole, neck and shoulder move with its underarm" {
+  tab = open_tab("/")
+  tab.click("Rules")
+  expect tab.is_visible("Starts 46 rows after Underarm's first turn, every 2 rows twice")
+  expect next_up(tab)[3] == "next: row 117"
+  enter(tab, "This row|Rip back|Land on row=69|Rip out 10 rows")
+  enter(tab, "Rules|Change Underarm|First on row=81|Save rule")
+  expect tab.texts(css(".rule strong"))[..5] == ["Underarm", "Armhole", "Neck", "Cable", "Shoulder"]
+  expect next_up(tab) == [81, 83, 81, 73, 127].map(row => "next: row {row}")
+  expect tab.is_visible("As things stand, you'll have 0 stitches left after row 129.")
+}
+
+fn expect_refusal(tab: BrowserTab, steps: Str, reason: Str) {
+  saved = tab.stored(:unsent, "basket")
+  enter(tab, steps)
+  expect tab.texts(css("dialog .alert")) == [reason] and tab.stored(:unsent, "basket") == saved
+  tab.click("Close")
+}
+
+test "a refusal names the rules, changes nothing and leaves the form open" {
+  tab = open_tab("/")
+  tab.click("Rules")
+  expect_refusal(
+    tab,
+    "Change Underarm|Remove rule",
+    "Underarm can't be removed. Armhole, Neck and Shoulder would have no rule to follow.",
+  )
+  expect_refusal(
+    tab,
+    "Change Underarm|Starts=After a rule's first turn|Which rule=Shoulder|Rows after it=2|Save rule",
+    "It can't be saved. Underarm and Shoulder would wait for each other in a circle.",
+  )
+  expect_refusal(
+    tab,
+    "Change Shoulder|Starts=After a rule's last turn|Which rule=Cable|Save rule",
+    "It can't be saved. Shoulder can't follow Cable's last turn if that rule goes on to the end.",
+  )
+
+  enter(tab, "Change Shoulder|Starts=After a rule's last turn|Which rule=Neck|Rows after it=6")
+  expect preview(tab) == ["It will fall on rows 117 and 119, on the right side."]
+  tab.click("Save rule")
+  expect_refusal(
+    tab,
+    "Change Neck|More times=|Save rule",
+    "It can't be saved. Shoulder can't follow Neck's last turn if that rule goes on to the end.",
+  )
+}
+
+test "a refusal goes once she changes the form" {
+  tab = open_tab("/")
+  enter(tab, "Rules|Change Underarm|Remove rule")
+  expect tab.has_text(role(:alert), "can't be removed")
+  tab.type("Stitches", "4")
+  expect tab.count(css("dialog .alert")) == 0
 }

@@ -53,15 +53,15 @@ test "shaping that was skipped on a ripped row falls due again" {
 test "the preview warns that a removed rule won't fall due again" {
   tab = open_tab("/")
   tab.click("Rules")
-  tab.click("Change Underarm")
+  tab.click("Change Armhole")
   tab.click("Remove rule")
   tab.click("This row")
   tab.click("Rip back")
   tab.type("Land on row", "70")
   expect tab.texts(css(".rewound li")) == [
+    "Underarm, by 1 turn",
     "Neck, by 4 turns",
-    "Armhole, by 3 turns",
     "Cable, by 1 turn",
-    "Underarm won't come back, since you removed its rule",
+    "Armhole won't come back, since you removed its rule",
   ]
 }

@@ -9,8 +9,8 @@ test "each rule shows its rhythm and how far it has got" {
   expect tab.texts(css(".rule strong"))[..5]
     == ["Armhole", "Neck", "Cable", "Shoulder", "Work in 2×2 rib"]
   expect tab.texts(css(".rhythm"))[..3] == [
-    "From row 73, every 2 rows 4 times, then every 4 rows twice",
-    "From row 71, every 2 rows 5 times, then every 4 rows 8 times",
+    "Starts 2 rows after Underarm's first turn, every 2 rows 4 times, then every 4 rows twice",
+    "Starts on the row of Underarm's first turn, every 2 rows 5 times, then every 4 rows 8 times",
     "From row 13, every 6 rows to the end",
   ]
   expect tab.texts(css(".standing b"))[..5]
