@@ -1,6 +1,7 @@
 // The wording that several screens share.
 import ./knitting/rule { Rule, Start }
 import ./knitting/work { Work }
+import ./knitting/piece { Piece }
 
 pub fn describe(work: Work) -> Text {
   match work {
@@ -12,12 +13,15 @@ pub fn describe(work: Work) -> Text {
 }
 
 // Returns a phrase such as "46 rows after Underarm's first turn".
-pub fn start(rules: Map<Int, Rule>, chosen: Start) -> Text {
+pub fn start(piece: Piece, chosen: Start) -> Text {
+  mark = landmark(piece.rules, chosen)
   match chosen {
-    :row(_) => "on {landmark(rules, chosen)}"
-    :after_first(_, 0) => "on the row of {landmark(rules, chosen)}"
-    :after_first(_, count) => "{rows(count)} after {landmark(rules, chosen)}"
-    :after_last(_, count) => "{rows(count)} after {landmark(rules, chosen)}"
+    :row(_) => "on {mark}"
+    :after_first(_, 0) => "on the row of {mark}"
+    :after_first(_, count) => "{rows(count)} after {mark}"
+    :after_last(_, count) => "{rows(count)} after {mark}"
+    :measurement(_, some(side)) if piece.method != :round => "at {mark} on the {side.name} side"
+    :measurement(_, _) => "at {mark}"
   }
 }
 
@@ -27,6 +31,7 @@ pub fn landmark(rules: Map<Int, Rule>, chosen: Start) -> Text {
     :row(row) => "row {row}"
     :after_first(leader, _) => "{rule_name(rules, leader)}'s first turn"
     :after_last(leader, _) => "{rule_name(rules, leader)}'s last turn"
+    :measurement(words, _) => "“{words}”"
   }
 }
 

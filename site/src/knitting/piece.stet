@@ -20,6 +20,8 @@ pub table Side | label: Str   | initials: Str {
   wrong        | "Wrong side" | "WS"
 }
 
+pub Side is Json
+
 pub fn Method.side_of(self, row_number: Int) -> Side {
   is_odd = row_number % 2 == 1
   match self {
@@ -47,11 +49,19 @@ pub type Piece {
   pub readonly rules: Map<Int, Rule> = Map(),
   pub readonly script: Script? = none,
   pub readonly departures: Departures = Departures {},
+  pub readonly reached: Map<Text, Size> = Map(),  // The row on which she reached each measurement.
   is_put_away: Bool = false,
   next_rule_id: Int = 1,
 }
   // No rule is left waiting for a turn that can't come.
   claim flaw_in(@rules) is none
+
+  // A measurement is only reached on the current row, and once that's counted, only ripping forgets
+  // it.
+  claim every _, row in @reached { 1 <= row <= @register.rows.size + 1 }
+  claim every method except [rip_back] {
+    agree_up_to(old @register.rows.size, old @reached, @reached)
+  }
 
   // Only ripping back and correcting can touch a row that's been knitted.
   claim every method except [rip_back, correct_rows] {
@@ -81,7 +91,7 @@ pub fn Piece.new(name: Str, method: Method, cast_on: Stitches) -> Piece {
 pub fn Piece.partner(self, name: Str, is_mirrored: Bool) -> Piece {
   claim result.register.cast_on == @register.cast_on and result.rules.size == 0
   claim result.method == @method and result.rows_done() == 0 and not result.is_finished()
-  claim result.departures == Departures {}
+  claim result.departures == Departures {} and result.reached.size == 0
   claim if is_mirrored {
     result.script is some(script)
       and is_mirror_of(script.rows, Original(@register.rows, @method != :round))
@@ -119,10 +129,17 @@ fn changed(take piece: Piece, change: pure fn(edit Piece)) -> Piece {
 
 spec fn Piece.carries_on_from(self, before: Piece) -> Bool {
   @register.rows.starts_with(before.register.rows)
+    and agree_up_to(before.register.rows.size, before.reached, @reached)
     and @script == before.script
     and if before.register.rows.size > 0 {
       @method == before.method and @register.cast_on == before.register.cast_on
     }
+}
+
+// They have the same measurements on each row, as far as the last that's given.
+spec fn agree_up_to(last_row: Int, one: Map<Text, Size>, other: Map<Text, Size>) -> Bool {
+  (every words, row in one { row > last_row or other.get(words) == row })
+    and (every words, row in other { row > last_row or one.get(words) == row })
 }
 
 pub fn Piece.rows_done(self) -> Size { @register.rows.size }
@@ -249,7 +266,7 @@ pub fn Piece.knit(edit self, now: Moment?) -> ignorable Bool {
   true
 }
 
-// Undoes all but the first `rows_kept` rows, along with what was added or skipped on them.
+// Undoes all but the first `rows_kept` rows, along with what was added, skipped or reached on them.
 pub fn Piece.rip_back(edit self, rows_kept: Size) {
   claim @register.rows == (old @register.rows)[..min(rows_kept, old @rows_done())]
   claim @register.cast_on == old @register.cast_on and identical(@rules, old @rules)
@@ -261,6 +278,7 @@ pub fn Piece.rip_back(edit self, rows_kept: Size) {
 
   if rows_kept >= @rows_done() { return }
   @register.keep_first(rows_kept)
+  @reached.retain((_, row) => row <= rows_kept)
   @departures = Departures {}
   @is_put_away = false
 }
@@ -406,6 +424,40 @@ pub fn Piece.remove_rule(edit self, id: Int) -> ignorable Bool {
   if flaw_in(rules) is not none { return false }
   @rules = rules
   true
+}
+
+// Returns the measurements that rules are waiting for, each once.
+pub fn Piece.awaited(self) -> List<Text> {
+  var awaited = List<Text>()
+  for id, rule in @rules {
+    :measurement(words, _) = rule.start else continue
+    if @standing(id) == :waiting and not awaited.has(words) { awaited.push(words) }
+  }
+
+  awaited
+}
+
+// Records that she has reached a measurement on the current row, unless she had already.
+pub fn Piece.reach(edit self, words: Str) {
+  claim identical(self, Piece { ..old self, reached: @reached })
+  claim @reached.get(words) == ((old @reached).get(words) else @current_row())
+  claim every other: Text {
+    other == words or @reached.get(other) == (old @reached).get(other)
+  }
+
+  if not @reached.has(words) { @reached[words] = @current_row() }
+}
+
+// Does nothing once the row that she reached it on has been counted.
+pub fn Piece.take_back(edit self, words: Str) {
+  claim identical(self, Piece { ..old self, reached: @reached })
+  claim if (old @reached).get(words) == @current_row() { not @reached.has(words) }
+  claim every other: Text {
+    other == words or @reached.get(other) == (old @reached).get(other)
+  }
+
+  current_row = @current_row()
+  @reached.retain((other, row) => other != words or row < current_row)
 }
 
 pub fn Piece.set_skipped(edit self, source: Source, is_skipped: Bool) {

@@ -3,6 +3,7 @@
 // A rule keeps no counter. How far it has got is read from the rows, so ripping those back rewinds
 // every rule at once, and a rule that's changed carries on from the last time that it fell due.
 import json { Json }
+import ./piece { Side }
 import ./row { Row }
 import ./work { Work }
 
@@ -14,18 +15,19 @@ pub data Stage is Json { gap: Repeat, times: Repeat? }
 
 pub type Delay = Int where 0 <= it <= 999, "Enter a number from 0 to 999."
 
-// A leader is the rule that this one follows.
+// A leader is the rule that this one follows. A measurement with no side starts on either.
 pub type Start =
   | row(RowNumber)
   | after_first(leader: Int, rows: Delay)
   | after_last(leader: Int, rows: Repeat)
+  | measurement(words: Text, side: Side?)
 
 pub Start is Json
 
 pub fn Start.leader(self) -> Int? {
   match self {
     :after_first(leader, _) | :after_last(leader, _) => leader
-    :row(_) => none
+    :row(_) | :measurement(_, _) => none
   }
 }
 

@@ -33,26 +33,42 @@ pub fn standing_of(piece: Piece, id: Int, links: Size) -> Standing {
 
 fn standing_given(piece: Piece, id: Int, progress: Progress, leader: Standing) -> Standing {
   rule = piece.rules.get(id) else return :waiting
-  start = start_row(rule.start, progress, leader) else return :waiting
+  start = start_row(piece, rule.start, progress, leader) else return :waiting
   next = rule.next_row(start, progress, piece.current_row()) else return ended(progress, start)
   :coming(progress.first_row else next, next)
 }
 
 // Returns the row that a start asks for, which may be in the past, or none if that isn't known yet.
 pub fn row_asked_for(piece: Piece, start: Start) -> Int? {
-  start_row(start, Progress {}, start.leader().map(id => piece.standing(id)) else :waiting)
+  start_row(piece, start, Progress {}, start.leader().map(id => piece.standing(id)) else :waiting)
 }
 
-fn start_row(start: Start, progress: Progress, leader: Standing) -> Int? {
+fn start_row(piece: Piece, start: Start, progress: Progress, leader: Standing) -> Int? {
   match start {
     :row(row) => row
     _ if progress.turns > 0 => progress.first_row
     :after_first(_, rows) => (try leader.first_turn()) + rows
     :after_last(_, rows) => (try leader.last_turn()) + rows
+    :measurement(words, side) => {
+      row = try piece.reached.get(words)
+      suits = side is none or piece.method == :round or side == piece.method.side_of(row)
+      if suits { row } else { row + 1 }
+    }
   }
 }
 
 // If a rule had no turn, its followers count from the row where it would have started.
 fn ended(progress: Progress, start: Int) -> Standing {
   :over(progress.first_row else start, progress.last_row else start)
+}
+
+// Returns the measurement that a rule is waiting for, itself or through its leaders.
+pub fn measurement_awaited_by(piece: Piece, id: Int) -> Text? {
+  if piece.standing(id) != :waiting { return none }
+  start = (try piece.rules.get(id)).start
+  if start is :measurement(words, _) {
+    words
+  } else {
+    measurement_awaited_by(piece, try start.leader())
+  }
 }

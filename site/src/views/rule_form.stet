@@ -54,7 +54,7 @@ pub view RuleForm(piece: Piece, id: Int?, on.close) {
         />
       </label>
       <WorkFields draft={edit @draft.work}/>
-      <StartFields draft={edit @draft.start} rules={piece.rules} id={@rule_id}/>
+      <StartFields draft={edit @draft.start} piece={piece} id={@rule_id}/>
       if @draft.can_repeat() {
         <div class="ticks">
           <label><input type="checkbox" checked={edit @draft.repeats}/> "Repeats"</label>

@@ -114,7 +114,7 @@ fn rhythm(piece: Piece, rule: Rule) -> Text {
   is_once = rule.total_turns() == 1
   start: Text = match rule.start {
     :row(row) => if is_once { "On row {row}" } else { "From row {row}" }
-    else => "{if is_once { "Once," } else { "Starts" }} {words.start(piece.rules, rule.start)}"
+    else => "{if is_once { "Once," } else { "Starts" }} {words.start(piece, rule.start)}"
   }
 
   if is_once { return start }

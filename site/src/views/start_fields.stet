@@ -1,11 +1,20 @@
 // The fields that say where a rule starts.
-import ../knitting/rule { Delay, Repeat, RowNumber, Rule, Start }
+import unicode
+import ../knitting/piece { Piece, Side }
+import ../knitting/rule { Delay, Repeat, RowNumber, Start }
 import ../words
 
 pub table StartChoice | label: Str {
   row                 | "On a row"
   after_first         | "After a rule's first turn"
   after_last          | "After a rule's last turn"
+  measurement         | "At a measurement"
+}
+
+pub table SideChoice | label: Str    | side: Side? {
+  right              | "Right side"  | :right
+  wrong              | "Wrong side"  | :wrong
+  either             | "Either side" | none
 }
 
 pub data StartDraft {
@@ -13,6 +22,8 @@ pub data StartDraft {
   row: RowNumber? = none,
   leader: Int? = none,
   rows: Delay? = none,
+  measurement: Text = "",
+  side: SideChoice = :right,
 }
 
 pub fn StartDraft.of(start: Start) -> StartDraft {
@@ -20,6 +31,11 @@ pub fn StartDraft.of(start: Start) -> StartDraft {
     :row(row) => StartDraft { row }
     :after_first(leader, rows) => StartDraft { choice: :after_first, leader, rows }
     :after_last(leader, rows) => StartDraft { choice: :after_last, leader, rows }
+    :measurement(measurement, side) => StartDraft {
+      choice: :measurement,
+      measurement,
+      side: SideChoice.all.first_where(it => it.side == side) else panic("a side has no choice"),
+    }
   }
 }
 
@@ -29,12 +45,16 @@ pub fn StartDraft.start(self) -> Start? {
     :row => :row(try @row)
     :after_first => :after_first(try @leader, try @rows)
     :after_last => :after_last(try @leader, try Repeat.of(try @rows))
+    :measurement => {
+      typed = unicode.trim(@measurement)
+      if typed.is_empty() { none } else { :measurement(typed, @side.side) }
+    }
   }
 }
 
 // `id` is that of the rule that's being entered.
-pub view StartFields(edit draft: StartDraft, rules: Map<Int, Rule>, id: Int) {
-  live leaders = rules.keys().filter(other => other != id)
+pub view StartFields(edit draft: StartDraft, piece: Piece, id: Int) {
+  live leaders = piece.rules.keys().filter(other => other != id)
 
   <label>
     "Starts"
@@ -54,7 +74,7 @@ pub view StartFields(edit draft: StartDraft, rules: Map<Int, Rule>, id: Int) {
             if @leaders.is_empty() { "No other yet" } else { "Choose…" }
           </option>
           for leader in @leaders {
-            <option value="{leader}">{option_words(rules, leader)}</option>
+            <option value="{leader}">{option_words(piece, leader)}</option>
           }
         </select>
       </label>
@@ -68,6 +88,20 @@ pub view StartFields(edit draft: StartDraft, rules: Map<Int, Rule>, id: Int) {
         />
       </label>
     </div>
+    :measurement => <div class="pair">
+      <label>
+        "Measurement"
+        <input required placeholder="38 cm" value={edit @draft.measurement}/>
+      </label>
+      if piece.method != :round {
+        <label>
+          "Side to start on"
+          <select value={edit @draft.side}>
+            for choice in SideChoice.all { <option value={choice.name}>{choice.label}</option> }
+          </select>
+        </label>
+      }
+    </div>
   }
   if @draft.choice == :after_last and @draft.rows == 0 {
     <small class="danger" role="alert">"It has to start at least 1 row after a last turn."</small>
@@ -75,12 +109,17 @@ pub view StartFields(edit draft: StartDraft, rules: Map<Int, Rule>, id: Int) {
 }
 
 // Rules that are alike in name and work are told apart by where they start.
-fn option_words(rules: Map<Int, Rule>, id: Int) -> Text {
-  (rule, name) = (rules[id], words.rule_name(rules, id))
-  alike = rules.count((_, other) => other.name == rule.name and other.work == rule.work)
-  if alike == 1 { name } else { "{name}, {words.start(rules, rule.start)}" }
+fn option_words(piece: Piece, id: Int) -> Text {
+  (rule, name) = (piece.rules[id], words.rule_name(piece.rules, id))
+  alike = piece.rules.count((_, other) => other.name == rule.name and other.work == rule.work)
+  if alike == 1 { name } else { "{name}, {words.start(piece, rule.start)}" }
 }
 
 test "any start comes back from its fields unchanged" (start: Start) {
+  // The form saves no measurement that's blank, or has space around it.
+  if start is :measurement(typed, _) and (typed == "" or typed != unicode.trim(typed)) { return }
   expect StartDraft.of(start).start() == start
 }
+
+expect StartDraft.of(:measurement(" 38 cm ", none)).start() == Start.measurement("38 cm", none)
+expect StartDraft.of(:measurement(" ", none)).start() is none
