@@ -1,5 +1,6 @@
 // The wording that several screens share.
 import ./knitting/rule { Rule, Start }
+import ./knitting/standing { measurement_awaited_by }
 import ./knitting/work { Work }
 import ./knitting/piece { Piece }
 
@@ -35,6 +36,20 @@ pub fn landmark(rules: Map<Int, Rule>, chosen: Start) -> Text {
   }
 }
 
+// What a waiting rule waits for, which is the measurement if its chain hangs on one.
+pub fn awaited_by(piece: Piece, id: Int) -> Text {
+  if measurement_awaited_by(piece, id) is some(words) { return "“{words}”" }
+  landmark(piece.rules, piece.rules[id].start)
+}
+
+// What a forecast leaves out, if anything.
+pub fn left_out(piece: Piece) -> Text? {
+  awaited = piece.awaited()
+  if awaited.is_empty() or piece.is_finished() { return none }
+  (verb, pronoun) = if awaited.size == 1 { ("is", "it") } else { ("are", "them") }
+  "{quoted(awaited)} {verb} awaited, so the forecast leaves out whatever hangs on {pronoun}."
+}
+
 // A name isn't enough if another rule has it too.
 pub fn rule_name(rules: Map<Int, Rule>, id: Int) -> Text {
   rule = rules[id]
@@ -66,6 +81,8 @@ pub fn list(items: [Text]) -> Text {
   if items.size < 2 { return items.join("") }
   "{items[..items.size - 1].join(", ")} and {items[items.size - 1]}"
 }
+
+pub fn quoted(items: [Text]) -> Text { list(items.map(item => "“{item}”")) }
 
 expect row_list([3]) == "row 3"
 expect row_list([3, 4]) == "rows 3 and 4"

@@ -437,6 +437,10 @@ pub fn Piece.awaited(self) -> List<Text> {
   awaited
 }
 
+pub fn Piece.reached_on(self, row: Int) -> List<Text> {
+  @reached.keys().filter(words => @reached[words] == row)
+}
+
 // Records that she has reached a measurement on the current row, unless she had already.
 pub fn Piece.reach(edit self, words: Str) {
   claim identical(self, Piece { ..old self, reached: @reached })

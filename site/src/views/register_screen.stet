@@ -76,10 +76,11 @@ view Account(register: Register) {
 fn lines_of(piece: Piece) -> List<Line> {
   var lines = List<Line>(), before: Int = piece.register.cast_on
   for index, row in piece.register.rows {
+    reached = piece.reached_on(index + 1).map(measurement => "Reached “{measurement}”")
     lines.push(Line {
       number: index + 1,
       side: piece.method.side_of(index + 1).initials,
-      entries: row.entries.map(entry => entry_words(entry)),
+      entries: reached + row.entries.map(entry => entry_words(entry)),
       change: row.stitches - before,
       stitches: row.stitches,
     })

@@ -75,12 +75,16 @@ pub view RipBack(piece: Piece, suggested_row: Int, on.close) {
 
 view Preview(piece: Piece, landed: Piece) {
   due = landed.due().map(entry => "{entry.name}: {words.describe(entry.work)}")
+  forgotten = piece.reached.keys().filter(measurement => not landed.reached.has(measurement))
 
   <Figures piece={landed} count_caption="Stitches then"/>
   <p class="remark">
     if landed.rows_done() == 0 { "Only the cast-on" } else { "Row {landed.rows_done()}" }
     " stays, and you'll knit row {landed.current_row()} next."
   </p>
+  if not forgotten.is_empty() {
+    <p class="remark forgotten">"Reaching {words.quoted(forgotten)} will be forgotten."</p>
+  }
   <div class="details">
     <div>
       <Lines class="then-due" title="Due on that row" lines={due}/>

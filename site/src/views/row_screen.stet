@@ -6,6 +6,7 @@ import ./add_shaping { AddShaping }
 import ./check_count { CheckCount }
 import ./due_list { DueList }
 import ./figures { Figures }
+import ./measurements { Measurements }
 import ./rip_back { RipBack }
 import ./timetable { Timetable }
 import ./undo_button { UndoButton }
@@ -20,6 +21,7 @@ pub view RowScreen(piece: Piece) {
       <p class="welcome">"This cardigan is a sample. Start your own in Pieces."</p>
     }
     <Figures piece={piece} count_caption="Stitches now"/>
+    <Measurements piece={piece}/>
     <DueList piece={piece}/>
     <div class="pair tools">
       <button on.click={@slip = :add_shaping}>"Add shaping"</button>

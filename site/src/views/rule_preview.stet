@@ -1,8 +1,8 @@
 // What a rule would do if she saved it as it stands in the form.
 import ../knitting/forecast { as_planned, coming_rows }
 import ../knitting/piece { Piece }
-import ../knitting/rule { Rule }
-import ../knitting/standing { row_asked_for }
+import ../knitting/rule { Rule, Start }
+import ../knitting/standing { measurement_awaited_by, row_asked_for }
 import ../words
 
 const rows_spelled_out = 16
@@ -23,9 +23,19 @@ pub view RulePreview(piece: Piece, id: Int) {
     <small>
       "It has had {progress.turns.with_noun("turn", "turns")}, the last on row {last}. Rows that you've knitted stay as they are."
     </small>
-  } else if row_asked_for(planned, rule.start) is some(row)
-      and rows.first() is some(first)
-      and row < first {
+  } else if rows.first() is some(first) {
+    <StartNotes piece={piece} planned={planned} start={rule.start} first_turn={first}/>
+  }
+  if not rule.is_fixed() and words.left_out(piece) is some(caveat) { <small>{caveat}</small> }
+}
+
+view StartNotes(piece: Piece, planned: Piece, start: Start, first_turn: Int) {
+  if start is :measurement(measurement, _) and piece.reached.get(measurement) is some(row) {
+    <small>
+      "You reached “{measurement}” on row {row}. If this is another measurement, word it differently."
+    </small>
+  }
+  if row_asked_for(planned, start) is some(row) and row < first_turn {
     <small>
       if row < piece.current_row() {
         "Row {row} is already knitted and stays as it is, so the rule starts later."
@@ -39,6 +49,8 @@ pub view RulePreview(piece: Piece, id: Int) {
 fn why_no_rows(piece: Piece, planned: Piece, id: Int, rule: Rule) -> Text {
   if piece.standing(id) is :over(_, _) {
     "It has had all its turns, and won't fall due again."
+  } else if measurement_awaited_by(piece, id) is some(measurement) {
+    "Its rows won't be known until you reach “{measurement}”."
   } else if planned.is_finished() {
     "The piece ends with row {planned.rows_done()}, before it would fall due."
   } else {

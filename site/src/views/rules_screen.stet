@@ -69,6 +69,7 @@ view Outlook(piece: Piece, planned: Piece) {
       "As things stand, you'll have {words.stitches(planned.stitches())} left after row {planned.rows_done()}."
     </p>
   }
+  if words.left_out(piece) is some(caveat) { <p class="remark outlook">{caveat}</p> }
 }
 
 view RuleList(title: Str, piece: Piece, planned: Piece, ids: [Int], on.choose: Int) {
@@ -105,7 +106,7 @@ view Standing(piece: Piece, planned: Piece, id: Int, rule: Rule) {
     if not piece.is_finished() and coming_rows(piece, planned, id, 1).first() is some(row) {
       <small class.now={row == piece.current_row()}>"next: row {row}"</small>
     } else if piece.standing(id) == :waiting {
-      <small>"awaits {words.landmark(piece.rules, rule.start)}"</small>
+      <small>"awaits {words.awaited_by(piece, id)}"</small>
     }
   </div>
 }
