@@ -1,7 +1,7 @@
 // Pieces for the tests of several files.
 import ./piece { Piece }
 import ./rule { Repeat, RowNumber, Rule, Stage, Start }
-import ./work { Kind, Place, Work, shape }
+import ./work { Kind, Place, Stitches, Work, shape }
 
 pub fn repeating(name: Str, work: Work, first_row: RowNumber, gap: Repeat, times: Repeat?) -> Rule {
   Rule { name, work, start: :row(first_row), stages: [Stage { gap, times }] }
@@ -9,6 +9,10 @@ pub fn repeating(name: Str, work: Work, first_row: RowNumber, gap: Repeat, times
 
 pub fn reminder(name: Str, start: Start, gap: Repeat = 2, times: Repeat? = 1) -> Rule {
   Rule { name, work: :reminder, start, stages: [Stage { gap, times }] }
+}
+
+pub fn until(name: Str, work: Work, start: Start, gap: Repeat, count: Stitches) -> Rule {
+  Rule { name, work, start, stages: [Stage { gap, times: none }], until: count }
 }
 
 // Its armhole falls on rows 3, 5 and 7, its neck on 5 and 9, and its cable on 1, 5, 9 and so on.

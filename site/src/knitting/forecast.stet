@@ -5,8 +5,8 @@ import ./work { Work }
 // Rules can reach much further than any real piece, so a forecast stops after this many rows.
 const horizon = 1000
 
-// Returns the piece as it will be once its script and its counted rules have run out. It stops
-// sooner at a row that finishes the piece, or at one that can't be worked.
+// Returns the piece as it will be once its script and each rule that has an end have run out. It
+// stops sooner at a row that finishes the piece, or at one that can't be worked.
 pub fn as_planned(take piece: Piece) -> Piece {
   for _ in 0..horizon {
     if not has_plans(piece) or not piece.knit(none) { break }
@@ -17,7 +17,7 @@ pub fn as_planned(take piece: Piece) -> Piece {
 
 fn has_plans(piece: Piece) -> Bool {
   if piece.script is some(script) and piece.rows_done() < script.rows.size { return true }
-  piece.rules.any((id, rule) => rule.total_turns() is not none and piece.next_turn(id) is not none)
+  piece.rules.any((id, rule) => rule.has_end() and piece.next_turn(id) is not none)
 }
 
 // Returns the rows of a rule's next turns, up to `limit` of them, as far as they can be foreseen.

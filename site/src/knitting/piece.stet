@@ -50,6 +50,7 @@ pub type Piece {
   pub readonly script: Script? = none,
   pub readonly departures: Departures = Departures {},
   pub readonly reached: Map<Text, Size> = Map(),  // The row on which she reached each measurement.
+  pub readonly stopped: Map<Int, Size> = Map(),   // The row on which the count ended each rule.
   is_put_away: Bool = false,
   next_rule_id: Int = 1,
 }
@@ -62,6 +63,8 @@ pub type Piece {
   claim every method except [rip_back] {
     agree_up_to(old @register.rows.size, old @reached, @reached)
   }
+
+  claim every id, row in @stopped { @rules.has(id) and 1 <= row <= @register.rows.size }
 
   // Only ripping back and correcting can touch a row that's been knitted.
   claim every method except [rip_back, correct_rows] {
@@ -260,10 +263,17 @@ pub fn Piece.knit(edit self, now: Moment?) -> ignorable Bool {
   // She ends the row on the count that the screen promised.
   claim if result { @stitches() == (old @planned_row())?.stitches }
 
+  // A correction can change the count that this row began on, so the rules that it ends are noted.
+  stopping = @rules.keys().filter(id => @is_stopping(id))
   if @is_finished() or not @register.add_row(@due(), now) { return false }
+  for id in stopping { @stopped[id] = @register.rows.size }
   @departures = Departures {}
   if @script is some(script) and script.rows.size == @rows_done() { @is_put_away = true }
   true
+}
+
+fn Piece.is_stopping(self, id: Int) -> Bool {
+  @rules.get(id)?.until is not none and not @stopped.has(id) and @standing(id) is :over(_, _)
 }
 
 // Undoes all but the first `rows_kept` rows, along with what was added, skipped or reached on them.
@@ -279,6 +289,7 @@ pub fn Piece.rip_back(edit self, rows_kept: Size) {
   if rows_kept >= @rows_done() { return }
   @register.keep_first(rows_kept)
   @reached.retain((_, row) => row <= rows_kept)
+  @stopped.retain((_, row) => row <= rows_kept)
   @departures = Departures {}
   @is_put_away = false
 }
@@ -399,7 +410,7 @@ pub fn Piece.rules_without(self, id: Int) -> Map<Int, Rule> {
 
 // Returns false if the change is refused, or there's no such rule.
 pub fn Piece.change_rule(edit self, id: Int, rule: Rule) -> ignorable Bool {
-  claim identical(self, Piece { ..old self, rules: @rules })
+  claim identical(self, Piece { ..old self, rules: @rules, stopped: @stopped })
   claim if result {
     (old @rules).has(id) and @rules.get(id) == rule
   } else {
@@ -410,18 +421,20 @@ pub fn Piece.change_rule(edit self, id: Int, rule: Rule) -> ignorable Bool {
 
   rules = @rules_with(id, rule)
   if not @rules.has(id) or flaw_in(rules) is not none { return false }
+  if rule.until != @rules[id].until { _ = @stopped.swap_remove(id) }
   @rules = rules
   true
 }
 
 // Returns false if another rule follows it.
 pub fn Piece.remove_rule(edit self, id: Int) -> ignorable Bool {
-  claim identical(self, Piece { ..old self, rules: @rules })
+  claim identical(self, Piece { ..old self, rules: @rules, stopped: @stopped })
   claim if result { not @rules.has(id) } else { identical(self, old self) }
   claim every other: Int { other == id or @rules.get(other) == (old @rules).get(other) }
 
   rules = @rules_without(id)
   if flaw_in(rules) is not none { return false }
+  _ = @stopped.swap_remove(id)
   @rules = rules
   true
 }

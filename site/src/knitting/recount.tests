@@ -170,7 +170,7 @@ test "a piece that was saved with its needle emptied still loads, and can be rec
   upgraded = emptied_needle
     .replace(`[1,{"name":"Widen"`, `[1,{"stet_version":2,"name":"Widen"`)
     .replace(`"first_row":1`, `"start":{"row":1}`)
-    .replace(`"is_put_away"`, `"reached":{},"is_put_away"`)
+    .replace(`"is_put_away"`, `"reached":{},"stopped":[],"is_put_away"`)
   expect json.encode(basket).bytes == upgraded.trim()
 
   var piece = copy basket.pieces[1]

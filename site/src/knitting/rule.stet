@@ -5,7 +5,7 @@
 import json { Json }
 import ./piece { Side }
 import ./row { Row }
-import ./work { Work }
+import ./work { Stitches, Work }
 
 pub type RowNumber = Int where 1 <= it <= 9999, "Enter a row from 1 to 9999."
 pub type Repeat = Int where 1 <= it <= 999, "Enter a number from 1 to 999."
@@ -31,7 +31,9 @@ pub fn Start.leader(self) -> Int? {
   }
 }
 
-pub data Rule { name: Text, work: Work, start: Start, stages: List<Stage> }
+// `until` is a count to stop at, which takes the place of a number of times.
+pub data Rule { name: Text, work: Work, start: Start, stages: List<Stage>, until: Stitches? = none }
+  where until is none or (work is :shape(_) and stages.any(stage => stage.times is none))
 
 pub Rule is Json {
   version = 2
@@ -100,10 +102,18 @@ pub fn Rule.total_turns(self) -> Int? {
   @stages.sum(stage => Int(stage.times else 0))
 }
 
-pub fn Rule.has_end(self) -> Bool { @stages.all(stage => stage.times is not none) }
+pub fn Rule.has_end(self) -> Bool {
+  @until is not none or @stages.all(stage => stage.times is not none)
+}
+
+// Whether a count is the one that the rule goes on until, or is past it.
+pub fn Rule.stops_at(self, count: Int) -> Bool {
+  until = @until else return false
+  if @work.change() > 0 { count >= until } else { count <= until }
+}
 
 // Its rows depend on nothing else that happens on the piece.
-pub fn Rule.is_fixed(self) -> Bool { @start is :row(_) }
+pub fn Rule.is_fixed(self) -> Bool { @start is :row(_) and @until is none }
 
 // Returns the gap that leads up to the next turn, or none if the rule has had all its turns.
 fn Rule.gap_after(self, turns: Size) -> Repeat? {

@@ -1,5 +1,8 @@
-import ./examples { front, knit_rows, reminder, repeating, rows_with }
+import ./examples { front, knit_rows, reminder, repeating, rows_with, until }
 import ./piece { Method }
+import ./recount { accept_count, explain, record_mistakes }
+import ./rule { Rule, Stage, once }
+import ./work { Stitches, shape }
 
 test "a rule starts after another's first turn or its last, even if that was skipped" {
   var piece = front()
@@ -99,4 +102,106 @@ test "a rule that has had a turn awaits no measurement" {
   knit_rows(edit piece, 3)
   piece.change_rule(1, reminder("Armhole", :measurement("9 cm", :wrong), times: 3))
   expect piece.awaited().is_empty() and piece.next_turn(1) == 5
+}
+
+fn knit_to(edit piece: Piece, row: Int) { knit_rows(edit piece, row - piece.current_row()) }
+
+// She's on row 6, and has just reached the underarm.
+fn sleeve() -> Piece {
+  var piece = Piece("Sleeve", :flat_from_right_side, 40)
+  underarm = repeating("Underarm", shape(:bind_off, 3, :start), 1, 1, 2)
+  piece.add_rule(Rule { ..underarm, start: :measurement("38 cm", :right) })
+  piece.add_rule(until("Armhole", shape(:decrease, 1, :each_end), :after_last(1, 1), 2, 28))
+  piece.add_rule(Rule {
+    name: "Top",
+    work: :bind_off_all,
+    start: :after_last(2, 4),
+    stages: once(),
+  })
+
+  knit_to(edit piece, 6)
+  piece.reach("38 cm")
+  piece
+}
+
+test "a skip adds a turn, and moves what follows" {
+  var piece = sleeve()
+  knit_to(edit piece, 11)
+  piece.set_skipped(:rule(2), true)
+  knit_to(edit piece, 20)
+  expect rows_with(piece, "Armhole") == [9, 13, 15] and rows_with(piece, "Top") == [19]
+}
+
+test "a recount adds a turn if the row that would end the rule isn't counted yet" {
+  var piece = sleeve()
+  knit_to(edit piece, 14)
+  accept_count(edit piece, 30)
+  knit_to(edit piece, 20)
+  expect rows_with(piece, "Armhole") == [9, 11, 13, 15] and rows_with(piece, "Top") == [19]
+}
+
+test "once that row is counted, a correction doesn't bring the rule back, but ripping does" {
+  var piece = sleeve()
+  knit_to(edit piece, 15)
+  missed = copy explain(piece, 30)[0]
+  record_mistakes(edit piece, missed, false)
+  knit_to(edit piece, 18)
+  expect rows_with(piece, "Armhole") == [9, 11] and rows_with(piece, "Top") == [17]
+  expect piece.register.rows[16].final_bind_off == 30
+  expect piece.ripped_to(14).next_turn(2) is none and piece.ripped_to(13).next_turn(2) == 15
+}
+
+fn crown(count: Stitches) -> Piece {
+  var piece = Piece("Crown", :round, 21)
+  piece.add_rule(until("A", shape(:decrease, 2, :across), :row(1), 2, count))
+  piece.add_rule(Rule { ..reminder("B", :after_last(1, 2)), work: shape(:increase, 4, :across) })
+  knit_to(edit piece, 20)
+  piece
+}
+
+test "a rule stays over whatever the count does, until she changes where it stops" {
+  var piece = crown(16)
+  expect rows_with(piece, "A") == [1, 3, 5] and rows_with(piece, "B") == [7]
+  expect piece.stitches() == 19
+  piece.change_rule(1, until("New A", shape(:decrease, 1, :start), :row(30), 3, 16))
+  expect piece.next_turn(1) is none
+  piece.change_rule(1, until("A", shape(:decrease, 2, :across), :row(1), 2, each(15, 17)))
+  expect piece.next_turn(1) == 21
+}
+
+test "if a rule has no turn, its followers count from where it would have started" {
+  piece = crown(21)
+  expect rows_with(piece, "A").is_empty() and rows_with(piece, "B") == [3]
+}
+
+test "a follower moves later if its row has gone by before its leader is over" {
+  var piece = Piece("Edge", :flat_from_right_side, 20)
+  piece.add_rule(until("A", shape(:decrease, 1, :start), :row(1), 6, 17))
+  piece.add_rule(reminder("B", :after_last(1, 2)))
+  knit_to(edit piece, 10)
+  piece.add_by_hand("Extra", shape(:decrease, 1, :end))
+  knit_to(edit piece, 20)
+  expect rows_with(piece, "A") == [1, 7] and rows_with(piece, "B") == [11]
+}
+
+test "a rule that comes back moves no follower that has begun, unless that's ripped out" {
+  var piece = Piece("Gusset", :flat_from_right_side, 30)
+  piece.add_rule(until("A", shape(:increase, 1, :each_end), :row(1), 2, 34))
+  piece.add_rule(reminder("B", :after_last(1, 2), times: 4))
+  knit_to(edit piece, 6)
+  piece.change_rule(1, until("A", shape(:increase, 1, :each_end), :row(1), 2, 38))
+  var ripped = piece.ripped_to(4)
+  knit_to(edit piece, 20)
+  knit_to(edit ripped, 20)
+  expect rows_with(piece, "A") == [1, 3, 7, 9] and rows_with(piece, "B") == [5, 7, 9, 11]
+  expect rows_with(ripped, "A") == [1, 3, 5, 7] and rows_with(ripped, "B") == [9, 11, 13, 15]
+}
+
+test "the count ends a rule in any stage, but not before its first turn" {
+  var piece = Piece("Leaf", :round, 5)
+  piece.add_rule(repeating("Widen", shape(:increase, 3, :middle), 2, 1, 1))
+  narrow = until("Narrow", shape(:decrease, 1, :middle), :row(4), 1, 6)
+  piece.add_rule(Rule { ..narrow, stages: [Stage { gap: 2, times: 5 }] + narrow.stages })
+  knit_to(edit piece, 20)
+  expect rows_with(piece, "Narrow") == [4, 6]
 }
