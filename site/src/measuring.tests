@@ -12,7 +12,10 @@ fn open_sleeve() -> BrowserTab {
   enter(tab, "Rules|Add a rule|Name=Underarm|What to do=Bind off some|Stitches=3")
   enter(tab, "Starts=At a measurement|Measurement=38 cm|Side to start on=Right side")
   enter(tab, "Every … rows=1|Times, with the first=2|Save rule")
-  enter(tab, "Add a rule|Name=Armhole|Where in the row=at each end|Times, with the first=3")
+  enter(
+    tab,
+    "Add a rule|Name=Armhole|Where in the row=at each end|Until a count|Until … stitches=28",
+  )
   enter(tab, "Starts=After a rule's last turn|Which rule=Underarm|Rows after it=1|Save rule")
   enter(tab, "Add a rule|Name=Top|What to do=Bind off all, and finish")
   enter(tab, "Starts=After a rule's last turn|Which rule=Armhole|Rows after it=4|Save rule")
@@ -41,8 +44,9 @@ test "nothing falls due while a measurement is awaited, and the form and the out
   tab.click("Rules")
   expect tab.texts(css(".outlook")) == [left_out] and tab.texts(css("section h2")) == ["In force"]
   expect tab.is_visible("Starts at “38 cm” on the right side, every row twice")
+  expect tab.is_visible("Starts 1 row after Underarm's last turn, every 2 rows until 28 stitches")
   expect next_up(tab) == ["awaits “38 cm”", "awaits “38 cm”", "awaits “38 cm”"]
-  tab.click("Change Top")
+  tab.click(each("Change Armhole", "Change Top"))
   expect preview(tab) == ["Its rows won't be known until you reach “38 cm”.", left_out]
 }
 

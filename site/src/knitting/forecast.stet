@@ -33,12 +33,25 @@ pub fn coming_rows(piece: Piece, planned: Piece, id: Int, limit: Size) -> List<I
   }
 
   if planned.is_finished() { return rows }
-  rows + rows_by_rhythm(planned, id, limit - rows.size)
+
+  // Past the forecast there's no count to go by, so a rule that needs one only gets its next turn.
+  room = limit - rows.size
+  rows + rows_by_rhythm(planned, id, if rule.until is none { room } else { min(room, 1) })
 }
 
 fn rows_by_rhythm(piece: Piece, id: Int, limit: Size) -> List<Int> {
   next = piece.next_turn(id) else return []
   piece.rules[id].rows_from(next, piece.progress(id), limit)
+}
+
+// Returns the count on which a forecast ends a rule that goes until one, or none if it never does.
+pub fn final_count(planned: Piece, id: Int) -> Int? {
+  if planned.stopped.get(id) is some(row) { return planned.register.stitches_before(row - 1) }
+
+  // Binding off all doesn't get a rule to its count.
+  count = planned.stitches() + (planned.register.rows.last()?.final_bind_off else 0)
+  has_begun = (try planned.standing(id).first_turn()) <= planned.current_row()
+  if has_begun and planned.rules[id].stops_at(count) { count } else { none }
 }
 
 // One line of the timetable, with a cell for each row from the current one on.

@@ -58,9 +58,14 @@ pub view RuleForm(piece: Piece, id: Int?, on.close) {
       if @draft.can_repeat() {
         <div class="ticks">
           <label><input type="checkbox" checked={edit @draft.repeats}/> "Repeats"</label>
+          if @draft.can_stop_at_count() {
+            <label>
+              <input type="checkbox" checked={edit @draft.stops_at_count}/> "Until a count"
+            </label>
+          }
         </div>
       }
-      if @draft.has_rhythm() { <StageFields stages={edit @draft.stages}/> }
+      if @draft.has_rhythm() { <StageFields draft={edit @draft}/> }
       <div class="preview" role="status">
         if @flaw is some(reason) {
           <p>{reason}</p>
@@ -94,31 +99,41 @@ fn with_rule(take piece: Piece, id: Int?, rule: Rule) -> Piece {
   piece
 }
 
-view StageFields(edit stages: List<StageDraft>) {
-  for index in 0..@stages.size {
-    is_last = index == @stages.size - 1
+view StageFields(edit draft: RuleDraft) {
+  for index in 0..@draft.stages.size {
+    is_last = index == @draft.stages.size - 1
     <div class="pair stage">
       <label>
         if index == 0 { "Every … rows" } else { "Then every … rows" }
-        <input required inputmode="numeric" value={edit @stages[index].gap}/>
+        <input required inputmode="numeric" value={edit @draft.stages[index].gap}/>
       </label>
-      <label>
-        if index == 0 { "Times, with the first" } else { "More times" }
-        <input
-          required={not is_last}
-          inputmode="numeric"
-          placeholder={if is_last { "To the end" }}
-          value={edit @stages[index].times}
-        />
-      </label>
+      if is_last and @draft.has_count() {
+        <label>
+          "Until … stitches" <input required inputmode="numeric" value={edit @draft.until}/>
+        </label>
+      } else {
+        <label>
+          if index == 0 { "Times, with the first" } else { "More times" }
+          <input
+            required={not is_last}
+            inputmode="numeric"
+            placeholder={if is_last { "To the end" }}
+            value={edit @draft.stages[index].times}
+          />
+        </label>
+      }
     </div>
   }
   <div class="row">
-    <button type="button" class="ghost small" on.click={@stages.push(StageDraft { gap: none })}>
+    <button
+      type="button"
+      class="ghost small"
+      on.click={@draft.stages.push(StageDraft { gap: none })}
+    >
       <Icon name={icons.plus}/>"Then a new rhythm"
     </button>
-    if @stages.size > 1 {
-      <button type="button" class="ghost small end" on.click={_ = @stages.pop()}>
+    if @draft.stages.size > 1 {
+      <button type="button" class="ghost small end" on.click={_ = @draft.stages.pop()}>
         "Drop the last"
       </button>
     }

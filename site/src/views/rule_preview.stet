@@ -1,5 +1,5 @@
 // What a rule would do if she saved it as it stands in the form.
-import ../knitting/forecast { as_planned, coming_rows }
+import ../knitting/forecast { as_planned, coming_rows, final_count }
 import ../knitting/piece { Piece }
 import ../knitting/rule { Rule, Start }
 import ../knitting/standing { measurement_awaited_by, row_asked_for }
@@ -19,6 +19,9 @@ pub view RulePreview(piece: Piece, id: Int) {
   } else {
     <p>"It will fall on {spell_out(rows)}{sides(piece, rows)}."</p>
   }
+  if rule.until is some(until) and measurement_awaited_by(piece, id) is none {
+    <Ending piece={piece} planned={planned} id={id} until={until}/>
+  }
   if progress.last_row is some(last) {
     <small>
       "It has had {progress.turns.with_noun("turn", "turns")}, the last on row {last}. Rows that you've knitted stay as they are."
@@ -27,6 +30,22 @@ pub view RulePreview(piece: Piece, id: Int) {
     <StartNotes piece={piece} planned={planned} start={rule.start} first_turn={first}/>
   }
   if not rule.is_fixed() and words.left_out(piece) is some(caveat) { <small>{caveat}</small> }
+}
+
+view Ending(piece: Piece, planned: Piece, id: Int, until: Int) {
+  if piece.stopped.get(id) is some(row) {
+    <p>"It has been over since row {row}. To bring it back, change the count that it stops at."</p>
+  } else {
+    match final_count(planned, id) {
+      some(count) if count == until => <p>"It ends on {words.stitches(count)}."</p>
+      some(count) => <p class="caution">
+        "It ends on {words.stitches(count)}, which is past {until}."
+      </p>
+      none => <p class="caution">
+        "It never gets to {words.stitches(until)} in the forecast, which stops before row {planned.current_row()}."
+      </p>
+    }
+  }
 }
 
 view StartNotes(piece: Piece, planned: Piece, start: Start, first_turn: Int) {
@@ -47,7 +66,11 @@ view StartNotes(piece: Piece, planned: Piece, start: Start, first_turn: Int) {
 }
 
 fn why_no_rows(piece: Piece, planned: Piece, id: Int, rule: Rule) -> Text {
-  if piece.standing(id) is :over(_, _) {
+  if piece.standing(id) is :over(_, _) or final_count(planned, id) is not none {
+    if piece.progress(id).turns == 0 {
+      return "It has no turn, since the count is there before it starts."
+    }
+
     "It has had all its turns, and won't fall due again."
   } else if measurement_awaited_by(piece, id) is some(measurement) {
     "Its rows won't be known until you reach “{measurement}”."

@@ -101,12 +101,20 @@ view Standing(piece: Piece, planned: Piece, id: Int, rule: Rule) {
 
   <div class="standing">
     <b>
-      if rule.total_turns() is some(total) { "{turns} of {total}" } else { "{turns} so far" }
+      if rule.total_turns() is some(total) {
+        "{turns} of {total}"
+      } else if piece.standing(id) is :over(_, _) {
+        "{turns} in all"
+      } else {
+        "{turns} so far"
+      }
     </b>
     if not piece.is_finished() and coming_rows(piece, planned, id, 1).first() is some(row) {
       <small class.now={row == piece.current_row()}>"next: row {row}"</small>
     } else if piece.standing(id) == :waiting {
       <small>"awaits {words.awaited_by(piece, id)}"</small>
+    } else if is_in_force(piece, id) {
+      <small>"no turn foreseen"</small>
     }
   </div>
 }
@@ -119,12 +127,13 @@ fn rhythm(piece: Piece, rule: Rule) -> Text {
   }
 
   if is_once { return start }
-  "{start}, {rule.stages.map(stage => stage_words(stage)).join(", then ")}"
+  "{start}, {rule.stages.map(stage => stage_words(stage, rule.until)).join(", then ")}"
 }
 
-fn stage_words(stage: Stage) -> Text {
+fn stage_words(stage: Stage, until: Int?) -> Text {
   gap: Text = if stage.gap == 1 { "every row" } else { "every {stage.gap} rows" }
   match stage.times {
+    none if until is some(count) => "{gap} until {words.stitches(count)}"
     none => "{gap} to the end"
     some(1) => "{gap} once"
     some(2) => "{gap} twice"
