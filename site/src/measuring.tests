@@ -132,3 +132,31 @@ test "rules share a measurement by its words, and the form says if it's already 
     "Row 1 is already knitted and stays as it is, so the rule starts later.",
   ]
 }
+
+test "a measurement's button is in sight on a small phone" {
+  tab = open_sleeve()
+  tab.resize(320, 568)
+  button = tab.bounding_box("I've reached 38 cm")
+  expect button.height >= 44 and button.y + button.height <= tab.bounding_box(css(".dock")).y
+}
+
+test "long names and measurements fit a small phone, and a refusal is in sight" {
+  (name, words) = ("N".repeat(60), "M".repeat(80))
+  var piece = Piece("Scarf", :flat_from_right_side, 40)
+  piece.add_rule(reminder(name, :measurement(words, none)))
+  piece.add_rule(reminder("Fringe", :after_last(1, 999)))
+  tab = open_with(piece)
+  tab.resize(320, 568)
+  for steps in ["Rules", "Change Fringe", "Close|Change {name}|Remove rule"] {
+    enter(tab, steps)
+    expect not tab.overflows_horizontally(css(if steps == "Rules" { ".leaf" } else { "dialog" }))
+  }
+
+  refusal = tab.bounding_box(css("dialog .alert"))
+  expect refusal.y >= 0 and refusal.y + refusal.height <= 568
+  enter(tab, "Close|This row|I've reached {words}")
+  expect not tab.overflows_horizontally(css(".leaf"))
+  knit(tab, 1)
+  tab.click("Rip back")
+  expect not tab.overflows_horizontally(css(".landing"))
+}

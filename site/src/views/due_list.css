@@ -6,6 +6,9 @@ ul, .balance {
 /* There's room for three entries, so the buttons below don't move from row to row. */
 ul { min-height: 10.5rem }
 
+/* A measurement needs that room, to be in sight on a small phone. */
+.due:has(+ :global(.measurements)) ul { min-height: 0 }
+
 li { display: flex; align-items: center; min-height: 3.5rem; border-bottom: 1px solid var(--ruling) }
 li > div { display: grid; flex: 1; min-width: 0; padding-block: 0.3rem; overflow-wrap: anywhere }
 li small { color: var(--muted-foreground); font-size: 0.8125rem; line-height: 1.3 }

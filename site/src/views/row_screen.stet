@@ -21,8 +21,8 @@ pub view RowScreen(piece: Piece) {
       <p class="welcome">"This cardigan is a sample. Start your own in Pieces."</p>
     }
     <Figures piece={piece} count_caption="Stitches now"/>
-    <Measurements piece={piece}/>
     <DueList piece={piece}/>
+    <Measurements piece={piece}/>
     <div class="pair tools">
       <button on.click={@slip = :add_shaping}>"Add shaping"</button>
       <button on.click={@slip = :check_count}>"Check count"</button>

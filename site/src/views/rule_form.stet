@@ -22,6 +22,12 @@ pub view RuleForm(piece: Piece, id: Int?, on.close) {
     none
   }
 
+  task withdraw_refusal {
+    restart on @draft
+
+    @refusal = none
+  }
+
   fn save() {
     rule = @draft.rule() else return
     @refusal = @flaw.map(reason => "It can't be saved. {reason}")
@@ -43,7 +49,7 @@ pub view RuleForm(piece: Piece, id: Int?, on.close) {
   }
 
   <Slip title={if id is none { "New rule" } else { "Change a rule" }} on.close={on.close()}>
-    <form on.submit={save()} on.input={@refusal = none}>
+    <form on.submit={save()}>
       <label>
         "Name"
         <input
