@@ -69,3 +69,17 @@ test "what's foreseen follows the shaping that she adds" {
   enter(tab, "Close|This row|Add shaping|Add to row 10|Rules")
   expect next_up(tab) == ["no turn foreseen", "next: row 11"]
 }
+
+test "the form foresees a chain of thirty rules, on a shawl of three thousand rows" {
+  set_time_limit(120s)
+  var piece = Piece("Shawl", :round, 3)
+  piece.add_rule(until("Edge", shape(:increase, 1, :start), :row(1), 1, 3503))
+  for link in 1..=30 {
+    piece.add_rule(reminder("Band {link}", :after_last(link, 8), times: 2))
+  }
+
+  knit_rows(edit piece, 3000)
+  tab = open_with(piece)
+  enter(tab, "Rules|Change Band 30")
+  expect preview(tab) == ["It will fall on rows 3798 and 3800."]
+}

@@ -4,7 +4,7 @@ import json { Json }
 import ./links { flaw_in }
 import ./register { Register }
 import ./row { Entry, Row, Source, work_row }
-import ./rule { Progress, Rule, progress_of }
+import ./rule { Progress, Rule }
 import ./script { Original, Script, is_mirror_of, mirror }
 import ./standing { Standing, standing_of }
 import ./work { Instruction, Stitches, Work }
@@ -151,7 +151,7 @@ pub fn Piece.side(self) -> Side { @method.side_of(@current_row()) }
 pub fn Piece.stitches(self) -> Int { @register.stitches() }
 pub fn Piece.is_finished(self) -> Bool { @is_put_away or @stitches() == 0 }
 
-pub fn Piece.progress(self, rule_id: Int) -> Progress { progress_of(rule_id, @register.rows) }
+pub fn Piece.progress(self, rule_id: Int) -> Progress { @register.progress(rule_id) }
 
 pub fn Piece.standing(self, rule_id: Int) -> Standing { standing_of(self, rule_id, @rules.size) }
 pub fn Piece.next_turn(self, rule_id: Int) -> Int? { @standing(rule_id).next_turn() }

@@ -2,15 +2,48 @@
 // stitch count.
 import json { Json }
 import ./row { Entry, Row, ends_piece, work_row }
+import ./rule { Progress, progress_of }
 import ./work { Kind, Stitches }
 
-pub type Register { pub readonly cast_on: Stitches, pub readonly rows: List<Row> }
+pub type Register {
+  pub readonly cast_on: Stitches,
+  pub readonly rows: List<Row>,
+  progress_by_rule: Map<Int, Progress> = Map(),
+}
   // Each row's count follows from the count before it, and is never less than zero.
   claim every i in 0..@rows.size {
     @rows[i].stitches == count_after(@cast_on, @rows, i) + @rows[i].change()
   }
   claim every row in @rows { row.stitches >= 0 }
   claim every row in @rows { row.binds_off_as_told() }
+
+  // A forecast asks for each rule's progress on every row, so that's kept at hand. It isn't saved.
+  claim is_progress_of(@rows, @progress_by_rule)
+
+spec fn is_progress_of(rows: [Row], by_rule: Map<Int, Progress>) -> Bool {
+  every id: Int {
+    by_rule.get(id)
+      == if progress_of(id, rows).turns > 0 { some(progress_of(id, rows)) } else { none }
+  }
+}
+
+// Adds the turns that are on one row.
+fn note_turns(edit by_rule: Map<Int, Progress>, rows: [Row], index: Size) {
+  proved require index < rows.size and is_progress_of(rows[..index], by_rule)
+  claim is_progress_of(rows[..index + 1], by_rule)
+
+  for entry in rows[index].entries {
+    :rule(id) = entry.source else continue
+    so_far = by_rule.get(id) else Progress {}
+    if so_far.last_row != index + 1 { by_rule[id] = so_far.with_turn(index + 1) }
+  }
+}
+
+pub fn Register.progress(self, rule_id: Int) -> Progress {
+  claim result == progress_of(rule_id, @rows)
+
+  @progress_by_rule.get(rule_id) else Progress {}
+}
 
 fn count_after(cast_on: Int, rows: [Row], row_count: Size) -> Int {
   if row_count == 0 { cast_on } else { rows[row_count - 1].stitches }
@@ -74,6 +107,7 @@ pub fn Register.add_row(edit self, entries: [Entry], now: Moment?) -> Bool {
   claim @cast_on == old @cast_on
 
   @rows.push(work_row(@stitches(), entries, now) else return false)
+  note_turns(edit @progress_by_rule, @rows, @rows.size - 1)
   true
 }
 
@@ -82,6 +116,8 @@ pub fn Register.keep_first(edit self, row_count: Size) {
   claim @rows == (old @rows)[..row_count] and @cast_on == old @cast_on
 
   @rows.truncate(row_count)
+  @progress_by_rule = Map()
+  for index in 0..row_count { note_turns(edit @progress_by_rule, @rows, index) }
 }
 
 // Every row had stitches to start on. This isn't a claim of the type, since an earlier version

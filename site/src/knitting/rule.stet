@@ -1,6 +1,6 @@
 // A rule is one instruction from the pattern, with its own start and rhythm.
 //
-// A rule keeps no counter. How far it has got is read from the rows, so ripping those back rewinds
+// A rule keeps no counter. How far it has got follows from the rows, so ripping those back rewinds
 // every rule at once, and a rule that's changed carries on from the last time that it fell due.
 import json { Json }
 import ./piece { Side }
@@ -53,7 +53,7 @@ pub fn Progress.with_turn(self, row: Int) -> Progress {
   Progress { turns: @turns + 1, first_row: @first_row else row, last_row: row }
 }
 
-pub fn progress_of(rule_id: Int, rows: [Row]) -> Progress {
+pub spec fn progress_of(rule_id: Int, rows: [Row]) -> Progress {
   claim result.turns == rows.count(row => is_turn(rule_id, row))
   claim if result.last_row is some(last) {
     1 <= last <= rows.size and is_turn(rule_id, rows[last - 1])
@@ -68,10 +68,9 @@ pub fn progress_of(rule_id: Int, rows: [Row]) -> Progress {
     if is_turn(rule_id, row) { result.first_row is some(first) and first <= index + 1 }
   }
 
-  earliest = rows.find_where(row => row.has(:rule(rule_id))) else return Progress {}
   Progress {
-    turns: rows[earliest..].count(row => row.has(:rule(rule_id))),
-    first_row: earliest + 1,
+    turns: rows.count(row => row.has(:rule(rule_id))),
+    first_row: rows.find_where(row => row.has(:rule(rule_id))).map(index => index + 1),
     last_row: rows.find_last_where(row => row.has(:rule(rule_id))).map(index => index + 1),
   }
 }
