@@ -8,7 +8,11 @@ pub type Flaw =
   | circle(List<Int>)
 
 pub fn flaw_in(rules: Map<Int, Rule>) -> Flaw? {
+  claim (result is none) == (every id, _ in rules { can_start(rules, id) })
+
   for id, rule in rules {
+    invariant every done, _ in rules { _rest.has(done) or can_start(rules, done) }
+
     leader = rule.start.leader() else continue
     followed = rules.get(leader) else return :no_leader(followers_of(rules, leader, false))
     if rule.start is :after_last(_, _) and not followed.has_end() {
@@ -24,11 +28,35 @@ pub fn flaw_in(rules: Map<Int, Rule>) -> Flaw? {
   none
 }
 
+// Its leader is there and has the turn that it waits for, and its chain has a top.
+pub spec fn can_start(rules: Map<Int, Rule>, id: Int) -> Bool {
+  rule_above(rules, id, rules.size) is none and match rules.get(id)?.start {
+    some(:after_first(leader, _)) => rules.has(leader)
+    some(:after_last(leader, _)) => rules.get(leader) is some(followed)
+      and (followed.until is not none or every stage in followed.stages { stage.times is not none })
+    else => true
+  }
+}
+
+pub spec fn rule_above(rules: Map<Int, Rule>, id: Int, links: Size) -> Int? {
+  claim if result is some(above) { Int.min_value() <= above <= Int.max_value() or above == id }
+
+  if links == 0 { return id }
+  rule_above(rules, try leader_of(rules, id), links - 1)
+}
+
 pub fn leader_of(rules: Map<Int, Rule>, id: Int) -> Int? { rules.get(id)?.start.leader() }
 
 fn follow_links(rules: Map<Int, Rule>, id: Int, links: Size) -> Int? {
+  claim result == rule_above(rules, id, links)
+
   var reached = id
-  for _ in 0..links { reached = try leader_of(rules, reached) }
+  for followed in 0..links {
+    invariant rule_above(rules, reached, links - followed) == rule_above(rules, id, links)
+
+    reached = try leader_of(rules, reached)
+  }
+
   reached
 }
 
@@ -44,9 +72,10 @@ fn followers_of(rules: Map<Int, Rule>, leader: Int, only_after_last: Bool) -> Li
 
 fn circle_of(rules: Map<Int, Rule>, member: Int) -> List<Int> {
   var members = List<Int>(), id = member
-  while not members.has(id) {
+  for _ in 0..rules.size {
     members.push(id)
     id = leader_of(rules, id) else break
+    if id == member { break }
   }
 
   members.sorted()

@@ -7,6 +7,7 @@ import ./row { Entry, Row, Source, work_row }
 import ./rule { Progress, Rule }
 import ./script { Original, Script, is_mirror_of, mirror }
 import ./standing { Standing, standing_of }
+import ./timing { alike_pieces_time_alike, timing }
 import ./work { Instruction, Stitches, Work }
 
 pub table Method       | label: Str {
@@ -64,7 +65,16 @@ pub type Piece {
     agree_up_to(old @register.rows.size, old @reached, @reached)
   }
 
+  // A rule that the count has ended stays so, unless she rips that row out or changes where it
+  // stops.
   claim every id, row in @stopped { @rules.has(id) and 1 <= row <= @register.rows.size }
+  claim every method except [rip_back] {
+    every id, row in old @stopped {
+      @stopped.get(id) == row
+        or not @rules.has(id)
+        or @rules.get(id)?.until != (old @rules).get(id)?.until
+    }
+  }
 
   // Only ripping back and correcting can touch a row that's been knitted.
   claim every method except [rip_back, correct_rows] {
@@ -164,6 +174,10 @@ pub fn Piece.due(self) -> List<Entry> {
       == (@next_turn(id) == @current_row())
   }
 
+  claim every id: Int {
+    result.any(entry => entry.source == :rule(id)) == (timing(self, id).next == @current_row())
+  }
+
   // It lists just what's asked for, in the same words, and nothing twice.
   claim every entry in result { @asked_by(entry.source) == entry.instruction() }
   claim has_distinct_sources(result)
@@ -259,6 +273,17 @@ pub fn Piece.knit(edit self, now: Moment?) -> ignorable Bool {
   // What she skipped or added was for this row alone. A row that's refused changes nothing.
   claim if result { @departures == Departures {} } else { identical(self, old self) }
   claim identical(@rules, old @rules)
+    and identical(@reached, old @reached)
+    and @method == old @method
+
+  // Each rule that the count has ended is noted, with the row on which it first was.
+  claim every id: Int {
+    if result and @rules.get(id)?.until is not none and timing(old self, id).last is not none {
+      @stopped.get(id) == ((old @stopped).get(id) else done + 1)
+    } else {
+      @stopped.get(id) == (old @stopped).get(id)
+    }
+  }
 
   // She ends the row on the count that the screen promised.
   claim if result { @stitches() == (old @planned_row())?.stitches }
@@ -266,13 +291,26 @@ pub fn Piece.knit(edit self, now: Moment?) -> ignorable Bool {
   // A correction can change the count that this row began on, so the rules that it ends are noted.
   stopping = @rules.keys().filter(id => @is_stopping(id))
   if @is_finished() or not @register.add_row(@due(), now) { return false }
-  for id in stopping { @stopped[id] = @register.rows.size }
+  for at, ended in stopping {
+    invariant every id: Int {
+      @stopped.get(id)
+        == if stopping[..at].has(id) { some(@register.rows.size) } else { (old @stopped).get(id) }
+    }
+
+    @stopped[ended] = @register.rows.size
+  }
+
   @departures = Departures {}
   if @script is some(script) and script.rows.size == @rows_done() { @is_put_away = true }
   true
 }
 
 fn Piece.is_stopping(self, id: Int) -> Bool {
+  claim result
+    == (@rules.get(id)?.until is not none
+      and not @stopped.has(id)
+      and timing(self, id).last is not none)
+
   @rules.get(id)?.until is not none and not @stopped.has(id) and @standing(id) is :over(_, _)
 }
 
@@ -286,6 +324,17 @@ pub fn Piece.rip_back(edit self, rows_kept: Size) {
     identical(self, old self)
   }
 
+  // It forgets just the measurements and the stops that were on those rows, or on the current one.
+  claim @method == old @method
+  claim if rows_kept < old @rows_done() {
+    (every words: Text {
+      @reached.get(words) == if_kept((old @reached).get(words), rows_kept)
+    })
+      and (every id: Int {
+        @stopped.get(id) == if_kept((old @stopped).get(id), rows_kept)
+      })
+  }
+
   if rows_kept >= @rows_done() { return }
   @register.keep_first(rows_kept)
   @reached.retain((_, row) => row <= rows_kept)
@@ -294,17 +343,32 @@ pub fn Piece.rip_back(edit self, rows_kept: Size) {
   @is_put_away = false
 }
 
+spec fn if_kept(noted: Size?, rows_kept: Size) -> Size? {
+  if noted is some(row) and row <= rows_kept { row } else { none }
+}
+
 // Whatever has been knitted since, ripping back puts every rule where it was at that row.
 pub proof fn ripping_rewinds_every_rule(earlier: Piece, later: Piece, id: Int) {
   require identical(later.rules, earlier.rules)
     and later.register.cast_on == earlier.register.cast_on
   require earlier.rows_done() < later.rows_done()
   require later.register.rows[..earlier.rows_done()] == earlier.register.rows
+  require later.method == earlier.method
+  require every words: Text {
+    earlier.reached.get(words) == if_kept(later.reached.get(words), earlier.rows_done())
+  }
+
+  require every other: Int {
+    earlier.stopped.get(other) == if_kept(later.stopped.get(other), earlier.rows_done())
+  }
 
   spec landed = later.ripped_to(earlier.rows_done())
   claim landed.progress(id) == earlier.progress(id)
   claim landed.next_turn(id) == earlier.next_turn(id)
+  claim timing(landed, id) == timing(earlier, id)
   claim landed.stitches() == earlier.stitches()
+
+  alike_pieces_time_alike(landed, earlier, id, earlier.rules.size)
 }
 
 // Returns the piece as it would be after ripping back, for a preview.
@@ -361,6 +425,7 @@ pub fn Piece.take_up(edit self) {
 
 // Returns the new rule's id, or none if it's refused.
 pub fn Piece.add_rule(edit self, rule: Rule) -> ignorable Int? {
+  claim (result is none) == (flaw_in(old @rules_with(@unused_rule_id(), rule)) is not none)
   claim identical(self, Piece { ..old self, rules: @rules, next_rule_id: @next_rule_id })
   claim if result is some(id) { @rules.get(id) == rule } else { identical(self, old self) }
   claim every other: Int {
@@ -410,6 +475,8 @@ pub fn Piece.rules_without(self, id: Int) -> Map<Int, Rule> {
 
 // Returns false if the change is refused, or there's no such rule.
 pub fn Piece.change_rule(edit self, id: Int, rule: Rule) -> ignorable Bool {
+  claim result == ((old @rules).has(id) and flaw_in(old @rules_with(id, rule)) is none)
+  claim if result and rule.until != (old @rules).get(id)?.until { not @stopped.has(id) }
   claim identical(self, Piece { ..old self, rules: @rules, stopped: @stopped })
   claim if result {
     (old @rules).has(id) and @rules.get(id) == rule
@@ -428,6 +495,7 @@ pub fn Piece.change_rule(edit self, id: Int, rule: Rule) -> ignorable Bool {
 
 // Returns false if another rule follows it.
 pub fn Piece.remove_rule(edit self, id: Int) -> ignorable Bool {
+  claim result == (flaw_in(old @rules_without(id)) is none)
   claim identical(self, Piece { ..old self, rules: @rules, stopped: @stopped })
   claim if result { not @rules.has(id) } else { identical(self, old self) }
   claim every other: Int { other == id or @rules.get(other) == (old @rules).get(other) }

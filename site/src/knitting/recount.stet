@@ -241,6 +241,8 @@ pub fn with_corrections(take piece: Piece, findings: [Finding]) -> Piece? {
       and after.departures == (old piece).departures
       and after.script == (old piece).script
       and after.method == (old piece).method
+      and identical(after.reached, (old piece).reached)
+      and identical(after.stopped, (old piece).stopped)
   }
 
   // They're entered together, since some of them could leave a row short without the others.
@@ -302,6 +304,8 @@ pub fn record_mistakes(edit piece: Piece, findings: [Finding], makes_up: Bool) {
   claim is_corrected_by(findings, (old piece).register.rows, piece.register.rows)
   claim identical(piece.rules, (old piece).rules)
     and piece.departures.skipped == (old piece).departures.skipped
+  claim identical(piece.reached, old piece.reached) and identical(piece.stopped, old piece.stopped)
+  claim piece.method == old piece.method
   claim if makes_up and corrected is not none {
     piece.departures.added == (old piece).departures.added + remedies(findings, old piece)
   } else {
@@ -352,6 +356,7 @@ pub fn accept_count(edit piece: Piece, counted: Stitches) {
   }
 
   claim identical(piece.rules, old piece.rules) and piece.departures == old piece.departures
+  claim identical(piece.reached, old piece.reached) and identical(piece.stopped, old piece.stopped)
 
   last = copy piece.register.rows.last() else return piece.cast_on_again(piece.method, counted)
   kept = last.entries.filter(entry => entry.source != :recount)

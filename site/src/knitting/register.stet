@@ -2,7 +2,7 @@
 // stitch count.
 import json { Json }
 import ./row { Entry, Row, ends_piece, work_row }
-import ./rule { Progress, progress_of }
+import ./rule { Progress, a_row_adds_at_most_one_turn, progress_of }
 import ./work { Kind, Stitches }
 
 pub type Register {
@@ -31,11 +31,31 @@ spec fn is_progress_of(rows: [Row], by_rule: Map<Int, Progress>) -> Bool {
 fn note_turns(edit by_rule: Map<Int, Progress>, rows: [Row], index: Size) {
   proved require index < rows.size and is_progress_of(rows[..index], by_rule)
   claim is_progress_of(rows[..index + 1], by_rule)
+  claim never panics
 
-  for entry in rows[index].entries {
+  for at, entry in rows[index].entries {
+    invariant every id: Int {
+      if rows[index].entries[..at].any(it => it.source == :rule(id)) {
+        by_rule.get(id) == progress_of(id, rows[..index + 1])
+      } else {
+        by_rule.get(id) == (old by_rule).get(id)
+      }
+    }
+
     :rule(id) = entry.source else continue
+    proof a_row_adds_at_most_one_turn(id, rows, index)
     so_far = by_rule.get(id) else Progress {}
     if so_far.last_row != index + 1 { by_rule[id] = so_far.with_turn(index + 1) }
+  }
+
+  prove every id: Int {
+    if rows[index].has(:rule(id)) {
+      progress_of(id, rows[..index + 1]).turns > 0
+    } else {
+      progress_of(id, rows[..index + 1]) == progress_of(id, rows[..index])
+    }
+  } by {
+    a_row_adds_at_most_one_turn(id, rows, index)
   }
 }
 
@@ -117,7 +137,11 @@ pub fn Register.keep_first(edit self, row_count: Size) {
 
   @rows.truncate(row_count)
   @progress_by_rule = Map()
-  for index in 0..row_count { note_turns(edit @progress_by_rule, @rows, index) }
+  for index in 0..row_count {
+    invariant is_progress_of(@rows[..index], @progress_by_rule)
+
+    note_turns(edit @progress_by_rule, @rows, index)
+  }
 }
 
 // Every row had stitches to start on. This isn't a claim of the type, since an earlier version

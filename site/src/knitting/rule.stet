@@ -53,13 +53,16 @@ pub fn Progress.with_turn(self, row: Int) -> Progress {
   Progress { turns: @turns + 1, first_row: @first_row else row, last_row: row }
 }
 
-pub spec fn progress_of(rule_id: Int, rows: [Row]) -> Progress {
+// The register is proved to agree with this, which reads every row.
+pub fn progress_of(rule_id: Int, rows: [Row]) -> Progress {
   claim result.turns == rows.count(row => is_turn(rule_id, row))
   claim if result.last_row is some(last) {
     1 <= last <= rows.size and is_turn(rule_id, rows[last - 1])
   }
 
   claim every later in (result.last_row else 0)..rows.size { not is_turn(rule_id, rows[later]) }
+  claim (result.first_row is none) == (result.turns == 0)
+  claim (result.last_row is none) == (result.turns == 0)
   claim if result.first_row is some(first) {
     1 <= first <= rows.size and is_turn(rule_id, rows[first - 1])
   }
@@ -72,6 +75,20 @@ pub spec fn progress_of(rule_id: Int, rows: [Row]) -> Progress {
     turns: rows.count(row => row.has(:rule(rule_id))),
     first_row: rows.find_where(row => row.has(:rule(rule_id))).map(index => index + 1),
     last_row: rows.find_last_where(row => row.has(:rule(rule_id))).map(index => index + 1),
+  }
+}
+
+pub proof fn a_row_adds_at_most_one_turn(rule_id: Int, rows: [Row], index: Size) {
+  require index < rows.size
+
+  spec before = progress_of(rule_id, rows[..index])
+  spec after = progress_of(rule_id, rows[..index + 1])
+  claim if rows[index].has(:rule(rule_id)) {
+    after.turns == before.turns + 1
+      and after.first_row == (before.first_row else index + 1)
+      and after.last_row == index + 1
+  } else {
+    after == before
   }
 }
 
@@ -115,7 +132,7 @@ pub fn Rule.stops_at(self, count: Int) -> Bool {
 pub fn Rule.is_fixed(self) -> Bool { @start is :row(_) and @until is none }
 
 // Returns the gap that leads up to the next turn, or none if the rule has had all its turns.
-fn Rule.gap_after(self, turns: Size) -> Repeat? {
+pub fn Rule.gap_after(self, turns: Size) -> Repeat? {
   claim if @total_turns() is some(total) {
     (result is none) == (turns >= total)
   } else {
@@ -154,10 +171,28 @@ pub fn Rule.next_row(self, first_row: Int, progress: Progress, current_row: Int)
     }
   }
 
+  claim match @gap_after(progress.turns) {
+    none => result is none
+    some(gap) => result == beat(
+      if progress.last_row is some(last) { max(last + gap, first_row) } else { first_row },
+      gap,
+      current_row,
+    )
+  }
+
   gap = try @gap_after(progress.turns)
   earliest = if progress.last_row is some(last) { max(last + gap, first_row) } else { first_row }
   if earliest >= current_row { return earliest }
   earliest + (current_row - earliest).ceil_div(gap) * gap
+}
+
+// The row that `from` moves to by whole gaps, if it's already knitted.
+pub spec fn beat(from: Int, gap: Repeat, current_row: Int) -> Int {
+  opaque
+
+  claim is_next_beat(result, from, gap, current_row)
+
+  if from >= current_row { from } else { from + (current_row - from).ceil_div(gap) * gap }
 }
 
 // Of `from`, `from + gap`, `from + 2 * gap` and so on, `row` is the first that isn't yet knitted.

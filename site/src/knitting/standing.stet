@@ -2,6 +2,7 @@
 // ripping those back rewinds a whole chain of rules at once.
 import ./piece { Piece }
 import ./rule { Progress, Start }
+import ./timing { Timing, timing_given, timing_within }
 
 // These are the rows of a rule's turns. Its first may be still to come.
 pub type Standing = waiting | coming(first: Int, next: Int) | over(first: Int, last: Int)
@@ -21,8 +22,14 @@ pub fn Standing.last_turn(self) -> Int? {
   if self is :over(_, last) { last } else { none }
 }
 
+pub spec fn Standing.timing(self) -> Timing {
+  Timing { first: @first_turn(), next: @next_turn(), last: @last_turn() }
+}
+
 // It follows at most `links` links from one rule to its leader.
 pub fn standing_of(piece: Piece, id: Int, links: Size) -> Standing {
+  claim result.timing() == timing_within(piece, id, links)
+
   progress = piece.progress(id)
   if links > 0 and progress.turns == 0 and piece.rules.get(id)?.start.leader() is some(leader) {
     return standing_given(piece, id, progress, standing_of(piece, leader, links - 1))
@@ -32,6 +39,9 @@ pub fn standing_of(piece: Piece, id: Int, links: Size) -> Standing {
 }
 
 fn standing_given(piece: Piece, id: Int, progress: Progress, leader: Standing) -> Standing {
+  proved require progress == piece.progress(id)
+  claim result.timing() == timing_given(piece, id, leader.timing())
+
   rule = piece.rules.get(id) else return :waiting
   if piece.stopped.get(id) is some(row) { return ended(progress, row) }
   start = start_row(piece, rule.start, progress, leader) else return :waiting

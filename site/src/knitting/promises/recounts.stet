@@ -1,8 +1,10 @@
 // What becomes of a piece when she checks her count, and picks one of the explanations.
+import ../links { rule_above }
 import ../piece { Piece }
 import ../recount { Finding, explain, may_have_tapped_too_soon, record_mistakes }
 import ../row { Row }
 import ../rule { progress_of }
+import ../timing { alike_pieces_time_alike }
 import ../work { Stitches }
 import ./mirroring { edge_of }
 
@@ -35,18 +37,27 @@ pub fn a_tap_that_came_too_soon_is_noticed(
     and piece.ripped_to(done).stitches() == before
 }
 
-pub fn a_correction_moves_no_rule(
-  take piece: Piece,
-  findings: [Finding],
-  makes_up: Bool,
-  id: Int,
-) -> Bool {
-  claim result
+spec fn hangs_on_the_count(piece: Piece, id: Int) -> Bool {
+  any up in 0..=piece.rules.size {
+    rule_above(piece.rules, id, up) is some(above) and piece.rules.get(above)?.until is not none
+  }
+}
 
-  (progress, turn) = (piece.progress(id), piece.next_turn(id))
+// It may add or save turns only if the rule, or one that it follows, goes on until a count.
+pub fn a_correction_moves_no_rule(edit piece: Piece, findings: [Finding], makes_up: Bool, id: Int) {
+  claim piece.progress(id) == old piece.progress(id)
+  claim piece.next_turn(id) == old piece.next_turn(id) or hangs_on_the_count(old piece, id)
+
   record_mistakes(edit piece, findings, makes_up)
-  proof same_sources_same_progress(id, (old piece).register.rows, piece.register.rows)
-  piece.progress(id) == progress and piece.next_turn(id) == turn
+  prove every other: Int {
+    progress_of(other, piece.register.rows) == progress_of(other, (old piece).register.rows)
+  } by {
+    same_sources_same_progress(other, (old piece).register.rows, piece.register.rows)
+  }
+
+  proof if not hangs_on_the_count(old piece, id) {
+    alike_pieces_time_alike(old piece, piece, id, piece.rules.size)
+  }
 }
 
 proof fn same_sources_same_progress(id: Int, before: [Row], after: [Row]) {
