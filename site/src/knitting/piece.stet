@@ -290,6 +290,7 @@ pub fn Piece.knit(edit self, now: Moment?) -> ignorable Bool {
 
   // A correction can change the count that this row began on, so the rules that it ends are noted.
   stopping = @rules.keys().filter(id => @is_stopping(id))
+  prove every id: Int { stopping.has(id) == @is_stopping(id) }  // This keeps the search short.
   if @is_finished() or not @register.add_row(@due(), now) { return false }
   for at, ended in stopping {
     invariant every id: Int {

@@ -54,8 +54,6 @@ fn note_turns(edit by_rule: Map<Int, Progress>, rows: [Row], index: Size) {
     } else {
       progress_of(id, rows[..index + 1]) == progress_of(id, rows[..index])
     }
-  } by {
-    a_row_adds_at_most_one_turn(id, rows, index)
   }
 }
 
@@ -137,11 +135,7 @@ pub fn Register.keep_first(edit self, row_count: Size) {
 
   @rows.truncate(row_count)
   @progress_by_rule = Map()
-  for index in 0..row_count {
-    invariant is_progress_of(@rows[..index], @progress_by_rule)
-
-    note_turns(edit @progress_by_rule, @rows, index)
-  }
+  for index in 0..row_count { note_turns(edit @progress_by_rule, @rows, index) }
 }
 
 // Every row had stitches to start on. This isn't a claim of the type, since an earlier version

@@ -12,6 +12,7 @@ pub proof fn a_rule_goes_by_its_leader(piece: Piece, id: Int) {
   claim timing(piece, id) == timing_given(piece, id, leaders_timing(piece, id))
 
   if leader_of(piece.rules, id) is some(leader) {
+    // There's no circle, so its chain has fewer links than there are rules.
     prove can_start(piece.rules, id)
     a_spare_link_changes_nothing(piece, leader, piece.rules.size - 1)
   }
