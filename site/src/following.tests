@@ -1,6 +1,6 @@
 import test_tabs { BrowserTab, css, open_tab, role }
 import ./knitting/examples { front, reminder }
-import ./reading { enter, next_up, open_with, preview }
+import ./reading { enter, next_up, open_piece, open_with, preview }
 
 with test_tabs
 
@@ -104,4 +104,14 @@ test "a refusal goes once she changes the form" {
   expect tab.has_text(role(:alert), "can't be removed")
   tab.type("Stitches", "4")
   expect tab.count(css("dialog .alert")) == 0
+}
+
+test "a partner's own rules can follow each other, but not its script" {
+  tab = open_tab("/")
+  open_piece(tab, "Right sleeve")
+  enter(tab, "Rules|Add a rule|Name=Dart|First on row=60|Repeats|Save rule")
+  enter(tab, "Add a rule|Repeats|Starts=After a rule's last turn")
+  expect tab.texts(css("select[required] option")) == ["Choose…", "Dart"]
+  enter(tab, "Which rule=Dart|Rows after it=3|Save rule")
+  expect next_up(tab) == ["next: row 60", "next: row 63"]
 }

@@ -1,4 +1,6 @@
+import json
 import test_tabs { BrowserTab, css, wait }
+import ./knitting/basket { Basket }
 import ./knitting/examples { reminder }
 import ./knitting/piece { Piece }
 import ./reading { due, enter, figures, knit, next_up, open_with, preview }
@@ -159,4 +161,13 @@ test "long names and measurements fit a small phone, and a refusal is in sight" 
   knit(tab, 1)
   tab.click("Rip back")
   expect not tab.overflows_horizontally(css(".landing"))
+}
+
+test "a tab that's out of date reaches no measurement on a row that she hasn't seen" {
+  tab = open_sleeve()
+  var basket = json.decode<Basket>(try tab.stored(:unsent, "basket"))
+  basket.change(1, it => it.knit(none))
+  tab.store(:unsent, "basket", json.encode(basket), is_heard: false)
+  tab.click("I've reached 38 cm")
+  expect tab.stored(:unsent, "basket") == json.encode(basket) and figures(tab)[0] == "2"
 }
