@@ -77,7 +77,7 @@ pub type Piece {
   }
 
   // Only ripping back and correcting can touch a row that's been knitted.
-  claim every method except [rip_back, correct_rows] {
+  claim every method except [rip_back, correct_rows, change_particulars] {
     @register.rows.starts_with(old @register.rows)
   }
 
@@ -86,12 +86,14 @@ pub type Piece {
     if (old @register).is_unbroken() { @register.is_unbroken() }
   }
 
-  // Nothing changes a partner's script, or how a piece was cast on while it has rows.
+  // Nothing changes a partner's script, or how a piece is knitted while it has rows. Its cast-on
+  // then only changes with its particulars.
   claim every method { @script == old @script }
   claim every method {
-    if old @register.rows.size > 0 {
-      @method == old @method and @register.cast_on == old @register.cast_on
-    }
+    if old @register.rows.size > 0 { @method == old @method }
+  }
+  claim every method except [change_particulars] {
+    if old @register.rows.size > 0 { @register.cast_on == old @register.cast_on }
   }
 
 pub Piece is Json
@@ -396,7 +398,7 @@ pub fn Piece.correct_rows(edit self, entries: [List<Entry>]) -> Bool {
     }
   }
 
-  @register = @register.with_entries(entries) else return false
+  @register = @register.reworked(@register.cast_on, entries) catch _ { return false }
   true
 }
 
@@ -407,6 +409,20 @@ pub fn Piece.cast_on_again(edit self, method: Method, cast_on: Stitches) {
   claim identical(self, Piece { ..old self, method: @method, register: @register })
 
   if @rows_done() == 0 { (@method, @register) = (method, Register(cast_on)) }
+}
+
+// The method stays as it is once a row has been knitted. Returns false, and changes nothing, if the
+// cast-on is too few for those rows.
+pub fn Piece.change_particulars(
+  edit self,
+  name: Str,
+  method: Method,
+  cast_on: Stitches,
+) -> ignorable Bool {
+  @register = @register.with_cast_on(cast_on) catch _ { return false }
+  @name = name
+  if @rows_done() == 0 { @method = method }
+  true
 }
 
 // Ends the piece with its stitches still live, as on a holder.

@@ -164,40 +164,48 @@ pub spec fn Register.differs_only_on(self, row_index: Size, entries: [List<Entry
 
 pub fn Register.entries_by_row(self) -> List<List<Entry>> { @rows.map(row => row.entries) }
 
-// Returns the register with these entries on its rows, or none if some row would then run short, or
-// be left with nothing to start on.
-pub fn Register.with_entries(self, entries: [List<Entry>]) -> Register? {
+// A correction would make this row run short, or leave it nothing to start on.
+pub data TooFewStitches { row: Int }
+
+// Returns the register with its rows worked again, from this cast-on and with these entries.
+pub fn Register.reworked(self, cast_on: Stitches, entries: [List<Entry>]) -> Register {
   require entries.size == @rows.size
-  claim if result is some(other) {
-    other.cast_on == @cast_on
-      and other.rows.size == @rows.size
-      and every i in 0..@rows.size { other.rows[i].entries == entries[i] }
+  claim if succeeds {
+    result.cast_on == cast_on
+      and result.rows.size == @rows.size
+      and every i in 0..@rows.size { result.rows[i].entries == entries[i] }
   }
 
-  claim if result is some(other) and @is_unbroken() { other.is_unbroken() }
+  claim if succeeds and @is_unbroken() { result.is_unbroken() }
   claim every i in 0..@rows.size {
-    if @differs_only_on(i, entries) and @has_room_for(i, entries[i]) {
-      result is some(other) and other.stitches() == @stitches() + @shift(i, entries[i])
+    if cast_on == @cast_on and @differs_only_on(i, entries) and @has_room_for(i, entries[i]) {
+      succeeds and result.stitches() == @stitches() + @shift(i, entries[i])
     }
   }
 
-  var corrected = Register(@cast_on)
+  var corrected = Register(cast_on)
   for index, row in @rows {
-    invariant corrected.rows.size == index and corrected.cast_on == @cast_on
+    invariant corrected.rows.size == index and corrected.cast_on == cast_on
     invariant if @is_unbroken() { corrected.is_unbroken() }
     invariant every i in 0..@rows.size {
-      if @differs_only_on(i, entries) and @has_room_for(i, entries[i]) {
-        count_after(@cast_on, corrected.rows, index)
+      if cast_on == @cast_on and @differs_only_on(i, entries) and @has_room_for(i, entries[i]) {
+        count_after(cast_on, corrected.rows, index)
           == count_after(@cast_on, @rows, index)
             + (if index > i { @shift(i, entries[i]) } else { 0 })
       }
     }
 
-    if corrected.stitches() == 0 and count_after(@cast_on, @rows, index) > 0 { return none }
-    if not corrected.add_row(entries[index], row.knitted_at) { return none }
+    is_emptied = corrected.stitches() == 0 and count_after(@cast_on, @rows, index) > 0
+    if is_emptied or not corrected.add_row(entries[index], row.knitted_at) {
+      fail TooFewStitches { row: index + 1 }
+    }
   }
 
   corrected
+}
+
+pub fn Register.with_cast_on(self, cast_on: Stitches) -> Register {
+  @reworked(cast_on, @entries_by_row())
 }
 
 pub data SavedRow is Json { entries: List<Entry>, knitted_at: Moment? }
