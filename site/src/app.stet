@@ -11,6 +11,7 @@ import ./store
 import ./views/check_count { CheckCount }
 import ./views/drawing { Stockinette }
 import ./views/finished_screen { FinishedScreen }
+import ./views/piece_form { PieceForm }
 import ./views/pieces_screen { PiecesScreen }
 import ./views/plate { Plate }
 import ./views/register_screen { RegisterScreen }
@@ -54,16 +55,23 @@ claim before Basket.change(_, id, _) { store.is_still_as_seen(id, _) returned tr
 claim before Basket.remove(_, id) { store.is_still_as_seen(id, _) returned true }
 
 // Apart from Pieces, a screen can only change the piece that's in hand.
-claim never uses store.change_piece_by_id except [store.change_piece, PiecesScreen]
+claim never uses store.change_particulars except [PiecesScreen]
 claim never uses store.pick_up except [PiecesScreen]
 
-// Outside these two forms, a change to a piece has to be proved to keep its knitted rows.
+// Outside these three forms, a change to a piece has to be proved to keep its knitted rows.
 claim never uses store.rewrite_piece except [RipBack, CheckCount]
-claim never uses store.change_if_as_seen except [store.change_piece_by_id, store.rewrite_piece]
+claim never uses store.change_particulars except [PieceForm]
 
-// No other form, such as a rule's, can reach the two calls that rewrite a knitted row.
+claim never uses store.change_if_as_seen except [
+  store.change_piece,
+  store.change_particulars,
+  store.rewrite_piece,
+]
+
+// No other form, such as a rule's, can reach the calls that rewrite a knitted row or its count.
 claim never uses Piece.rip_back except [RipBack]
 claim never uses Piece.correct_rows except [CheckCount]
+claim never uses Piece.change_particulars except [PieceForm]
 
 view Page() {
   <div class="desk">

@@ -18,7 +18,7 @@ test "each piece keeps its own place, even when another is ripped back" {
   expect tab.attribute(css(".in-hand .needle"), "y1") == "-57"
 }
 
-test "a new piece's cast-on can be changed until a row is knitted" {
+test "how a new piece is knitted can be changed until it has a row" {
   tab = open_tab("/")
   tab.click("Pieces")
   tab.click("Start a piece")
@@ -41,7 +41,7 @@ test "a new piece's cast-on can be changed until a row is knitted" {
   tab.click("Pieces")
   tab.click("More for Collar")
   tab.click("Change particulars")
-  expect tab.is_disabled("Stitches cast on")
+  expect tab.is_disabled("Knitted")
   tab.type("Name", "Band")
   tab.click("Save")
   expect tab.texts(css(".in-hand strong, .in-hand small")) == ["Band", "Row 2, 120 stitches"]

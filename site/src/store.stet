@@ -3,8 +3,9 @@ import storage
 import extra/undo
 import widgets/toasts
 import ./knitting/basket { Basket }
-import ./knitting/piece { Piece, keeps_knitting }
+import ./knitting/piece { Method, Piece, keeps_knitting }
 import ./knitting/sample
+import ./knitting/work { Stitches }
 
 // The basket at one time, and the words for the change that had left it so.
 data Version { basket: Basket, last_change: Text? }
@@ -74,18 +75,23 @@ pub fn change_piece(description: Str, make_change: pure fn(edit Piece)) -> ignor
   proved require keeps_knitting(make_change)
 
   seen = copy @piece else return false
-  change_piece_by_id(description, @basket.in_hand else return false, seen, make_change)
+  change_if_as_seen(description, @basket.in_hand else return false, seen, make_change)
 }
 
-pub fn change_piece_by_id(
-  description: Str,
+// This is the only change that can be made to a piece that isn't in hand.
+pub fn change_particulars(
   id: Int,
   seen: Piece,
-  make_change: pure fn(edit Piece),
-) -> ignorable Bool {
-  proved require keeps_knitting(make_change)
-
-  change_if_as_seen(description, id, seen, make_change)
+  name: Str,
+  method: Method,
+  cast_on: Stitches,
+) -> Bool {
+  change_if_as_seen(
+    "the change to {name}",
+    id,
+    seen,
+    it => it.change_particulars(name, method, cast_on),
+  )
 }
 
 // This is like `change_piece`, but may rip out or correct rows.

@@ -3,6 +3,7 @@ import ../knitting/piece { Method, Piece }
 import ../knitting/work { Stitches }
 import ../screens
 import ../store
+import ../words
 import ./slip { Slip }
 
 // `id` is none for a new piece.
@@ -12,18 +13,17 @@ pub view PieceForm(id: Int?, on.close) {
   var name: Text = @piece?.name else ""
   var method: Method = @piece?.method else :flat_from_right_side
   var cast_on: Stitches? = @piece?.register.cast_on
+  var is_refused = false
+  live outcome = @piece.map(it => outcome_of(it, @cast_on))
 
   fn save() {
     (stitches, chosen_method) = (@cast_on else return, @method)
     title: Text = if @name.is_blank() { "Untitled piece" } else { @name.trim() }
     if id is some(known) {
       seen = copy @piece else return
-      is_saved = store.change_piece_by_id("the change to {title}", known, seen, it => {
-        it.name = title
-        it.cast_on_again(chosen_method, stitches)
-      })
-
-      if not is_saved { return }
+      @is_refused = @outcome is some(:refused(_))
+      if @is_refused { return }
+      if not store.change_particulars(known, seen, title, chosen_method, stitches) { return }
     } else {
       store.add_piece("casting on {title}", Piece(title, chosen_method, stitches))
       screens.show(:rules)
@@ -37,8 +37,19 @@ pub view PieceForm(id: Int?, on.close) {
       <label>"Name" <input required maxlength="40" placeholder="Collar" value={edit @name}/></label>
       <label>
         "Stitches cast on"
-        <input required inputmode="numeric" disabled={@is_begun} value={edit @cast_on}/>
+        <input required inputmode="numeric" value={edit @cast_on} on.input={@is_refused = false}/>
       </label>
+      if @is_begun and @outcome is some(outcome) {
+        if @is_refused and outcome is :refused(reason) {
+          <p class="alert danger" role="alert">"It can't be saved. {reason}"</p>
+        } else {
+          <p class="remark" role="status">
+            match outcome {
+              :remark(text) | :refused(text) => "{text}"
+            }
+          </p>
+        }
+      }
       <label>
         "Knitted"
         <select disabled={@is_begun} value={edit @method}>
@@ -46,7 +57,7 @@ pub view PieceForm(id: Int?, on.close) {
         </select>
       </label>
       if @is_begun {
-        <small>"To change how it was cast on, rip back to row 1."</small>
+        <small>"To change this, rip back to row 1."</small>
       }
       <div class="actions">
         <button class="primary">
@@ -55,4 +66,18 @@ pub view PieceForm(id: Int?, on.close) {
       </div>
     </form>
   </Slip>
+}
+
+// What the form has to say about the cast-on that she has typed.
+type Outcome = remark(Text) | refused(reason: Text)
+
+fn outcome_of(piece: Piece, typed: Stitches?) -> Outcome {
+  cast_on = typed else return :remark("Enter a number of stitches from 1 to 9999.")
+  had = piece.stitches()
+  if cast_on == piece.register.cast_on { return :remark("You have {words.stitches(had)} now.") }
+  corrected = piece.register.with_cast_on(cast_on) catch shortage {
+    return :refused("That leaves too few stitches for row {shortage.row}, which you've knitted.")
+  }
+
+  :remark("You'll have {words.stitches(corrected.stitches())}, where you had {had.with_commas()}.")
 }
