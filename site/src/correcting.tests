@@ -1,7 +1,9 @@
 // Correcting a cast-on in a piece's particulars.
+import json
 import test_tabs { BrowserTab, css, open_tab, role, wait }
 import ./knitting/examples { knit_rows, repeating, until }
 import ./knitting/piece { Piece }
+import ./knitting/sample
 import ./knitting/work { shape }
 import ./reading { due, enter, figures, knit, newest_lines, open_piece, open_with }
 
@@ -165,4 +167,17 @@ test "the form follows the rows that another tab knits meanwhile" {
   first.click("Save")
   wait(1s)
   expect figures(second) == ["80", "Wrong side", "32", "32"]
+}
+
+test "a cast-on isn't saved over rows that this tab hasn't heard of, until she has looked again" {
+  tab = open_tab("/")
+  type_cast_on(tab, "Left front", "46")
+  var basket = sample.cardigan()
+  basket.change(2, it => it.knit(none))
+  tab.store(:unsent, "basket", json.encode(basket), is_heard: false)
+  tab.click("Save")
+  expect tab.stored(:unsent, "basket") == json.encode(basket)
+  expect remarks(tab) == ["You'll have 32 stitches, where you had 30."]
+  tab.click("Save")
+  expect tab.texts(css(".in-hand small")) == ["Row 80, 32 stitches"]
 }

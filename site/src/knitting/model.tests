@@ -112,6 +112,7 @@ type Deed =
   | remove(id: Few)
   | skip(id: Few)
   | recount(Few)
+  | cast_on(Few)
   | reach(Length)
   | take_back(Length)
   | rip(Few, Few)
@@ -132,6 +133,7 @@ fn carry_out(edit piece: Piece, edit model: Model, deed: Deed) {
     }
     :skip(id) => piece.set_skipped(:rule(id), true)
     :recount(few) => accept_count(edit piece, 22 + 3 * few)
+    :cast_on(few) => piece.change_particulars("Swatch", :flat_from_right_side, 22 + 3 * few)
     :reach(length) => {
       piece.reach(length.name)
       model.rows[piece.rows_done()].reached.add(length.name)
