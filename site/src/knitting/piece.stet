@@ -419,6 +419,26 @@ pub fn Piece.change_particulars(
   method: Method,
   cast_on: Stitches,
 ) -> ignorable Bool {
+  spec was = old @register
+  claim if result {
+    @name == name and @register.cast_on == cast_on
+  } else {
+    identical(self, old self)
+  }
+
+  claim if result and was.rows.size == 0 { @method == method }
+
+  // Nothing that she worked, skipped, added or measured changes, on a knitted row or on this one.
+  claim identical(self, Piece { ..old self, name: @name, method: @method, register: @register })
+  claim @rows_done() == was.rows.size and every i, row in @register.rows {
+    row.entries == was.rows[i].entries and row.knitted_at == was.rows[i].knitted_at
+  }
+
+  // Any number that she could have knitted those rows on is taken, and every count moves with it.
+  claim if was.is_unbroken() {
+    result == was.can_start_from(cast_on) and @register.is_shifted_from(was)
+  }
+
   @register = @register.with_cast_on(cast_on) catch _ { return false }
   @name = name
   if @rows_done() == 0 { @method = method }

@@ -162,6 +162,23 @@ pub spec fn Register.differs_only_on(self, row_index: Size, entries: [List<Entry
     and every i, row in @rows { i == row_index or entries[i] == row.entries }
 }
 
+// On this cast-on, each row would have had stitches to start on, and enough for its shaping.
+pub spec fn Register.can_start_from(self, cast_on: Int) -> Bool {
+  more = cast_on - @cast_on
+  every i, row in @rows {
+    count_after(@cast_on, @rows, i) + more > 0 and row.stitches + row.final_bind_off + more >= 0
+  }
+}
+
+// Each row leaves as many more stitches as were cast on, unless "bind off all" takes them.
+pub spec fn Register.is_shifted_from(self, before: Register) -> Bool {
+  more = @cast_on - before.cast_on
+  @rows.size <= before.rows.size and every i, row in @rows {
+    row.stitches + row.final_bind_off
+      == before.rows[i].stitches + before.rows[i].final_bind_off + more
+  }
+}
+
 pub fn Register.entries_by_row(self) -> List<List<Entry>> { @rows.map(row => row.entries) }
 
 // A correction would make this row run short, or leave it nothing to start on.
@@ -171,9 +188,9 @@ pub data TooFewStitches { row: Int }
 pub fn Register.reworked(self, cast_on: Stitches, entries: [List<Entry>]) -> Register {
   require entries.size == @rows.size
   claim if succeeds {
-    result.cast_on == cast_on
-      and result.rows.size == @rows.size
-      and every i in 0..@rows.size { result.rows[i].entries == entries[i] }
+    result.cast_on == cast_on and result.rows.size == @rows.size and every i in 0..@rows.size {
+      result.rows[i].entries == entries[i] and result.rows[i].knitted_at == @rows[i].knitted_at
+    }
   }
 
   claim if succeeds and @is_unbroken() { result.is_unbroken() }
@@ -183,10 +200,16 @@ pub fn Register.reworked(self, cast_on: Stitches, entries: [List<Entry>]) -> Reg
     }
   }
 
+  // If only the cast-on differs, every count moves with it.
+  spec is_recast = @is_unbroken() and every i, row in @rows { entries[i] == row.entries }
+  claim if is_recast { succeeds == @can_start_from(cast_on) }
+  claim if is_recast and succeeds { result.is_shifted_from(self) }
+
   var corrected = Register(cast_on)
   for index, row in @rows {
     invariant corrected.rows.size == index and corrected.cast_on == cast_on
     invariant if @is_unbroken() { corrected.is_unbroken() }
+    invariant if is_recast { corrected.is_shifted_from(self) }
     invariant every i in 0..@rows.size {
       if cast_on == @cast_on and @differs_only_on(i, entries) and @has_room_for(i, entries[i]) {
         count_after(cast_on, corrected.rows, index)

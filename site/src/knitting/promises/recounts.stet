@@ -1,4 +1,5 @@
-// What becomes of a piece when she checks her count, and picks one of the explanations.
+// What becomes of a piece when she checks her count and picks one of the explanations, or corrects
+// its cast-on.
 import ../links { rule_above }
 import ../piece { Piece }
 import ../recount { Finding, explain, may_have_tapped_too_soon, record_mistakes }
@@ -49,6 +50,24 @@ pub fn a_correction_moves_no_rule(edit piece: Piece, findings: [Finding], makes_
   claim piece.next_turn(id) == old piece.next_turn(id) or hangs_on_the_count(old piece, id)
 
   record_mistakes(edit piece, findings, makes_up)
+  prove every other: Int {
+    progress_of(other, piece.register.rows) == progress_of(other, (old piece).register.rows)
+  } by {
+    same_sources_same_progress(other, (old piece).register.rows, piece.register.rows)
+  }
+
+  proof if not hangs_on_the_count(old piece, id) {
+    alike_pieces_time_alike(old piece, piece, id, piece.rules.size)
+  }
+}
+
+// A new cast-on is a correction like any other.
+pub fn a_new_cast_on_moves_no_rule(edit piece: Piece, name: Str, cast_on: Stitches, id: Int) {
+  claim piece.progress(id) == old piece.progress(id)
+  claim piece.next_turn(id) == old piece.next_turn(id) or hangs_on_the_count(old piece, id)
+  claim if (old piece).stopped.has(id) { piece.next_turn(id) is none }
+
+  piece.change_particulars(name, piece.method, cast_on)
   prove every other: Int {
     progress_of(other, piece.register.rows) == progress_of(other, (old piece).register.rows)
   } by {
