@@ -37,3 +37,39 @@ Each follows from a limit that README.md gives, and I saw each happen.
 2. **Should a partner's instruction stay one instruction when one of its turns was corrected?** A sleeve of 40 has Widen at each end, every 2 rows 15 times, with one end recorded as missed on row 19. On its partner she overlooks Widen altogether, and counts 40 on row 31. She reads "No likely slip in the recent shaping explains that", since a script's instructions go by name and work.
 3. **Should a rule that never had a turn come back when it's put right?** On 40 stitches she enters "until 60", leaves the form's default of Decrease, saves past the warning and knits a row. Making it an increase leaves it over. The form says so, but to get it back she has to rip, enter it again, or change 60 and then change it back.
 4. **Should saved knitting be checked for damage?** A saved cast-on of 44 that has become 45 opens with 33 stitches for 32, and no notice. The owner has already declined a checksum, so this is only a reminder.
+
+## 2027-01-08, again, at 36f59ec
+
+I drove the released site in Chromium at phone sizes, and looked where the review above didn't: a count check that takes back an earlier one, what fits on the screen, and the browser itself. I didn't try that review's three bugs again, and no code has changed since.
+
+These went right: killing the browser straight after a tap; storage that's blocked; keeping the screen on, against a stand-in for the lock; choosing the same copy twice; Escape in a form; scrolling through a sleeve's whole register; and "3,2", "32.0" and "32x" as a count. So did 551 random steps, checked against a sum of my own, the preview for ripping, the other pieces and the rows already knitted. Six of them knitted a partner to its end.
+
+### Bugs, worst first
+
+**1. A miss that's withdrawn is still made up.**
+
+- Input: on a fresh sample, on row 79, miscount and check 33. Keep "Armhole was missed on row 77", and press "Make it up on row 79". Count again before knitting, and check 32. Keep the first explanation, "Armhole was worked after all on row 77", and press "Record it as it is".
+- Right answer: row 79 is as it first was, and leaves 30, or she's asked about the extra decrease. The page added it only for a miss that she has now said never happened.
+- What it did: the register has row 77 worked, but row 79 still lists "Armhole · added", and leaves **29**. The check says nothing of it. If she follows the screen, later counts agree with the register, and row 119 can't be counted, since the shoulder binds off 10 of 9 stitches. Until then only the outlook in Rules warns of that.
+- "Just carry on from 32" leaves it there too. So does the Right sleeve, with 49 and then 50: row 49 leaves 53, for 52.
+
+**2. "Coming up" shows the wrong number for shaping of 100 stitches or more.**
+
+- Input: on a screen 320 pixels wide, start a piece in the round, with a rule that decreases 120 evenly across on row 3, as a yoke or a ruffle might.
+- Right answer: −120, or a sign that the number is cut short.
+- What it did: the cell reads **−12**, with nothing to show that a digit is missing. At 360 and 375 pixels, part of the 0 shows. "Due on this row" has the right number once she gets there.
+
+**3. A typo in "Rip back" leaves a message over the big button.**
+
+- Input: on a fresh sample, 375 pixels wide, open "Rip back", type 7.5 in "Land on row", and close the form.
+- Right answer: the complaint goes with its form.
+- What it did: "Land on row: This isn't valid." appears over the big button, hiding "Row 79 done" and part of Undo. It was still there after 20 seconds, and after the next row. It has a "Dismiss" button, and a tap on the big button still counts.
+
+### For the owner to decide
+
+I saw each happen.
+
+1. **Should a finished piece have a count check?** She never works the Left front's Neck, so she has 13 stitches left when the page says "bound off". She rips out the last row on the page, as README.md says, and checks the 13 on her needle. She's offered three explanations, all false, the first being "Neck was missed on rows 103, 107 and 111". The true one comes only if she adds the last row's 10 back herself, and checks 23.
+2. **Should going back after a tap that came too soon keep that row's changes?** She makes up a miss on row 79, taps before knitting it, checks 33 and answers "Yes, go back…". The miss stays and its make-up goes, so the row leaves 31, for 30, and the shoulder ends with a stitch over. The preview says only "1 change of yours, forgotten".
+3. **Should "missed at one end" be possible to take back?** On the Right sleeve she miscounts 49, and records "Widen was missed at the end of row 37". After a reload there's no Undo, and the true 50 offers only "Widen had 2 stitches, not 1, at the start". The register then has both increases at one edge, for any partner to repeat. A whole miss can be taken back.
+4. **Should a tap bring what's due into sight?** At 375 by 553, if she scrolls down to "Coming up", the screen stays there as she taps. On row 85 the visible part of the due list is blank, and the cable shows only as a × in the chart. With the phone on its side, at 844 by 340, none of row 79's three instructions can be read without scrolling.
