@@ -4,11 +4,17 @@ import json
 import ./examples { Few }
 import ./forecast { as_planned, coming_rows }
 import ./piece { Piece, Side }
-import ./recount { accept_count }
+import ./recount { accept_count, explain, record_mistakes }
 import ./rule { Rule, Stage, Start }
 import ./work { Stitches, shape }
 
-data Happenings { turns: Set<Int> = Set(), ends: Set<Int> = Set(), reached: Set<Text> = Set() }
+// `missed` is how far the misses that she makes up on the row have left her count from the plan's.
+data Happenings {
+  turns: Set<Int> = Set(),
+  ends: Set<Int> = Set(),
+  reached: Set<Text> = Set(),
+  missed: Int = 0,
+}
 
 // The last of its rows is the current one, and row 1 is on the right side.
 data Model { rules: Map<Int, Rule> = Map(), rows: List<Happenings> = [Happenings {}] }
@@ -45,9 +51,10 @@ fn Model.start_row(self, start: Start) -> Int? {
   }
 }
 
-fn Model.work_out_row(edit self, count: Int) {
+fn Model.work_out_row(edit self, on_needle: Int) {
   row = @rows.size
-  @rows[row - 1] = Happenings { reached: @rows[row - 1].reached }
+  @rows[row - 1] = Happenings { ..@rows[row - 1], turns: Set(), ends: Set() }
+  count = on_needle - @rows[row - 1].missed
 
   // Each pass may start the next link of a chain.
   for _ in 0..@rules.size {
@@ -112,6 +119,8 @@ type Deed =
   | remove(id: Few)
   | skip(id: Few)
   | recount(Few)
+  | make_up(has_more: Bool)
+  | add_shaping(increases: Bool)
   | cast_on(Few)
   | reach(Length)
   | take_back(Length)
@@ -133,6 +142,16 @@ fn carry_out(edit piece: Piece, edit model: Model, deed: Deed) {
     }
     :skip(id) => piece.set_skipped(:rule(id), true)
     :recount(few) => accept_count(edit piece, 22 + 3 * few)
+    :make_up(has_more) => {
+      missed = if has_more { 2 } else { -2 }
+      findings = copy explain(piece, Stitches.of(piece.stitches() + missed) else return)
+          .first_where(it => it.all(finding => finding.remedy(piece) is not none))
+        else return
+      record_mistakes(edit piece, findings, true)
+      model.rows[piece.rows_done()].missed += missed
+    }
+    :add_shaping(increases) =>
+      piece.add_by_hand("Extra", shape(if increases { :increase } else { :decrease }, 2, :middle))
     :cast_on(few) => piece.change_particulars("Swatch", :flat_from_right_side, 22 + 3 * few)
     :reach(length) => {
       piece.reach(length.name)

@@ -1,6 +1,6 @@
 import json
 import ./basket { Basket }
-import ./examples { Few, Step, follow, front, knit_rows, repeating }
+import ./examples { Few, Step, follow, front, knit_rows, repeating, until }
 
 // Returns the row and the mistake of each finding.
 fn causes(piece: Piece, counted: Stitches) -> List<List<(Int, Mistake)>> {
@@ -123,12 +123,21 @@ test "a rule that she overlooked is among the explanations, whatever the rules a
   )
 }
 
-test "making up a miss ends the row on the count that was first planned" (
+fn rules_due(piece: Piece) -> List<Entry> { piece.due().filter(it => it.source is :rule(_)) }
+
+test "making up a miss ends the row on the count that was first planned, with the same rules due" (
   steps: List<Step>,
   difference: Few,
+  kind: Kind,
+  stop: Few,
 ) {
   var piece = sleeve()
   follow(edit piece, steps)
+  if each(false, true) {
+    near = Stitches.of(piece.stitches() + 2 * stop - 5) else return
+    piece.add_rule(until("Cap", shape(kind, 1, :start), :row(1), 1, near))
+  }
+
   planned = piece.planned_row() else return
   counted = Stitches.of(piece.stitches() + each(1, -1) * difference) else return
   for findings in explain(piece, counted) {
@@ -136,6 +145,7 @@ test "making up a miss ends the row on the count that was first planned" (
     var mended = copy piece
     record_mistakes(edit mended, findings, true)
     expect mended.planned_row()?.stitches == planned.stitches
+    expect rules_due(mended) == rules_due(piece)
   }
 }
 
