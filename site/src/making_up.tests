@@ -1,5 +1,5 @@
 // Making up a miss that a count check has found.
-import test_tabs { BrowserTab, css }
+import test_tabs { BrowserTab, css, open_tab }
 import ./knitting/examples { knit_rows, repeating, until }
 import ./knitting/piece { Piece }
 import ./knitting/work { shape }
@@ -72,4 +72,13 @@ test "a rule's form counts the make-up in the number that it ends on" {
   enter(tab, "Rules|Change Cap")
   expect preview(tab)[..2]
     == ["It has had all its turns, and won't fall due again.", "It ends on 24 stitches."]
+}
+
+// This was saved when a make-up was like any other addition. She had made up Cap's row 3.
+const made_up_cap: Str = embed "knitting/golden/made_up_cap.json"
+
+test "an addition that an earlier version saved counts as her own" {
+  tab = open_tab("/")
+  tab.store(:unsent, "basket", made_up_cap)
+  expect origins(tab) == ["Cap · no. 4", "Cap · added"] and figures(tab)[2..] == ["26", "22"]
 }

@@ -45,11 +45,14 @@ fn rows_by_rhythm(piece: Piece, id: Int, limit: Size) -> List<Int> {
 }
 
 // Returns the count on which a forecast ends a rule that goes until one, or none if it never does.
-pub fn final_count(planned: Piece, id: Int) -> Int? {
-  if planned.stopped.get(id) is some(row) { return planned.register.stitches_before(row - 1) }
+pub fn final_count(piece: Piece, planned: Piece, id: Int) -> Int? {
+  if planned.stopped.get(id) is some(row) {
+    if row == piece.current_row() { return piece.stitches_once_made_up() }
+    return planned.register.stitches_before(row - 1)
+  }
 
   // Binding off all doesn't get a rule to its count.
-  count = planned.stitches() + (planned.register.rows.last()?.final_bind_off else 0)
+  count = planned.stitches_once_made_up() + (planned.register.rows.last()?.final_bind_off else 0)
   has_begun = (try planned.standing(id).first_turn()) <= planned.current_row()
   if has_begun and planned.rules[id].stops_at(count) { count } else { none }
 }

@@ -32,15 +32,15 @@ test "a plan goes on to the end of a chain, or else to its horizon" {
 test "a rule's final count takes in the other rules, but not binding off all" {
   var piece = front()
   piece.add_rule(until("Dart", shape(:decrease, 1, :middle), :row(2), 2, 24))
-  expect foreseen(piece, 4) == [2, 4] and final_count(as_planned(copy piece), 4) == 23
+  expect foreseen(piece, 4) == [2, 4] and final_count(piece, as_planned(piece), 4) == 23
   piece.add_rule(repeating("Top", :bind_off_all, 3, 2, 1))
-  expect foreseen(piece, 4) == [2] and final_count(as_planned(piece), 4) is none
+  expect foreseen(piece, 4) == [2] and final_count(piece, as_planned(piece), 4) is none
 }
 
 test "a rule has no final count if another holds it back, or it runs short" {
   var piece = Piece("Bias", :round, 10)
   piece.add_rule(until("Step", shape(:bind_off, 4, :start), :row(1), 2, 1))
-  expect foreseen(piece, 1) == [1, 3, 5] and final_count(as_planned(copy piece), 1) is none
+  expect foreseen(piece, 1) == [1, 3, 5] and final_count(piece, as_planned(piece), 1) is none
   piece.add_rule(repeating("Widen", shape(:increase, 4, :end), 1, 2, none))
-  expect foreseen(piece, 1) == [1, 3, 5, 7] and final_count(as_planned(piece), 1) is none
+  expect foreseen(piece, 1) == [1, 3, 5, 7] and final_count(piece, as_planned(piece), 1) is none
 }

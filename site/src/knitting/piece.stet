@@ -2,7 +2,7 @@
 // that's about to be.
 import json { Json }
 import ./links { flaw_in }
-import ./register { Register }
+import ./register { EntryIndex, Register }
 import ./row { Entry, Row, Source, work_row }
 import ./rule { Progress, Rule }
 import ./script { Original, Script, is_mirror_of, mirror }
@@ -40,8 +40,11 @@ pub proof fn sides_alternate(method: Method, row_number: Size) {
   claim (method.side_of(row_number + 1) == method.side_of(row_number)) == (method == :round)
 }
 
+// A make-up is an addition that makes up for a miss in an earlier entry. Any other is her own.
+pub data Addition is Json { name: Text, work: Work, makes_up: EntryIndex? = none }
+
 // What the knitter has chosen to do differently on the current row.
-pub data Departures is Json { skipped: List<Source> = [], added: List<Instruction> = [] }
+pub data Departures is Json { skipped: List<Source> = [], added: List<Addition> = [] }
 
 pub type Piece {
   pub name: Text,
@@ -163,6 +166,11 @@ pub fn Piece.side(self) -> Side { @method.side_of(@current_row()) }
 pub fn Piece.stitches(self) -> Int { @register.stitches() }
 pub fn Piece.is_finished(self) -> Bool { @is_put_away or @stitches() == 0 }
 
+// A rule that goes until a count goes by this one, which she'd have if she had missed nothing.
+pub fn Piece.stitches_once_made_up(self) -> Int {
+  @stitches() + @departures.added.sum(it => if it.makes_up is none { 0 } else { it.work.change() })
+}
+
 pub fn Piece.progress(self, rule_id: Int) -> Progress { @register.progress(rule_id) }
 
 pub fn Piece.standing(self, rule_id: Int) -> Standing { standing_of(self, rule_id, @rules.size) }
@@ -237,7 +245,10 @@ spec fn has_distinct_sources(entries: [Entry]) -> Bool {
 spec fn Piece.asked_by(self, source: Source) -> Instruction? {
   match source {
     :script(position) => @scripted().get(position)
-    :by_hand(position) => @departures.added.get(position)
+    :by_hand(position) => {
+      added = try @departures.added.get(position)
+      Instruction { name: added.name, work: added.work }
+    }
     :rule(id) if @next_turn(id) == @current_row() => {
       rule = try @rules.get(id)
       Instruction { name: rule.name, work: rule.work }
@@ -357,6 +368,9 @@ pub proof fn ripping_rewinds_every_rule(earlier: Piece, later: Piece, id: Int) {
   require earlier.rows_done() < later.rows_done()
   require later.register.rows[..earlier.rows_done()] == earlier.register.rows
   require later.method == earlier.method
+
+  // A row has no make-ups when she first comes to it.
+  require every added in earlier.departures.added { added.makes_up is none }
   require every words: Text {
     earlier.reached.get(words) == if_kept(later.reached.get(words), earlier.rows_done())
   }
@@ -594,12 +608,12 @@ pub fn Piece.set_skipped(edit self, source: Source, is_skipped: Bool) {
   if is_skipped { @departures.skipped.push(source) }
 }
 
-pub fn Piece.add_by_hand(edit self, name: Str, work: Work) {
+pub fn Piece.add_by_hand(edit self, name: Str, work: Work, makes_up: EntryIndex? = none) {
   claim identical(self, Piece { ..old self, departures: @departures })
   claim @departures.skipped == old @departures.skipped
-  claim @departures.added == old @departures.added + [Instruction { name, work }]
+  claim @departures.added == old @departures.added + [Addition { name, work, makes_up }]
 
-  @departures.added.push(Instruction { name, work })
+  @departures.added.push(Addition { name, work, makes_up })
 }
 
 pub fn Piece.remove_added(edit self, position: Int) {

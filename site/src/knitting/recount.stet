@@ -1,6 +1,7 @@
 // When the count on her needle disagrees with the register, this finds the shaping that could
 // explain the difference.
-import ./piece { Piece }
+import ./piece { Addition, Piece }
+import ./register { EntryIndex }
 import ./row { Entry, Row }
 import ./work { Instruction, Kind, Place, Shaping, Stitches, Work, max_stitches, shape }
 
@@ -13,6 +14,8 @@ const enough_explanations = 12
 // An entry and its place in the register.
 pub data Suspect { row_index: Size, position: Size, entry: Entry, shaping: Shaping }
   where entry.work == :shape(shaping)
+
+fn Suspect.index(self) -> EntryIndex { EntryIndex { row_index: @row_index, position: @position } }
 
 pub type Mistake = missed | worked_anyway | one_end_missed(Place) | miscounted(Stitches)
 
@@ -319,14 +322,19 @@ pub fn record_mistakes(edit piece: Piece, findings: [Finding], makes_up: Bool) {
       == (old piece).departures.added + remedies(findings[..at], old piece)
 
     shaping = finding.remedy(piece) else continue
-    piece.add_by_hand(finding.suspect.entry.name, :shape(shaping))
+    piece.add_by_hand(
+      finding.suspect.entry.name,
+      :shape(shaping),
+      makes_up: finding.suspect.index(),
+    )
   }
 }
 
-spec fn remedies(findings: [Finding], piece: Piece) -> [Instruction] {
-  findings.filter_map(it => Instruction {
+spec fn remedies(findings: [Finding], piece: Piece) -> [Addition] {
+  findings.filter_map(it => Addition {
     name: it.suspect.entry.name,
     work: :shape(try it.remedy(piece)),
+    makes_up: it.suspect.index(),
   })
 }
 

@@ -179,6 +179,9 @@ pub spec fn Register.is_shifted_from(self, before: Register) -> Bool {
   }
 }
 
+// Where an entry is in the register.
+pub data EntryIndex is Json { row_index: Size, position: Size }
+
 pub fn Register.entries_by_row(self) -> List<List<Entry>> { @rows.map(row => row.entries) }
 
 // A correction would make this row run short, or leave it nothing to start on.

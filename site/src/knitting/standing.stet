@@ -47,7 +47,10 @@ fn standing_given(piece: Piece, id: Int, progress: Progress, leader: Standing) -
   start = start_row(piece, rule.start, progress, leader) else return :waiting
   next = rule.next_row(start, progress, piece.current_row()) else return ended(progress, start)
   has_begun = progress.turns > 0 or next == piece.current_row()
-  if has_begun and rule.stops_at(piece.stitches()) { return ended(progress, piece.current_row()) }
+  if has_begun and rule.stops_at(piece.stitches_once_made_up()) {
+    return ended(progress, piece.current_row())
+  }
+
   :coming(progress.first_row else next, next)
 }
 

@@ -57,7 +57,9 @@ pub spec fn row_of(piece: Piece, start: Start, leader: Timing) -> Int? {
 }
 
 pub spec fn is_at_its_count(piece: Piece, rule: Rule) -> Bool {
-  count = piece.register.rows.last()?.stitches else piece.register.cast_on
+  on_needle = piece.register.rows.last()?.stitches else piece.register.cast_on
+  make_ups = piece.departures.added.filter(added => added.makes_up is not none)
+  count = on_needle + make_ups.sum(added => added.work.change())
   rule.until is some(until)
     and rule.work is :shape(shaping)
     and if shaping.kind == :increase { count >= until } else { count <= until }

@@ -36,7 +36,7 @@ view Ending(piece: Piece, planned: Piece, id: Int, until: Int) {
   if piece.stopped.get(id) is some(row) {
     <p>"It has been over since row {row}. To bring it back, change the count that it stops at."</p>
   } else {
-    match final_count(planned, id) {
+    match final_count(piece, planned, id) {
       some(count) if count == until => <p>"It ends on {words.stitches(count)}."</p>
       some(count) => <p class="caution">
         "It ends on {words.stitches(count)}, which is past {until}."
@@ -66,7 +66,7 @@ view StartNotes(piece: Piece, planned: Piece, start: Start, first_turn: Int) {
 }
 
 fn why_no_rows(piece: Piece, planned: Piece, id: Int, rule: Rule) -> Text {
-  if piece.standing(id) is :over(_, _) or final_count(planned, id) is not none {
+  if piece.standing(id) is :over(_, _) or final_count(piece, planned, id) is not none {
     if piece.progress(id).turns == 0 {
       return "It has no turn, since the count is there before it starts."
     }
