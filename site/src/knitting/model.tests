@@ -141,7 +141,10 @@ fn carry_out(edit piece: Piece, edit model: Model, deed: Deed) {
       expect piece.remove_rule(id) == can_all_start(rules)
     }
     :skip(id) => piece.set_skipped(:rule(id), true)
-    :recount(few) => accept_count(edit piece, 22 + 3 * few)
+    :recount(few) => {
+      accept_count(edit piece, 22 + 3 * few)
+      model.rows[piece.rows_done()].missed = 0
+    }
     :make_up(has_more) => {
       missed = if has_more { 2 } else { -2 }
       findings = copy explain(piece, Stitches.of(piece.stitches() + missed) else return)

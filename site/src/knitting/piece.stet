@@ -84,6 +84,13 @@ pub type Piece {
     @register.rows.starts_with(old @register.rows)
   }
 
+  // A make-up doesn't outlast a change that says more of its entry was worked after all.
+  claim every method {
+    every added in @departures.added {
+      if added.makes_up is some(missed) { @register.worked(missed) <= (old @register).worked(missed) }
+    }
+  }
+
   // No row comes to follow one that empties the needle, since a partner would stop there.
   claim every method {
     if (old @register).is_unbroken() { @register.is_unbroken() }

@@ -182,6 +182,12 @@ pub spec fn Register.is_shifted_from(self, before: Register) -> Bool {
 // Where an entry is in the register.
 pub data EntryIndex is Json { row_index: Size, position: Size }
 
+// Returns how many stitches an entry added or took away, which is none if it isn't there.
+pub fn Register.worked(self, index: EntryIndex) -> Int {
+  entry = @rows.get(index.row_index)?.entries.get(index.position) else return 0
+  entry.change().abs()
+}
+
 pub fn Register.entries_by_row(self) -> List<List<Entry>> { @rows.map(row => row.entries) }
 
 // A correction would make this row run short, or leave it nothing to start on.
