@@ -43,6 +43,11 @@ pub proof fn sides_alternate(method: Method, row_number: Size) {
 // A make-up is an addition that makes up for a miss in an earlier entry. Any other is her own.
 pub data Addition is Json { name: Text, work: Work, makes_up: EntryIndex? = none }
 
+// A correction withdraws a make-up by saying that more of its entry was worked.
+pub fn Addition.is_withdrawn(self, before: Register, corrected: Register) -> Bool {
+  @makes_up is some(missed) and corrected.worked(missed) > before.worked(missed)
+}
+
 // What the knitter has chosen to do differently on the current row.
 pub data Departures is Json { skipped: List<Source> = [], added: List<Addition> = [] }
 
@@ -402,13 +407,17 @@ pub fn Piece.ripped_to(self, rows_kept: Size) -> Piece {
   piece
 }
 
-// Records that the rows were knitted with these entries. Returns false if one would then run short.
+// Records that the rows were knitted with these entries, and removes any make-up that this
+// withdraws. Returns false if a row would then run short.
 pub fn Piece.correct_rows(edit self, entries: [List<Entry>]) -> Bool {
   require entries.size == @register.rows.size
 
   spec was = old @register
-  claim identical(self, Piece { ..old self, register: @register })
+  claim identical(self, Piece { ..old self, register: @register, departures: @departures })
   claim result or @register == was
+  claim @departures.skipped == old @departures.skipped
+  claim @departures.added
+    == (old @departures.added).filter(added => not added.is_withdrawn(was, @register))
   claim if result {
     @rows_done() == was.rows.size and every i, row in @register.rows { row.entries == entries[i] }
   }
@@ -419,7 +428,9 @@ pub fn Piece.correct_rows(edit self, entries: [List<Entry>]) -> Bool {
     }
   }
 
-  @register = @register.reworked(@register.cast_on, entries) catch _ { return false }
+  corrected = @register.reworked(@register.cast_on, entries) catch _ { return false }
+  @departures.added.retain(added => not added.is_withdrawn(@register, corrected))
+  @register = corrected
   true
 }
 
@@ -631,4 +642,16 @@ pub fn Piece.remove_added(edit self, position: Int) {
     == if 0 <= position < added.size { added[..position] + added[position + 1..] } else { added }
 
   if 0 <= position < @departures.added.size { _ = @departures.added.remove(position) }
+}
+
+pub fn Piece.make_ups(self) -> List<Addition> {
+  @departures.added.filter(added => added.makes_up is not none)
+}
+
+pub fn Piece.remove_make_ups(edit self) {
+  claim identical(self, Piece { ..old self, departures: @departures })
+  claim @departures.skipped == old @departures.skipped
+  claim @departures.added == (old @departures.added).filter(added => added.makes_up is none)
+
+  @departures.added.retain(added => added.makes_up is none)
 }

@@ -241,7 +241,8 @@ pub fn with_corrections(take piece: Piece, findings: [Finding]) -> Piece? {
 
   claim if result is some(after) {
     identical(after.rules, (old piece).rules)
-      and after.departures == (old piece).departures
+      and after.departures.skipped == (old piece).departures.skipped
+      and after.departures.added == still_due(old piece, after)
       and after.script == (old piece).script
       and after.method == (old piece).method
       and identical(after.reached, (old piece).reached)
@@ -258,6 +259,19 @@ pub fn with_corrections(take piece: Piece, findings: [Finding]) -> Piece? {
 
   if not piece.correct_rows(entries) { return none }
   piece
+}
+
+// The additions that a correction leaves are her own, and each make-up whose miss is no smaller.
+spec fn still_due(before: Piece, after: Piece) -> [Addition] {
+  before.departures.added.filter(added => not added.is_withdrawn(before.register, after.register))
+}
+
+// Returns the make-ups that recording these mistakes would remove from the current row.
+pub fn make_ups_withdrawn(piece: Piece, findings: [Finding]) -> List<Addition> {
+  make_ups = piece.make_ups()
+  if make_ups.is_empty() { return [] }
+  after = with_corrections(copy piece, findings) else return []
+  make_ups.filter(added => added.is_withdrawn(piece.register, after.register))
 }
 
 // No entry has come or gone, and each is as it was, or as a finding about it says.
@@ -310,16 +324,16 @@ pub fn record_mistakes(edit piece: Piece, findings: [Finding], makes_up: Bool) {
   claim identical(piece.reached, old piece.reached) and identical(piece.stopped, old piece.stopped)
   claim piece.method == old piece.method
   claim if makes_up and corrected is not none {
-    piece.departures.added == (old piece).departures.added + remedies(findings, old piece)
+    piece.departures.added == still_due(old piece, piece) + remedies(findings, old piece)
   } else {
-    piece.departures.added == (old piece).departures.added
+    piece.departures.added == still_due(old piece, piece)
   }
 
   piece = with_corrections(copy piece, findings) else return
   if not makes_up { return }
   for at, finding in findings {
     invariant piece.departures.added
-      == (old piece).departures.added + remedies(findings[..at], old piece)
+      == still_due(old piece, piece) + remedies(findings[..at], old piece)
 
     shaping = finding.remedy(piece) else continue
     piece.add_by_hand(
@@ -347,12 +361,13 @@ pub fn may_have_tapped_too_soon(piece: Piece, counted: Stitches) -> Bool {
 }
 
 // Takes her count on trust. The difference is entered as shaping on the last row, so the sum holds.
-// It replaces any earlier recount there, which a partner would otherwise work as well.
+// It replaces any earlier recount there, which a partner would otherwise work as well. There's no
+// telling which miss she has thought better of, so all the current row's make-ups go.
 pub fn accept_count(edit piece: Piece, counted: Stitches) {
   // A piece that's bound off has nothing to count.
   claim if (old piece).stitches() > 0 { piece.stitches() == counted }
 
-  // It changes nothing but the last row's recount.
+  // It changes no entry but the last row's recount.
   spec was = old piece.register.rows
   claim piece.rows_done() == was.size and every i, row in piece.register.rows {
     if i == was.size - 1 {
@@ -363,9 +378,12 @@ pub fn accept_count(edit piece: Piece, counted: Stitches) {
     }
   }
 
-  claim identical(piece.rules, old piece.rules) and piece.departures == old piece.departures
+  claim piece.departures.added == (old piece.departures.added).filter(it => it.makes_up is none)
+  claim piece.departures.skipped == old piece.departures.skipped
+  claim identical(piece.rules, old piece.rules)
   claim identical(piece.reached, old piece.reached) and identical(piece.stopped, old piece.stopped)
 
+  piece.remove_make_ups()
   last = copy piece.register.rows.last() else return piece.cast_on_again(piece.method, counted)
   kept = last.entries.filter(entry => entry.source != :recount)
   withdrawn = last.entries.sum(entry => entry.change()) - kept.sum(entry => entry.change())

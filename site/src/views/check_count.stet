@@ -5,6 +5,7 @@ import ../knitting/work { Stitches }
 import ../store
 import ./explanations { Explanations }
 import ./slip { Slip }
+import ./withdrawn { Withdrawn }
 
 // `on.rip` has the row that she wants to go back to.
 pub view CheckCount(piece: Piece, on.close, on.rip: Int, on.count_row) {
@@ -77,5 +78,6 @@ view Disagreement(piece: Piece, counted: Stitches, on.close, on.rip: Int, on.cou
       on.rip={on.rip(value)}
     />
   }
+  <Withdrawn choice="Carrying on" make_ups={piece.make_ups()} row={piece.current_row()}/>
   <button class="link accept" on.click={accept(counted)}>"Just carry on from {counted}"</button>
 }

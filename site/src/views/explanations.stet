@@ -1,8 +1,9 @@
 // The possible reasons for a wrong count, and what she can do about the one that she picks.
 import ../knitting/piece { Piece }
-import ../knitting/recount { Explanation, Finding, is_one_instruction, record_mistakes }
+import ../knitting/recount { Explanation, Finding, is_one_instruction, make_ups_withdrawn, record_mistakes }
 import ../store
 import ../words
+import ./withdrawn { Withdrawn }
 
 const first_shown = 4
 const turns_spelled_out = 6
@@ -39,6 +40,7 @@ pub view Explanations(piece: Piece, explanations: [Explanation], on.close, on.ri
 
 view Remedies(piece: Piece, findings: Explanation, on.close, on.rip: Int) {
   live earliest_row = findings[findings.size - 1].suspect.row_index + 1
+  live withdrawn = make_ups_withdrawn(piece, findings)
 
   fn record(makes_up: Bool) {
     mistakes = copy findings
@@ -48,6 +50,7 @@ view Remedies(piece: Piece, findings: Explanation, on.close, on.rip: Int) {
   }
 
   <div class="remedies">
+    <Withdrawn choice="Recording this" make_ups={@withdrawn} row={piece.current_row()}/>
     if findings.all(finding => finding.remedy(piece) is not none) {
       <button class="primary" on.click={record(true)}>
         "Make it up on row {piece.current_row()}"
