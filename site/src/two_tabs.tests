@@ -1,5 +1,12 @@
 // A form that's open while another tab changes her knitting.
+import json
 import test_tabs { BrowserTab, css, open_tab, wait }
+import ./knitting/basket { Basket }
+import ./knitting/examples { front, repeating }
+import ./knitting/piece { Piece }
+import ./knitting/recount { accept_count }
+import ./knitting/rule { Rule, once }
+import ./knitting/work { shape }
 import ./reading { enter, knit }
 
 with test_tabs
@@ -87,4 +94,87 @@ test "a piece's form says if another tab has deleted it, in hand or not" {
   first.click("Save")
   expect refusals(first) == ["It can't be saved. Another tab has deleted this piece."]
   expect first.count(css(".pieces strong")) == 3 and first.value("Name") == "Front"
+}
+
+// The forms below are open on the piece that's in hand, which is the first, or on its rule Neck.
+const neck = 2
+
+table Form    | opens: Str                    | button: Str {
+  rename_rule | "Rules|Change Neck|Name=Mine" | "Save rule"
+  remove_rule | "Rules|Change Neck"           | "Remove rule"
+  add_rule    | "Rules|Add a rule|Name=Mine"  | "Save rule"
+  add_shaping | "Add shaping|Note=Mine"       | "Add to row 1"
+  particulars | "Pieces|More for Front|Change particulars|Name=Mine" | "Save"
+}
+
+// Each field of a rule and of the particulars, and some changes that touch neither.
+type Meanwhile =
+  | rule_name
+  | rule_work
+  | rule_start
+  | rule_rhythm
+  | rule_removed
+  | piece_name
+  | piece_method
+  | piece_recounted
+  | other_rule
+  | new_rule
+  | skip
+
+fn do_meanwhile(edit piece: Piece, change: Meanwhile) {
+  rule = copy piece.rules[neck]
+  match change {
+    :rule_name => piece.change_rule(neck, Rule { ..rule, name: "Theirs" })
+    :rule_work => piece.change_rule(neck, Rule { ..rule, work: :reminder })
+    :rule_start => piece.change_rule(neck, Rule { ..rule, start: :row(7) })
+    :rule_rhythm => piece.change_rule(neck, Rule { ..rule, stages: once() })
+    :rule_removed => piece.remove_rule(neck)
+    :piece_name => piece.change_particulars("Theirs", piece.method, 30)
+    :piece_method => piece.change_particulars("Front", :round, 30)
+    :piece_recounted => accept_count(edit piece, 32)
+    :other_rule => piece.change_rule(1, rule)
+    :new_rule => piece.add_rule(rule)
+    :skip => piece.set_skipped(:rule(3), true)
+  }
+}
+
+fn clashes(form: Form, change: Meanwhile) -> Bool {
+  match change {
+    :rule_name | :rule_work | :rule_start | :rule_rhythm | :rule_removed =>
+      form is :rename_rule | :remove_rule
+    :piece_name | :piece_method | :piece_recounted => form == :particulars
+    :other_rule | :new_rule | :skip => false
+  }
+}
+
+// Does just what she asked of the form.
+fn carry_out(edit piece: Piece, form: Form) {
+  decrease = shape(:decrease, 1, :start)
+  match form {
+    :rename_rule => piece.change_rule(neck, Rule { ..piece.rules[neck], name: "Mine" })
+    :remove_rule => piece.remove_rule(neck)
+    :add_rule => piece.add_rule(repeating("Mine", decrease, 1, 2, none))
+    :add_shaping => piece.add_by_hand("Mine", decrease)
+    :particulars => piece.change_particulars("Mine", piece.method, piece.register.cast_on)
+  }
+}
+
+test "a form adds just her own change to another tab's, or else refuses and says why" {
+  set_time_limit(3m)
+  (form, change, is_heard) = (each(Form.all), each(Meanwhile.all), each(true, false))
+  var basket = Basket()
+  id = basket.add(front())
+  tab = open_tab("/")
+  tab.store(:unsent, "basket", json.encode(basket))
+  enter(tab, form.opens)
+  basket.change(id, it => do_meanwhile(edit it, change))
+  tab.store(:unsent, "basket", json.encode(basket), is_heard: is_heard)
+
+  // The first press only makes this tab catch up.
+  if not is_heard { tab.click(form.button) }
+  tab.click(form.button)
+  is_refused = clashes(form, change)
+  if not is_refused { basket.change(id, it => carry_out(edit it, form)) }
+  expect json.decode<Basket>(try tab.stored(:unsent, "basket")) == basket
+  expect (tab.count(css("dialog")), refusals(tab).size) == if is_refused { (1, 1) } else { (0, 0) }
 }
