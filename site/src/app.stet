@@ -17,6 +17,7 @@ import ./views/plate { Plate }
 import ./views/register_screen { RegisterScreen }
 import ./views/rip_back { RipBack }
 import ./views/row_screen { RowScreen }
+import ./views/rule_form { ChangeRule }
 import ./views/rules_screen { RulesScreen }
 import ./views/unreadable_screen { UnreadableScreen }
 
@@ -112,23 +113,23 @@ view Screens() {
   </tabs.Tabs>
   <SaveFailure/>
   <main>
-    // The key closes any form if another tab picks up a different piece.
-    <tabs.Panel id="screens"><CurrentScreen key={store.basket.in_hand}/></tabs.Panel>
+    <tabs.Panel id="screens"><CurrentScreen/></tabs.Panel>
   </main>
 }
 
 view CurrentScreen() {
-  if store.piece is some(piece) {
-    match screens.showing {
-      :row if piece.is_finished() => <FinishedScreen piece={piece}/>
-      :row => <RowScreen piece={piece}/>
-      :rules => <RulesScreen piece={piece}/>
-      :register => <RegisterScreen piece={piece}/>
-      :pieces => <PiecesScreen/>
-    }
-  } else {
-    <PiecesScreen/>
+  var changing: Int? = none
+
+  // The key closes a screen's forms if another tab picks up a different piece.
+  id = store.basket.in_hand
+  match (screens.showing, store.piece) {
+    (:pieces, _) | (_, none) => <PiecesScreen/>
+    (:row, some(piece)) if piece.is_finished() => <FinishedScreen key={id} piece={piece}/>
+    (:row, some(piece)) => <RowScreen key={id} piece={piece}/>
+    (:rules, some(piece)) => <RulesScreen key={id} piece={piece} on.choose={@changing = value}/>
+    (:register, some(piece)) => <RegisterScreen key={id} piece={piece}/>
   }
+  if @changing is some(rule_id) { <ChangeRule id={rule_id} on.close={@changing = none}/> }
 }
 
 view SaveFailure() {

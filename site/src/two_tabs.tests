@@ -7,7 +7,7 @@ import ./knitting/piece { Piece }
 import ./knitting/recount { accept_count }
 import ./knitting/rule { Rule, once }
 import ./knitting/work { shape }
-import ./reading { enter, knit }
+import ./reading { enter, knit, open_piece }
 
 with test_tabs
 
@@ -94,6 +94,20 @@ test "a piece's form says if another tab has deleted it, in hand or not" {
   first.click("Save")
   expect refusals(first) == ["It can't be saved. Another tab has deleted this piece."]
   expect first.count(css(".pieces strong")) == 3 and first.value("Name") == "Front"
+}
+
+test "if another tab picks up a different piece, a rule's form closes, and a piece's still saves" {
+  (first, second) = (open_tab("/"), open_tab("/"))
+  enter(first, "Rules|{each("Change Cable", "Add a rule")}")
+  open_piece(second, "Right sleeve")
+  wait(1s)
+  expect first.count(css("dialog")) == 0
+
+  enter(first, "Pieces|More for Back|Change particulars|Name=Body")
+  open_piece(second, "Left front")
+  wait(1s)
+  first.click("Save")
+  expect first.texts(css(".pieces strong"))[..2] == ["Body", "Left front"]
 }
 
 // The forms below are open on the piece that's in hand, which is the first, or on its rule Neck.

@@ -14,15 +14,16 @@ pub view PieceForm(id: Int?, on.close) {
   var method: Method = @piece?.method else :flat_from_right_side
   var cast_on: Stitches? = @piece?.register.cast_on
   var is_refused = false
-  live outcome = @piece.map(it => outcome_of(it, @cast_on))
+  var opened_with = @piece.map(it => particulars(it))
+  live outcome = @opened_with.map(it => outcome_of(it, @piece, @cast_on))
 
   fn save() {
     (stitches, chosen_method) = (@cast_on else return, @method)
     title: Text = if @name.is_blank() { "Untitled piece" } else { @name.trim() }
     if id is some(known) {
-      seen = copy @piece else return
       @is_refused = @outcome is some(:refused(_))
       if @is_refused { return }
+      seen = copy @piece else return
       if not store.change_particulars(known, seen, title, chosen_method, stitches) { return }
     } else {
       store.add_piece("casting on {title}", Piece(title, chosen_method, stitches))
@@ -39,7 +40,7 @@ pub view PieceForm(id: Int?, on.close) {
         "Stitches cast on"
         <input required inputmode="numeric" value={edit @cast_on} on.input={@is_refused = false}/>
       </label>
-      if @is_begun and @outcome is some(outcome) {
+      if @outcome is some(outcome) and (@is_begun or outcome is :refused(_)) {
         if @is_refused and outcome is :refused(reason) {
           <p class="alert danger" role="alert">"It can't be saved. {reason}"</p>
         } else {
@@ -68,10 +69,21 @@ pub view PieceForm(id: Int?, on.close) {
   </Slip>
 }
 
-// What the form has to say about the cast-on that she has typed.
+data Particulars { name: Text, method: Method, cast_on: Stitches }
+
+fn particulars(piece: Piece) -> Particulars {
+  Particulars { name: piece.name, method: piece.method, cast_on: piece.register.cast_on }
+}
+
+// What the form has to say about saving the cast-on that she has typed.
 type Outcome = remark(Text) | refused(reason: Text)
 
-fn outcome_of(piece: Piece, typed: Stitches?) -> Outcome {
+fn outcome_of(opened_with: Particulars, saved: Piece?, typed: Stitches?) -> Outcome {
+  piece = saved else return :refused(words.piece_deleted)
+  if particulars(piece) != opened_with {
+    return :refused(words.changed_elsewhere("these particulars"))
+  }
+
   cast_on = typed else return :remark("Enter a number of stitches from 1 to 9999.")
   had = piece.stitches()
   if cast_on == piece.register.cast_on { return :remark("You have {words.stitches(had)} now.") }

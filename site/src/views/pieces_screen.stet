@@ -15,12 +15,15 @@ import ./undo_button { UndoButton }
 pub view PiecesScreen() {
   var is_adding = false
 
+  // Its form isn't on its card, since it has to outlast a piece that another tab deletes.
+  var editing: Int? = none
+
   <div class="leaf">
     if store.basket.pieces.size == 0 {
       <p class="remark">"Nothing is on the needles. Start a piece, and then enter its rules."</p>
     }
     <ul class="pieces" tabindex="-1">
-      for id, piece in store.basket.pieces key id { <PieceCard id={id} piece={piece}/> }
+      for id, piece in store.basket.pieces key id { <PieceCard id={id} piece={piece} on.choose={@editing = id}/> }
     </ul>
     <Housekeeping/>
   </div>
@@ -29,10 +32,10 @@ pub view PiecesScreen() {
     <button class="primary" on.click={@is_adding = true}>"Start a piece"</button>
   </footer>
   if @is_adding { <PieceForm id={none} on.close={@is_adding = false}/> }
+  if @editing is some(id) { <PieceForm id={id} on.close={@editing = none}/> }
 }
 
-view PieceCard(id: Int, piece: Piece) {
-  var is_editing = false
+view PieceCard(id: Int, piece: Piece, on.choose) {
   live planned = as_planned(piece)
 
   fn pick_up() {
@@ -48,10 +51,9 @@ view PieceCard(id: Int, piece: Piece) {
     </button>
     <menus.Menu class="ghost icon more" aria-label="More for {piece.name}">
       view label() { <Icon name={icons.ellipsis_vertical}/> }
-      <menus.MenuItem on.click={@is_editing = true}>"Change particulars"</menus.MenuItem>
+      <menus.MenuItem on.click={on.choose()}>"Change particulars"</menus.MenuItem>
       <menus.MenuItem on.click={delete(id, piece)}>"Delete piece"</menus.MenuItem>
     </menus.Menu>
-    if @is_editing { <PieceForm id={id} on.close={@is_editing = false}/> }
   </li>
 }
 

@@ -11,12 +11,36 @@ import ./slip { Slip }
 import ./start_fields { StartDraft, StartFields }
 import ./work_fields { WorkFields }
 
-// `id` is none for a new rule.
-pub view RuleForm(piece: Piece, id: Int?, on.close) {
+// The form for one of the rules of the piece that's in hand. It closes if another tab picks up a
+// different piece, but outlasts one that's deleted, so that it can say so.
+pub view ChangeRule(id: Int, on.close) {
+  var piece_id: Int = store.basket.in_hand else panic("no piece is in hand")
+  var opened: Piece = store.basket.pieces[@piece_id]
+  live saved = store.basket.pieces.get(@piece_id)
+  live clash: Text? = match @saved {
+    none => words.piece_deleted
+    some(piece) if not piece.rules.has(id) => "Another tab has removed this rule."
+    some(piece) if piece.rules[id] != @opened.rules[id] => words.changed_elsewhere("this rule")
+    some(_) => none
+  }
+
+  task close_once_put_down {
+    run while @saved is not none and store.basket.in_hand != @piece_id
+
+    on.close()
+  }
+
+  <RuleForm piece={@saved else @opened} id={id} clash={@clash} on.close={on.close()}/>
+}
+
+// `id` is none for a new rule. `clash` says what another tab has done to it since the form opened.
+pub view RuleForm(piece: Piece, id: Int?, clash: Text? = none, on.close) {
   var draft = first_draft(piece, id)
   var refusal: Text? = none
   live rule_id = id else piece.unused_rule_id()
-  live flaw: Text? = if @draft.rule() is some(rule) {
+  live flaw: Text? = if clash is not none {
+    clash
+  } else if @draft.rule() is some(rule) {
     flaw_words(piece.rules_with(@rule_id, rule))
   } else {
     none
@@ -29,9 +53,9 @@ pub view RuleForm(piece: Piece, id: Int?, on.close) {
   }
 
   fn save() {
-    rule = @draft.rule() else return
     @refusal = @flaw.map(reason => "It can't be saved. {reason}")
     if @refusal is not none { return }
+    rule = @draft.rule() else return
     is_saved = if id is some(known) {
       store.change_piece("the change to {rule.name}", it => it.change_rule(known, rule))
     } else {
@@ -42,8 +66,13 @@ pub view RuleForm(piece: Piece, id: Int?, on.close) {
   }
 
   fn remove(known: Int) {
-    @refusal = flaw_words(piece.rules_without(known))
-      .map(reason => "{words.rule_name(piece.rules, known)} can't be removed. {reason}")
+    @refusal = if clash is some(reason) {
+      "It can't be removed. {reason}"
+    } else {
+      flaw_words(piece.rules_without(known))
+        .map(reason => "{words.rule_name(piece.rules, known)} can't be removed. {reason}")
+    }
+
     if @refusal is not none { return }
     if store.change_piece("removing a rule", it => it.remove_rule(known)) { on.close() }
   }

@@ -8,9 +8,9 @@ import ./rule_form { RuleForm }
 import ./script_list { ScriptList }
 import ./undo_button { UndoButton }
 
-pub view RulesScreen(piece: Piece) {
+// `on.choose` has the rule that she wants to change.
+pub view RulesScreen(piece: Piece, on.choose: Int) {
   var is_adding = false
-  var editing: Int? = none
   live planned = as_planned(piece)
   live coming = piece.rules.keys().filter(id => is_in_force(piece, id))
   live over = piece.rules.keys().filter(id => not @coming.has(id))
@@ -27,7 +27,7 @@ pub view RulesScreen(piece: Piece) {
       piece={piece}
       planned={@planned}
       ids={@coming}
-      on.choose={@editing = value}
+      on.choose={on.choose(value)}
     />
     if piece.script is some(script) { <ScriptList script={script}/> }
     <RuleList
@@ -35,7 +35,7 @@ pub view RulesScreen(piece: Piece) {
       piece={piece}
       planned={@planned}
       ids={@over}
-      on.choose={@editing = value}
+      on.choose={on.choose(value)}
     />
   </div>
   <footer class="dock">
@@ -44,9 +44,6 @@ pub view RulesScreen(piece: Piece) {
   </footer>
   if @is_adding {
     <RuleForm piece={piece} id={none} on.close={@is_adding = false}/>
-  }
-  if @editing is some(id) {
-    <RuleForm piece={piece} id={id} on.close={@editing = none}/>
   }
 }
 
