@@ -14,18 +14,20 @@ pub view Timetable(piece: Piece) {
     if @lanes.is_empty() {
       <p class="muted">"Nothing to show for the next {rows_shown} rows."</p>
     } else {
-      <div class="lane numbers" aria-hidden="true">
-        <span>"Row"</span>
-        for column in 0..rows_shown { <b>{piece.current_row() + column}</b> }
-      </div>
-      for lane in @lanes key lane.name {
-        <div class="lane" role="img" aria-label={spoken(lane, piece.current_row())}>
-          <span>{lane.name}</span>
-          for column, works in lane.cells key column {
-            <b>{works.map(it => symbol(it)).join("")}</b>
-          }
+      <div class="chart">
+        <div class="lane numbers" aria-hidden="true">
+          <span>"Row"</span>
+          for column in 0..rows_shown { <b><span>{piece.current_row() + column}</span></b> }
         </div>
-      }
+        for lane in @lanes key lane.name {
+          <div class="lane" role="img" aria-label={spoken(lane, piece.current_row())}>
+            <span>{lane.name}</span>
+            for column, works in lane.cells key column {
+              <b><span>{works.map(it => symbol(it)).join("")}</span></b>
+            }
+          </div>
+        }
+      </div>
     }
   </section>
 }
