@@ -122,6 +122,7 @@ view CurrentScreen() {
 
   // The key closes a screen's forms if another tab picks up a different piece.
   id = store.basket.in_hand
+
   match (screens.showing, store.piece) {
     (:pieces, _) | (_, none) => <PiecesScreen/>
     (:row, some(piece)) if piece.is_finished() => <FinishedScreen key={id} piece={piece}/>

@@ -40,6 +40,18 @@ test "Undo takes back one tap at a time" {
   expect tab.is_disabled("Undo")
 }
 
+test "Undo is disabled once it has gone back as far as it can" {
+  set_time_limit(120s)
+  tab = open_tab("/")
+  knit(tab, 31)
+  for _ in 0..30 { tab.click("Undo") }
+  expect figures(tab)[0] == "80" and tab.is_disabled("Undo")
+  knit(tab, 1)
+  tab.click("Undo")
+  expect figures(tab)[0] == "80" and tab.is_disabled("Undo")
+  expect tab.is_visible("Undid row 80 of Left front.") and not tab.screen().contains("another tab")
+}
+
 test "two tabs share one count, and neither can undo the other's rows" {
   (first, second) = (open_tab("/"), open_tab("/"))
   first.click(css(".thumb"))
