@@ -26,6 +26,9 @@ var history = undo.History<Version>.new(max_steps: 30)
 // What Undo would take back, such as "row 79 of Left front".
 pub var last_change: Text? = none
 
+// Undo is offered just when there's a step to go back to.
+tested claim (@last_change is not none) == @history.can_undo()
+
 pub live basket = @slot.value
 
 pub live piece: Piece? = if not @is_unreadable and @basket.in_hand is some(id) {
