@@ -160,7 +160,9 @@ pub fn undo_last_change() -> Bool {
   var version = Version { basket: @basket, last_change: @last_change }
   if not @history.undo(edit version) { return false }
   save(saved => saved = copy version.basket)
-  @last_change = version.last_change
+
+  // The history forgets its oldest steps, but the versions that it keeps still name them.
+  @last_change = if @history.can_undo() { version.last_change } else { none }
   true
 }
 
