@@ -180,6 +180,8 @@ pub fn Piece.is_finished(self) -> Bool { @is_put_away or @stitches() == 0 }
 
 // A rule that goes until a count goes by this one, which she'd have if she had missed nothing.
 pub fn Piece.stitches_once_made_up(self) -> Int {
+  claim result == @stitches() + @make_ups().sum(added => added.work.change())
+
   @stitches() + @departures.added.sum(it => if it.makes_up is none { 0 } else { it.work.change() })
 }
 

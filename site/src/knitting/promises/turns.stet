@@ -47,6 +47,7 @@ spec fn is_one_row_on(before: Piece, after: Piece) -> Bool {
     and identical(after.rules, before.rules)
     and identical(after.reached, before.reached)
     and after.method == before.method
+    and after.departures.added.is_empty()
     and every id: Int { is_recorded(before, after, id) }
 }
 
