@@ -92,7 +92,9 @@ pub type Piece {
   // A make-up doesn't outlast a change that says more of its entry was worked after all.
   claim every method {
     every added in @departures.added {
-      if added.makes_up is some(missed) { @register.worked(missed) <= (old @register).worked(missed) }
+      if added.makes_up is some(missed) {
+        @register.worked(missed) <= (old @register).worked(missed)
+      }
     }
   }
 
@@ -214,6 +216,11 @@ pub fn Piece.due(self) -> List<Entry> {
   claim every at in 0..scripted.size { result[at].source == :script(at) }
   claim every at in 0..extra.size { result[result.size - extra.size + at].source == :by_hand(at) }
 
+  // It adds up to what the script and the rules ask for, and what she has added.
+  claim if @skips_no_addition() {
+    result.sum(entry => entry.change()) == @change_asked() + @change_added()
+  }
+
   // Just what she skipped is marked as skipped.
   claim every entry in result {
     entry.is_skipped == @departures.skipped.has(entry.source) and not entry.is_corrected
@@ -224,6 +231,8 @@ pub fn Piece.due(self) -> List<Entry> {
     for position, repeated in instructions {
       invariant entries.size == position
         and every at in 0..position { entries[at].source == :script(at) }
+      invariant entries.sum(entry => entry.change())
+        == range_list(0, position).sum(at => @change_from(:script(at)))
 
       entries.push(@entry(:script(position), repeated.name, repeated.work))
     }
@@ -235,6 +244,9 @@ pub fn Piece.due(self) -> List<Entry> {
       entry.source is :script(_) or (entry.source is :rule(listed) and not _rest.has(listed))
     }
 
+    invariant entries.sum(entry => entry.change()) + _rest.keys().sum(it => @change_from(:rule(it)))
+      == @change_asked()
+
     if @next_turn(id) == @current_row() { entries.push(@entry(:rule(id), rule.name, rule.work)) }
   }
 
@@ -243,10 +255,32 @@ pub fn Piece.due(self) -> List<Entry> {
       if entry.source is :by_hand(listed) { listed < position }
     }
 
+    invariant if @skips_no_addition() {
+      entries.sum(entry => entry.change())
+        == @change_asked() + extra[..position].sum(it => it.work.change())
+    }
+
     entries.push(@entry(:by_hand(position), added.name, added.work))
   }
 
   entries
+}
+
+// What the script and the rules do to the count on the current row, apart from what she skips.
+pub spec fn Piece.change_asked(self) -> Int {
+  range_list(0, @scripted().size).sum(at => @change_from(:script(at)))
+    + @rules.keys().sum(id => @change_from(:rule(id)))
+}
+
+spec fn Piece.change_from(self, source: Source) -> Int {
+  asked = @asked_by(source) else return 0
+  if @departures.skipped.has(source) { 0 } else { asked.work.change() }
+}
+
+pub spec fn Piece.change_added(self) -> Int { @departures.added.sum(added => added.work.change()) }
+
+pub spec fn Piece.skips_no_addition(self) -> Bool {
+  every source in @departures.skipped { source is not :by_hand(_) }
 }
 
 spec fn has_distinct_sources(entries: [Entry]) -> Bool {
@@ -256,14 +290,14 @@ spec fn has_distinct_sources(entries: [Entry]) -> Bool {
 }
 
 // What a source asks for on the current row, if anything.
-spec fn Piece.asked_by(self, source: Source) -> Instruction? {
+pub spec fn Piece.asked_by(self, source: Source) -> Instruction? {
   match source {
     :script(position) => @scripted().get(position)
     :by_hand(position) => {
       added = try @departures.added.get(position)
       Instruction { name: added.name, work: added.work }
     }
-    :rule(id) if @next_turn(id) == @current_row() => {
+    :rule(id) if timing(self, id).next == @current_row() => {
       rule = try @rules.get(id)
       Instruction { name: rule.name, work: rule.work }
     }

@@ -3,6 +3,7 @@
 import ./piece { Addition, Piece }
 import ./register { EntryIndex }
 import ./row { Entry, Row }
+import ./timing { count_once_made_up }
 import ./work { Instruction, Kind, Place, Shaping, Stitches, Work, max_stitches, shape }
 
 // How far back to look, in entries that shape the piece. An overlooked instruction has no limit.
@@ -69,6 +70,7 @@ fn Finding.effect(self) -> Int { @corrected().change() - @suspect.entry.change()
 // Returns the likeliest kinds of mistake first, and the most recent of each kind.
 pub fn explain(piece: Piece, counted: Stitches) -> List<Explanation> {
   claim every explanation in result { with_corrections(piece, explanation)?.stitches() == counted }
+  claim every explanation in result { adds_up_to(piece, explanation, counted) }
 
   difference = counted - piece.stitches()
   if difference == 0 { return [] }
@@ -100,9 +102,16 @@ pub fn explain(piece: Piece, counted: Stitches) -> List<Explanation> {
   found + pairs
 }
 
+spec fn adds_up_to(piece: Piece, findings: [Finding], counted: Stitches) -> Bool {
+  piece.stitches() + effect_of(findings) == counted
+}
+
+spec fn effect_of(findings: [Finding]) -> Int { findings.sum(finding => finding.effect()) }
+
 // The sum can be right, and yet leave a row in between with too few stitches.
 fn gives_count(piece: Piece, findings: [Finding], counted: Stitches) -> Bool {
   claim if result { with_corrections(piece, findings)?.stitches() == counted }
+  claim if result { adds_up_to(piece, findings, counted) }
 
   piece.stitches() + findings.sum(finding => finding.effect()) == counted
     and with_corrections(copy piece, findings)?.stitches() == counted
@@ -249,9 +258,23 @@ pub fn with_corrections(take piece: Piece, findings: [Finding]) -> Piece? {
       and identical(after.stopped, (old piece).stopped)
   }
 
+  // Recording a further miss withdraws no make-up.
+  spec are_misses = every finding in findings { finding.mistake is :missed | :one_end_missed(_) }
+  claim if are_misses and result is some(after) {
+    after.departures.added == (old piece).departures.added
+  }
+
   // They're entered together, since some of them could leave a row short without the others.
   var entries = piece.register.entries_by_row()
   for finding in findings {
+    invariant if are_misses {
+      every index, row in piece.register.rows {
+        every position, entry in row.entries {
+          entries[index][position].change().abs() <= entry.change().abs()
+        }
+      }
+    }
+
     suspect = finding.suspect
     if (try entries.get(suspect.row_index)).get(suspect.position) != suspect.entry { return none }
     entries[suspect.row_index][suspect.position] = finding.corrected()
@@ -322,11 +345,20 @@ pub fn record_mistakes(edit piece: Piece, findings: [Finding], makes_up: Bool) {
   claim identical(piece.rules, (old piece).rules)
     and piece.departures.skipped == (old piece).departures.skipped
   claim identical(piece.reached, old piece.reached) and identical(piece.stopped, old piece.stopped)
-  claim piece.method == old piece.method
+  claim piece.method == old piece.method and piece.script == old piece.script
   claim if makes_up and corrected is not none {
     piece.departures.added == still_due(old piece, piece) + remedies(findings, old piece)
   } else {
     piece.departures.added == still_due(old piece, piece)
+  }
+
+  // The make-ups are worth just what the misses were.
+  spec are_made_up = makes_up
+    and every finding in findings { finding.remedy(old piece) is not none }
+  claim if are_made_up and corrected is not none {
+    piece.change_added() == (old piece).change_added() - effect_of(findings)
+      and count_once_made_up(piece) - piece.stitches()
+        == count_once_made_up(old piece) - (old piece).stitches() - effect_of(findings)
   }
 
   piece = with_corrections(copy piece, findings) else return
@@ -334,6 +366,11 @@ pub fn record_mistakes(edit piece: Piece, findings: [Finding], makes_up: Bool) {
   for at, finding in findings {
     invariant piece.departures.added
       == still_due(old piece, piece) + remedies(findings[..at], old piece)
+    invariant if are_made_up {
+      piece.change_added() == (old piece).change_added() - effect_of(findings[..at])
+        and piece.make_ups().sum(added => added.work.change())
+          == (old piece).make_ups().sum(added => added.work.change()) - effect_of(findings[..at])
+    }
 
     shaping = finding.remedy(piece) else continue
     piece.add_by_hand(

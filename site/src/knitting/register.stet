@@ -184,6 +184,17 @@ pub data EntryIndex is Json { row_index: Size, position: Size }
 
 // Returns how many stitches an entry added or took away, which is none if it isn't there.
 pub fn Register.worked(self, index: EntryIndex) -> Int {
+  claim every row_index, row in @rows {
+    every position, entry in row.entries {
+      if index == (EntryIndex { row_index, position }) {
+        result
+          == entry.stitches_of(:increase)
+            + entry.stitches_of(:decrease)
+            + entry.stitches_of(:bind_off)
+      }
+    }
+  }
+
   entry = @rows.get(index.row_index)?.entries.get(index.position) else return 0
   entry.change().abs()
 }

@@ -56,10 +56,15 @@ pub spec fn row_of(piece: Piece, start: Start, leader: Timing) -> Int? {
   }
 }
 
-pub spec fn is_at_its_count(piece: Piece, rule: Rule) -> Bool {
+// The count that she'd have if she had missed nothing that she makes up on this row.
+pub spec fn count_once_made_up(piece: Piece) -> Int {
   on_needle = piece.register.rows.last()?.stitches else piece.register.cast_on
   make_ups = piece.departures.added.filter(added => added.makes_up is not none)
-  count = on_needle + make_ups.sum(added => added.work.change())
+  on_needle + make_ups.sum(added => added.work.change())
+}
+
+pub spec fn is_at_its_count(piece: Piece, rule: Rule) -> Bool {
+  count = count_once_made_up(piece)
   rule.until is some(until)
     and rule.work is :shape(shaping)
     and if shaping.kind == :increase { count >= until } else { count <= until }

@@ -23,7 +23,9 @@ pub view PiecesScreen() {
       <p class="remark">"Nothing is on the needles. Start a piece, and then enter its rules."</p>
     }
     <ul class="pieces" tabindex="-1">
-      for id, piece in store.basket.pieces key id { <PieceCard id={id} piece={piece} on.choose={@editing = id}/> }
+      for id, piece in store.basket.pieces key id {
+        <PieceCard id={id} piece={piece} on.choose={@editing = id}/>
+      }
     </ul>
     <Housekeeping/>
   </div>

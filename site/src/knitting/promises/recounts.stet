@@ -79,7 +79,7 @@ pub fn a_new_cast_on_moves_no_rule(edit piece: Piece, name: Str, cast_on: Stitch
   }
 }
 
-proof fn same_sources_same_progress(id: Int, before: [Row], after: [Row]) {
+pub proof fn same_sources_same_progress(id: Int, before: [Row], after: [Row]) {
   require after.size == before.size
   require every index, row in after { row.has(:rule(id)) == before[index].has(:rule(id)) }
 

@@ -1,0 +1,102 @@
+// Making up a miss puts her back where the pattern had her.
+import ../piece { Piece }
+import ../recount { Finding, explain, is_corrected_by, record_mistakes }
+import ../row { Source, ends_piece }
+import ../rule { Rule, progress_of }
+import ../timing { alike_pieces_time_alike, count_once_made_up, is_at_its_count, timing }
+import ../work { Stitches }
+import ./recounts { same_sources_same_progress }
+
+// Every rule stands as it did before the check, even one that goes on until a count, and the row
+// ends on the count that it showed.
+pub fn making_up_a_miss_changes_no_plan(edit piece: Piece, counted: Stitches, picked: Size) {
+  // The page removes an addition, and never skips one.
+  proved require piece.skips_no_addition()
+
+  claim every id: Int { timing(piece, id) == timing(old piece, id) }
+  claim piece.planned_row()?.stitches == (old piece).planned_row()?.stitches
+
+  explanations = explain(piece, counted)
+  findings = explanations.get(picked) else return
+  if findings.any(finding => finding.remedy(piece) is none) { return }
+  record_mistakes(edit piece, findings, true)
+  prove piece.stitches() == counted
+  prove count_once_made_up(piece) == count_once_made_up(old piece)
+  prove is_corrected_by(findings, (old piece).register.rows, piece.register.rows)
+  prove every id: Int { timing(piece, id) == timing(old piece, id) } by {
+    no_rule_moves(old piece, piece, findings, id)
+  }
+
+  proof the_row_ends_alike(old piece, piece)
+}
+
+proof fn no_rule_moves(before: Piece, after: Piece, findings: [Finding], id: Int) {
+  require is_corrected_by(findings, before.register.rows, after.register.rows)
+  require identical(after.rules, before.rules) and after.method == before.method
+  require identical(after.reached, before.reached) and identical(after.stopped, before.stopped)
+  require count_once_made_up(after) == count_once_made_up(before)
+
+  claim timing(after, id) == timing(before, id)
+
+  prove every rule: Rule {
+    is_at_its_count(after, rule) == is_at_its_count(before, rule)
+  }
+
+  prove every other: Int {
+    progress_of(other, after.register.rows) == progress_of(other, before.register.rows)
+  } by {
+    same_sources_same_progress(other, before.register.rows, after.register.rows)
+  }
+
+  alike_pieces_time_alike(before, after, id, before.rules.size)
+}
+
+// She has only added shaping, and it's worth just what her count has moved by.
+proof fn the_row_ends_alike(before: Piece, after: Piece) {
+  require identical(after.rules, before.rules) and after.script == before.script
+  require after.rows_done() == before.rows_done()
+  require every id: Int { timing(after, id) == timing(before, id) }
+  require before.skips_no_addition() and after.departures.skipped == before.departures.skipped
+  require after.departures.added.any(it => it.work == :bind_off_all)
+    == before.departures.added.any(it => it.work == :bind_off_all)
+  require after.stitches() + after.change_added() == before.stitches() + before.change_added()
+
+  claim after.planned_row()?.stitches == before.planned_row()?.stitches
+
+  prove every id: Int { after.asked_by(:rule(id)) == before.asked_by(:rule(id)) }
+  prove every at: Int { after.asked_by(:script(at)) == before.asked_by(:script(at)) }
+  prove after.change_asked() == before.change_asked()
+
+  what_ends_the_piece(before)
+  what_ends_the_piece(after)
+}
+
+spec fn is_told_to_bind_off_all(piece: Piece, source: Source) -> Bool {
+  piece.asked_by(source)?.work == :bind_off_all and not piece.departures.skipped.has(source)
+}
+
+proof fn what_ends_the_piece(piece: Piece) {
+  require piece.skips_no_addition()
+
+  claim ends_piece(piece.due())
+    == ((any at: Int { is_told_to_bind_off_all(piece, :script(at)) })
+      or (any id: Int { is_told_to_bind_off_all(piece, :rule(id)) })
+      or piece.departures.added.any(it => it.work == :bind_off_all))
+
+  spec due = piece.due()
+  prove every entry in due {
+    is_told_to_bind_off_all(piece, entry.source) == entry.ends_piece()
+  }
+
+  prove every at: Int {
+    if is_told_to_bind_off_all(piece, :script(at)) { due[at].ends_piece() }
+  }
+
+  prove every id: Int {
+    if is_told_to_bind_off_all(piece, :rule(id)) { ends_piece(due) }
+  }
+
+  prove every at, added in piece.departures.added {
+    due[due.size - piece.departures.added.size + at].ends_piece() == (added.work == :bind_off_all)
+  }
+}
