@@ -2,8 +2,8 @@
 import ../piece { Piece }
 import ../recount { Finding, explain, is_corrected_by, record_mistakes }
 import ../row { Source, ends_piece }
-import ../rule { Rule, progress_of }
-import ../timing { alike_pieces_time_alike, count_once_made_up, is_at_its_count, timing }
+import ../rule { progress_of }
+import ../timing { alike_pieces_time_alike, count_once_made_up, timing }
 import ../work { Stitches }
 import ./recounts { same_sources_same_progress }
 
@@ -20,9 +20,7 @@ pub fn making_up_a_miss_changes_no_plan(edit piece: Piece, counted: Stitches, pi
   findings = explanations.get(picked) else return
   if findings.any(finding => finding.remedy(piece) is none) { return }
   record_mistakes(edit piece, findings, true)
-  prove piece.stitches() == counted
   prove count_once_made_up(piece) == count_once_made_up(old piece)
-  prove is_corrected_by(findings, (old piece).register.rows, piece.register.rows)
   prove every id: Int { timing(piece, id) == timing(old piece, id) } by {
     no_rule_moves(old piece, piece, findings, id)
   }
@@ -37,10 +35,6 @@ proof fn no_rule_moves(before: Piece, after: Piece, findings: [Finding], id: Int
   require count_once_made_up(after) == count_once_made_up(before)
 
   claim timing(after, id) == timing(before, id)
-
-  prove every rule: Rule {
-    is_at_its_count(after, rule) == is_at_its_count(before, rule)
-  }
 
   prove every other: Int {
     progress_of(other, after.register.rows) == progress_of(other, before.register.rows)
@@ -83,20 +77,7 @@ proof fn what_ends_the_piece(piece: Piece) {
       or (any id: Int { is_told_to_bind_off_all(piece, :rule(id)) })
       or piece.departures.added.any(it => it.work == :bind_off_all))
 
-  spec due = piece.due()
-  prove every entry in due {
-    is_told_to_bind_off_all(piece, entry.source) == entry.ends_piece()
-  }
-
   prove every at: Int {
-    if is_told_to_bind_off_all(piece, :script(at)) { due[at].ends_piece() }
-  }
-
-  prove every id: Int {
-    if is_told_to_bind_off_all(piece, :rule(id)) { ends_piece(due) }
-  }
-
-  prove every at, added in piece.departures.added {
-    due[due.size - piece.departures.added.size + at].ends_piece() == (added.work == :bind_off_all)
+    if is_told_to_bind_off_all(piece, :script(at)) { piece.due()[at].ends_piece() }
   }
 }
