@@ -1,5 +1,8 @@
 import test_tabs { BrowserTab, css, open_tab }
-import ./reading { due, figures, knit, newest_lines, open_on_row, open_piece }
+import ./knitting/examples { knit_rows, repeating }
+import ./knitting/piece { Piece }
+import ./knitting/work { shape }
+import ./reading { due, enter, figures, knit, newest_lines, open_on_row, open_piece, open_with }
 
 with test_tabs
 
@@ -265,4 +268,33 @@ test "a row that holds a recount wasn't tapped too soon" {
   check_count(tab, 32)
   expect tab.is_visible("That's 9 more than the 23 you should have.")
   expect not tab.is_visible("Yes, go back…")
+}
+
+test "carrying on before row 1 changes the cast-on, and keeps the side and what she added" {
+  tab = open_with(Piece("Band", :flat_from_wrong_side, 40))
+  enter(tab, "Add shaping|Add to row 1")
+  check_count(tab, 42)
+  tab.click("Just carry on from 42")
+  expect figures(tab) == ["1", "Wrong side", "42", "41"] and due(tab) == ["Decrease 1 at the start"]
+  tab.click("Register")
+  expect tab.texts(css(".account dd")) == ["42", "+0", "−0", "−0", "=42"]
+  enter(tab, "This row|Undo")
+  expect figures(tab) == ["1", "Wrong side", "40", "39"]
+}
+
+test "two rules of one name are offered together, and each by itself" {
+  var piece = Piece("Front", :flat_from_right_side, 40)
+  for row in 1..=2 {
+    piece.add_rule(repeating("Neck", shape(:decrease, 1, :start), row, 2, none))
+  }
+
+  knit_rows(edit piece, 4)
+  tab = open_with(piece)
+  expect figures(tab)[..3] == ["5", "Right side", "36"]
+  check_count(tab, 39)
+  expect tab.texts(css(".explanation")) == ["Neck was missed on rows 2 to 4."]
+
+  enter(tab, "Stitches on your needle=38|Check|Show 2 more")
+  pairs: List<Text> = ["3 and 4", "2 and 4", "1 and 3", "2 and 3", "1 and 4", "1 and 2"]
+  expect tab.texts(css(".explanation")) == pairs.map(rows => "Neck was missed on rows {rows}.")
 }

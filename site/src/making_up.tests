@@ -115,6 +115,31 @@ test "the make-up for one end goes if more was worked, and stays if the other en
   }
 }
 
+test "all the make-ups for one entry go together" {
+  tab = open_tab("/")
+  open_piece(tab, "Right sleeve")
+  make_up(tab, 49, "Widen was missed at the end of row 37.")
+  make_up(tab, 48, "Widen was missed on row 37.")
+  check_count(tab, 49)
+  tab.click("Widen was worked after all on row 37.")
+  expect warnings(tab)[0] == "Recording this also removes the 2 make-ups for Widen from row 49."
+  tab.click("Record it as it is")
+  expect due(tab) == ["Increase 1 at each end"] and figures(tab) == ["49", "Right side", "49", "51"]
+}
+
+test "a make-up is still one in a saved copy" {
+  tab = open_tab("/")
+  make_up(tab, 33, "Armhole was missed on row 77.")
+  enter(tab, "Pieces|Save a copy|Clear all, for a new project|Delete")
+  tab.add_file("copy.json", "application/json", tab.downloads()[0].body)
+  tab.type(css("input[type=file]"), "copy.json")
+  enter(tab, "Replace|This row")
+  expect origins(tab) == row_79 + ["Armhole · added"] and figures(tab)[2..] == ["33", "30"]
+  check_count(tab, 32)
+  tab.click("Just carry on from 32")
+  expect origins(tab) == row_79 and figures(tab) == ["79", "Right side", "32", "30"]
+}
+
 test "a correction removes just its own entry's make-up, and carrying on all but her own" {
   tab = open_tab("/")
   enter(tab, "Add shaping|Note=Neck|Add to row 79")

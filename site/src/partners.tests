@@ -1,5 +1,8 @@
-import test_tabs { css, open_tab }
-import ./reading { due, figures, knit, open_piece }
+import test_tabs { css, open_tab, role }
+import ./knitting/examples { repeating }
+import ./knitting/piece { Piece }
+import ./knitting/work { shape }
+import ./reading { due, enter, figures, knit, open_piece, open_with }
 
 with test_tabs
 
@@ -61,4 +64,35 @@ test "a mirrored sleeve has its underarm on the same two rows" {
   ]
   for control in ["Mirror it", "Cast on 42", "Rules"] { tab.click(control) }
   expect tab.is_visible("On rows 97 and 98")
+}
+
+test "a lone bind-off comes a row later each time that it's mirrored" {
+  var piece = Piece("Strap", :flat_from_right_side, 20)
+  piece.add_rule(repeating("Notch", shape(:bind_off, 5, :start), 3, 2, 1))
+  tab = open_with(piece)
+  knit(tab, 6)
+  tab.click("Finish here, with the stitches on hold")
+  for (name, bind_off_row) in [("Second", 4), ("Third", 5)] {
+    enter(tab, "Make its partner|Name={name}|Mirror it|Cast on 20")
+    for row in 1..=6 {
+      expect due(tab).join("|") == if row == bind_off_row { "Bind off 5 at the start" } else { "" }
+      knit(tab, 1)
+    }
+
+    expect tab.is_visible("{name} took 6 rows, and has 15 stitches on hold.")
+  }
+}
+
+test "a script doesn't adapt to her decrease, so she skips its last bind-off and adds her own" {
+  var piece = Piece("Tab", :flat_from_right_side, 10)
+  piece.add_rule(repeating("Top", shape(:bind_off, 10, :start), 2, 2, 1))
+  tab = open_with(piece)
+  knit(tab, 2)
+  enter(tab, "Make its partner|Cast on 10|Add shaping|Add to row 1")
+  knit(tab, 1)
+  expect tab.has_text(role(:alert), "This row takes away more than the 9 stitches that you have.")
+  expect tab.is_disabled("Row 2 done")
+  enter(tab, "Skip Top|Add shaping|What to do=Bind off all, and finish|Add to row 2")
+  knit(tab, 1)
+  expect tab.is_visible("Tab 2 took 2 rows, and is bound off.")
 }

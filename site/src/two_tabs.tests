@@ -7,7 +7,7 @@ import ./knitting/piece { Piece }
 import ./knitting/recount { accept_count }
 import ./knitting/rule { Rule, once }
 import ./knitting/work { shape }
-import ./reading { enter, knit, open_piece }
+import ./reading { enter, knit, open_piece, preview }
 
 with test_tabs
 
@@ -55,6 +55,20 @@ test "a rule's form says if another tab has removed the rule, or its piece" {
   expect first.stored(:unsent, "basket") == saved
 }
 
+test "a rule's form says so before she presses, and saves once the other tab has undone its change" {
+  (first, second) = (open_tab("/"), open_tab("/"))
+  enter(first, "Rules|Change Cable|Name=Rope")
+  enter(second, "Rules|Change Cable|Every … rows=8|Save rule")
+  wait(1s)
+  expect preview(first) == ["Another tab has changed this rule. {look_again}"]
+  expect refusals(first).is_empty()
+  second.click("Undo")
+  wait(1s)
+  first.click("Save rule")
+  expect first.count(css("dialog")) == 0 and first.is_visible("Change Rope")
+  expect cable_rhythms(first) == ["From row 13, every 6 rows to the end"]
+}
+
 test "a row or another rule is no reason to refuse" {
   (first, second) = (open_tab("/"), open_tab("/"))
   enter(first, "Rules|Change Cable|Name=Rope")
@@ -83,6 +97,21 @@ test "renaming a piece doesn't put back its old cast-on" {
     == ["It can't be saved. Another tab has changed these particulars. {look_again}"]
   enter(first, "Close|More for Left front|Change particulars")
   expect first.value("Name") == "Left front" and first.value("Stitches cast on") == "46"
+}
+
+test "a piece's form says so before she presses, and saves once the other tab has undone its change" {
+  (first, second) = (open_tab("/"), open_tab("/"))
+  enter(first, "Pieces|More for Left front|Change particulars|Name=Front")
+  enter(second, "Pieces|More for Left front|Change particulars|Stitches cast on=46|Save")
+  wait(1s)
+  expect first.texts(css("dialog [role=status]"))
+    == ["Another tab has changed these particulars. {look_again}"]
+  expect refusals(first).is_empty()
+  second.click("Undo")
+  wait(1s)
+  first.click("Save")
+  expect first.count(css("dialog")) == 0
+  expect first.texts(css(".in-hand strong, .in-hand small")) == ["Front", "Row 79, 32 stitches"]
 }
 
 test "a piece's form says if another tab has deleted it, in hand or not" {
