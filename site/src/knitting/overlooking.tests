@@ -125,7 +125,7 @@ test "beyond the recent shaping, only misses that run to the latest turn are off
   var offered = List<(Int, List<Int>)>()
   for counted in 1..=40 {
     for findings in explain(piece, counted) {
-      rows = findings.map(it => it.suspect.row_index + 1)
+      rows = findings.map(it => it.suspect.row_number())
       if rows.any(row => row < 11) { offered.push((counted - piece.stitches(), rows)) }
     }
   }
@@ -136,7 +136,7 @@ test "beyond the recent shaping, only misses that run to the latest turn are off
 test "an old run takes none of the twelve places that the pairs fill" {
   var piece = copy sample.cardigan().pieces[2]
   knit_rows(edit piece, 1)
-  rows = explain(piece, 32).map(findings => findings.map(it => it.suspect.row_index + 1))
+  rows = explain(piece, 32).map(findings => findings.map(it => it.suspect.row_number()))
   expect rows.size == 13 and rows.has([29, 23])
 }
 

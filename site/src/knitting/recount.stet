@@ -13,10 +13,10 @@ const entries_searched = 12
 const enough_explanations = 12
 
 // An entry and its place in the register.
-pub data Suspect { row_index: Size, position: Size, entry: Entry, shaping: Shaping }
+pub data Suspect { index: EntryIndex, entry: Entry, shaping: Shaping }
   where entry.work == :shape(shaping)
 
-fn Suspect.index(self) -> EntryIndex { EntryIndex { row_index: @row_index, position: @position } }
+pub fn Suspect.row_number(self) -> Int { @index.row_index + 1 }
 
 pub type Mistake = missed | worked_anyway | one_end_missed(Place) | miscounted(Stitches)
 
@@ -124,7 +124,7 @@ fn latest_shaping(piece: Piece, enough: Int?) -> List<Suspect> {
     if enough is some(count) and suspects.size >= count { break }
     for position, entry in row.entries {
       :shape(shaping) = entry.work else continue
-      suspects.push(Suspect { row_index, position, entry, shaping })
+      suspects.push(Suspect { index: EntryIndex { row_index, position }, entry, shaping })
     }
   }
 
@@ -169,7 +169,7 @@ fn related_misses(misses: [Finding]) -> List<Explanation> {
     since = misses[..index + 1]
     run = since.filter(miss => miss.suspect.entry.name == oldest.suspect.entry.name)
     turns = run.filter(miss => is_same_instruction(miss.suspect.entry, oldest.suspect.entry))
-    row = since.filter(miss => miss.suspect.row_index == oldest.suspect.row_index)
+    row = since.filter(miss => miss.suspect.row_number() == oldest.suspect.row_number())
     for group in [turns, run, row] {
       if group.size > 1 { related.push(group) }
     }
@@ -193,7 +193,7 @@ fn Suspect.origin(self, piece: Piece) -> Origin? {
     :rule(id) => :rule(id)
     :script(position) => {
       // The entry may have been corrected, so this goes by what the script asked for.
-      row = try piece.script?.rows.get(@row_index)
+      row = try piece.script?.rows.get(@index.row_index)
       asked = try row.get(position)
       :script(asked, row[..position].count(other => other == asked))
     }
@@ -275,9 +275,9 @@ pub fn with_corrections(take piece: Piece, findings: [Finding]) -> Piece? {
       }
     }
 
-    suspect = finding.suspect
-    if (try entries.get(suspect.row_index)).get(suspect.position) != suspect.entry { return none }
-    entries[suspect.row_index][suspect.position] = finding.corrected()
+    at = finding.suspect.index
+    if (try entries.get(at.row_index)).get(at.position) != finding.suspect.entry { return none }
+    entries[at.row_index][at.position] = finding.corrected()
   }
 
   if not piece.correct_rows(entries) { return none }
@@ -299,12 +299,11 @@ pub fn make_ups_withdrawn(piece: Piece, findings: [Finding]) -> List<Addition> {
 
 // No entry has come or gone, and each is as it was, or as a finding about it says.
 pub spec fn is_corrected_by(findings: [Finding], before: [Row], after: [Row]) -> Bool {
-  after.size == before.size and every index, row in after {
-    row.entries.size == before[index].entries.size and every position, entry in row.entries {
-      entry.source == before[index].entries[position].source
-        and (entry == before[index].entries[position] or any finding in findings {
-          finding.suspect.row_index == index
-            and finding.suspect.position == position
+  after.size == before.size and every row_index, row in after {
+    row.entries.size == before[row_index].entries.size and every position, entry in row.entries {
+      entry.source == before[row_index].entries[position].source
+        and (entry == before[row_index].entries[position] or any finding in findings {
+          finding.suspect.index == (EntryIndex { row_index, position })
             and entry == finding.corrected()
         })
     }
@@ -328,7 +327,7 @@ pub fn Finding.remedy(self, piece: Piece) -> Shaping? {
     :worked_anyway | :miscounted(_) => return none
   }
 
-  is_same_side = piece.method.side_of(@suspect.row_index + 1) == piece.side()
+  is_same_side = piece.method.side_of(@suspect.row_number()) == piece.side()
   Shaping { ..@suspect.shaping, place: if is_same_side { place } else { place.opposite() } }
 }
 
@@ -373,11 +372,7 @@ pub fn record_mistakes(edit piece: Piece, findings: [Finding], makes_up: Bool) {
     }
 
     shaping = finding.remedy(piece) else continue
-    piece.add_by_hand(
-      finding.suspect.entry.name,
-      :shape(shaping),
-      makes_up: finding.suspect.index(),
-    )
+    piece.add_by_hand(finding.suspect.entry.name, :shape(shaping), makes_up: finding.suspect.index)
   }
 }
 
@@ -385,7 +380,7 @@ spec fn remedies(findings: [Finding], piece: Piece) -> [Addition] {
   findings.filter_map(it => Addition {
     name: it.suspect.entry.name,
     work: :shape(try it.remedy(piece)),
-    makes_up: it.suspect.index(),
+    makes_up: it.suspect.index,
   })
 }
 
@@ -423,10 +418,10 @@ pub fn accept_count(edit piece: Piece, counted: Stitches) {
   piece.remove_make_ups()
   last = copy piece.register.rows.last() else return piece.cast_on_again(piece.method, counted)
   kept = last.entries.filter(entry => entry.source != :recount)
-  withdrawn = last.entries.sum(entry => entry.change()) - kept.sum(entry => entry.change())
-  added = recount_entries(counted - piece.stitches() + withdrawn)
+  earlier_difference = last.entries.sum(entry => entry.change()) - kept.sum(entry => entry.change())
+  recount = recount_entries(counted - piece.stitches() + earlier_difference)
   var entries = piece.register.entries_by_row()
-  entries[piece.rows_done() - 1] = kept + added
+  entries[piece.rows_done() - 1] = kept + recount
   _ = piece.correct_rows(entries)
 }
 

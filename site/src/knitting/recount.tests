@@ -4,8 +4,7 @@ import ./examples { Few, Step, follow, front, knit_rows, repeating, until }
 
 // Returns the row and the mistake of each finding.
 fn causes(piece: Piece, counted: Stitches) -> List<List<(Int, Mistake)>> {
-  explain(piece, counted)
-    .map(findings => findings.map(it => (it.suspect.row_index + 1, it.mistake)))
+  explain(piece, counted).map(findings => findings.map(it => (it.suspect.row_number(), it.mistake)))
 }
 
 // It has 26 stitches, after increases on rows 1, 3 and 5.
@@ -151,8 +150,8 @@ test "making up a miss ends the row on the count that was first planned, with th
 
 type Choice = make_up | record | carry_on | add_her_own
 
-// What's added to the row, with the row and position of the entry that it makes up for.
-data Owed { work: Work, entry: (Size, Size)? }
+// What's added to the row, with the entry that it makes up for.
+data Owed { work: Work, entry: EntryIndex? }
 
 test "after any run of checks, the row has her own shaping and the make-ups that still stand" (
   steps: List<Step>,
@@ -169,8 +168,7 @@ test "after any run of checks, the row has her own shaping and the make-ups that
     match choice {
       :make_up => if findings.all(it => it.remedy(piece) is not none) {
         for it in findings {
-          entry = (it.suspect.row_index, it.suspect.position)
-          owed.push(Owed { work: :shape(try it.remedy(piece)), entry })
+          owed.push(Owed { work: :shape(try it.remedy(piece)), entry: it.suspect.index })
         }
 
         record_mistakes(edit piece, findings, true)
@@ -179,9 +177,7 @@ test "after any run of checks, the row has her own shaping and the make-ups that
         for it in findings {
           was_more = it.mistake == :worked_anyway
             or (it.mistake is :miscounted(worked) and worked > it.suspect.shaping.stitches)
-          if was_more {
-            owed.retain(one => one.entry != (it.suspect.row_index, it.suspect.position))
-          }
+          if was_more { owed.retain(one => one.entry != it.suspect.index) }
         }
 
         record_mistakes(edit piece, findings, false)

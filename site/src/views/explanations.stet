@@ -41,7 +41,7 @@ pub view Explanations(piece: Piece, explanations: [Explanation], on.close, on.ri
 }
 
 view Remedies(piece: Piece, findings: Explanation, on.close, on.rip: Int) {
-  live earliest_row = findings[findings.size - 1].suspect.row_index + 1
+  live earliest_row = findings[findings.size - 1].suspect.row_number()
   live withdrawn = make_ups_withdrawn(piece, findings)
 
   fn record(makes_up: Bool) {
@@ -66,7 +66,7 @@ view Remedies(piece: Piece, findings: Explanation, on.close, on.rip: Int) {
 }
 
 fn sentence(piece: Piece, findings: [Finding]) -> Text {
-  rows = findings.reversed().map(finding => finding.suspect.row_index + 1)
+  rows = findings.reversed().map(finding => finding.suspect.row_number())
 
   // A rule that was changed along the way goes by its latest turn's name.
   if findings.size > 1 and is_one_instruction(piece, findings) {
@@ -96,7 +96,7 @@ fn name_of(piece: Piece, finding: Finding) -> Text {
 }
 
 fn finding_words(piece: Piece, finding: Finding) -> Text {
-  (asked, row) = (finding.suspect.shaping, finding.suspect.row_index + 1)
+  (asked, row) = (finding.suspect.shaping, finding.suspect.row_number())
   if finding.suspect.entry.source == :recount and finding.mistake == :missed {
     return "The recount after row {row} was wrong."
   }

@@ -95,6 +95,6 @@ pub proof fn a_miss_is_made_up_at_its_own_edge(piece: Piece, finding: Finding) {
 
   claim if finding.remedy(piece) is some(remedy) {
     edge_of(remedy.place, piece.method, piece.rows_done())
-      == edge_of(missed, piece.method, finding.suspect.row_index)
+      == edge_of(missed, piece.method, finding.suspect.index.row_index)
   }
 }
