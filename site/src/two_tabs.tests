@@ -4,7 +4,7 @@ import test_tabs { BrowserTab, css, open_tab, wait }
 import ./knitting/basket { Basket }
 import ./knitting/examples { front, repeating }
 import ./knitting/piece { Piece }
-import ./knitting/recount { accept_count }
+import ./knitting/count_check/recount { accept_count }
 import ./knitting/rule { Rule, once }
 import ./knitting/work { shape }
 import ./reading { enter, knit, open_piece, preview }

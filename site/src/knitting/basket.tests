@@ -1,6 +1,6 @@
 import json
 import ./examples { Step, follow, front, knit_rows }
-import ./recount { accept_count }
+import ./count_check/recount { accept_count }
 import ./rule { Rule }
 import ./work { Stitches }
 

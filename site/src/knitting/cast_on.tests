@@ -3,7 +3,7 @@ import json
 import ./basket { Basket }
 import ./examples { Few, Step, follow, front, knit_rows, repeating, rows_with, until }
 import ./piece { Piece }
-import ./recount { accept_count }
+import ./count_check/recount { accept_count }
 import ./register { TooFewStitches }
 import ./work { Stitches, shape }
 

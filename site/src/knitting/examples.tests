@@ -24,6 +24,14 @@ pub fn front() -> Piece {
   piece
 }
 
+// It has 26 stitches, after increases on rows 1, 3 and 5.
+pub fn sleeve() -> Piece {
+  var piece = Piece("Sleeve", :flat_from_right_side, 20)
+  piece.add_rule(repeating("Widen", shape(:increase, 1, :each_end), 1, 2, none))
+  knit_rows(edit piece, 5)
+  piece
+}
+
 pub fn knit_rows(edit piece: Piece, count: Int) {
   for _ in 0..count { expect piece.knit(none) }
 }

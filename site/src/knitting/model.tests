@@ -1,10 +1,12 @@
 // A slow model of when rules fall due, written from the pattern's words. It looks only at what has
 // happened, one row at a time, and takes nothing from the piece but its count.
 import json
+import ./count_check/recording { record_mistakes }
+import ./count_check/recount { accept_count }
+import ./count_check/search { explain }
 import ./examples { Few }
 import ./forecast { as_planned, coming_rows }
 import ./piece { Piece, Side }
-import ./recount { accept_count, explain, record_mistakes }
 import ./rule { Rule, Stage, Start }
 import ./work { Stitches, shape }
 

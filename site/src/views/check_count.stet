@@ -1,6 +1,7 @@
 // She counts the stitches on her needle, and is shown what could explain any difference.
+import ../knitting/count_check/recount { accept_count }
+import ../knitting/count_check/search { explain, may_have_tapped_too_soon }
 import ../knitting/piece { Piece }
-import ../knitting/recount { accept_count, explain, may_have_tapped_too_soon }
 import ../knitting/work { Stitches }
 import ../store
 import ./explanations { Explanations }

@@ -1,8 +1,8 @@
 // The possible reasons for a wrong count, and what she can do about the one that she picks.
+import ../knitting/count_check/finding { Explanation, Finding }
+import ../knitting/count_check/recording { make_ups_withdrawn, record_mistakes }
+import ../knitting/count_check/search { is_one_instruction }
 import ../knitting/piece { Piece }
-import ../knitting/recount {
-  Explanation, Finding, is_one_instruction, make_ups_withdrawn, record_mistakes,
-}
 import ../store
 import ../words
 import ./withdrawn { Withdrawn }

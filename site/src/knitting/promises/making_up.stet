@@ -1,6 +1,8 @@
 // Making up a miss puts her back where the pattern had her.
+import ../count_check/finding { Finding }
+import ../count_check/recording { is_corrected_by, record_mistakes }
+import ../count_check/search { explain }
 import ../piece { Piece }
-import ../recount { Finding, explain, is_corrected_by, record_mistakes }
 import ../row { Source, ends_piece }
 import ../rule { progress_of }
 import ../timing { alike_pieces_time_alike, count_once_made_up, timing }

@@ -1,8 +1,10 @@
 // What becomes of a piece when she checks her count and picks one of the explanations, or corrects
 // its cast-on.
+import ../count_check/finding { Finding }
+import ../count_check/recording { record_mistakes }
+import ../count_check/search { explain, may_have_tapped_too_soon }
 import ../links { rule_above }
 import ../piece { Piece }
-import ../recount { Finding, explain, may_have_tapped_too_soon, record_mistakes }
 import ../row { Row }
 import ../rule { progress_of }
 import ../timing { alike_pieces_time_alike }

@@ -1,12 +1,13 @@
 // She overlooks one instruction, and goes on tapping for each row as if she had worked it.
-import ./examples { Few, Step, follow, front, knit_rows, repeating }
-import ./piece { Piece }
-import ./recount { explain, with_corrections }
-import ./row { Entry }
-import ./rule { Rule }
-import ./sample
-import ./script { as_worked }
-import ./work { Kind, Place, Stitches, shape }
+import ../examples { Few, Step, follow, front, knit_rows, repeating }
+import ../piece { Piece }
+import ../row { Entry }
+import ../rule { Rule }
+import ../sample
+import ../script { as_worked }
+import ../work { Kind, Place, Stitches, shape }
+import ./recording { with_corrections }
+import ./search { explain }
 
 // With only two names, rules often share one.
 type Name = neck | armhole
