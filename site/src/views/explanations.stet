@@ -1,7 +1,7 @@
 // The possible reasons for a wrong count, and what she can do about the one that she picks.
 import ../knitting/count_check/finding { Explanation, Finding }
+import ../knitting/count_check/likeness { have_same_origin }
 import ../knitting/count_check/recording { make_ups_withdrawn, record_mistakes }
-import ../knitting/count_check/search { is_one_instruction }
 import ../knitting/piece { Piece }
 import ../store
 import ../words
@@ -69,7 +69,7 @@ fn sentence(piece: Piece, findings: [Finding]) -> Text {
   rows = findings.reversed().map(finding => finding.suspect.row_number())
 
   // A rule that was changed along the way goes by its latest turn's name.
-  if findings.size > 1 and is_one_instruction(piece, findings) {
+  if findings.size > 1 and have_same_origin(piece, findings) {
     return "{name_of(piece, findings[0])} was missed on {turns_words(rows)}."
   }
 

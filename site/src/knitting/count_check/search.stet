@@ -2,9 +2,9 @@
 // explain the difference.
 import ../piece { Piece }
 import ../register { EntryIndex }
-import ../row { Entry }
-import ../work { Instruction, Stitches }
+import ../work { Stitches }
 import ./finding { Explanation, Finding, Mistake, Suspect, effect_of }
+import ./likeness { Origin, has_same_name, has_same_rule_or_work, origin_of }
 import ./recording { with_corrections }
 
 // How far back to look, in entries that shape the piece. An overlooked instruction has no limit.
@@ -111,10 +111,12 @@ fn related_misses(misses: [Finding]) -> List<Explanation> {
   var related = List<Explanation>()
   for index, oldest in misses {
     since = misses[..index + 1]
-    run = since.filter(miss => miss.suspect.entry.name == oldest.suspect.entry.name)
-    turns = run.filter(miss => is_same_instruction(miss.suspect.entry, oldest.suspect.entry))
-    row = since.filter(miss => miss.suspect.row_number() == oldest.suspect.row_number())
-    for group in [turns, run, row] {
+    entry = oldest.suspect.entry
+    same_name = since.filter(miss => has_same_name(miss.suspect.entry, entry))
+    also_same_rule_or_work =
+      same_name.filter(miss => has_same_rule_or_work(miss.suspect.entry, entry))
+    same_row = since.filter(miss => miss.suspect.row_number() == oldest.suspect.row_number())
+    for group in [also_same_rule_or_work, same_name, same_row] {
       if group.size > 1 { related.push(group) }
     }
   }
@@ -122,37 +124,7 @@ fn related_misses(misses: [Finding]) -> List<Explanation> {
   related
 }
 
-// Several rules may share a name. A script doesn't keep their ids, so there only the work can tell.
-fn is_same_instruction(entry: Entry, other: Entry) -> Bool {
-  if entry.source is :rule(_) and other.source is :rule(_) { return entry.source == other.source }
-  entry.work == other.work
-}
-
-// The instruction that an entry is a turn of. A script keeps no rule's id, so its instructions go
-// by their name and work, and by their order if one row has several that are alike.
-type Origin = rule(id: Int) | script(Instruction, alike_before: Size)
-
-fn origin_of(suspect: Suspect, piece: Piece) -> Origin? {
-  match suspect.entry.source {
-    :rule(id) => :rule(id)
-    :script(position) => {
-      // The entry may have been corrected, so this goes by what the script asked for.
-      row = try piece.script?.rows.get(suspect.index.row_index)
-      asked = try row.get(position)
-      :script(asked, row[..position].count(other => other == asked))
-    }
-    :by_hand(_) | :recount => none
-  }
-}
-
-pub fn is_one_instruction(piece: Piece, findings: [Finding]) -> Bool {
-  first = findings.first() else return false
-  origin = origin_of(first.suspect, piece) else return false
-  findings.all(finding => origin_of(finding.suspect, piece) == origin)
-}
-
-// Returns each run of one instruction's turns, from its latest back, that adds up to the
-// difference.
+// Returns each run of turns of one origin, from its latest back, that adds up to the difference.
 fn overlooked_instructions(piece: Piece, difference: Int) -> List<Explanation> {
   var turns = Map<Origin, List<Finding>>()
   for miss in as_missed(latest_shaping(piece, none)) {
