@@ -26,7 +26,7 @@ test "the piece is as if she had entered that number in the first place" (
   extra: u8,
 ) {
   var piece = front(), entered_right = front()
-  entered_right.cast_on_again(:flat_from_right_side, 30 + Int(extra))
+  entered_right.cast_on_again(30 + Int(extra))
   for step in steps {
     follow(edit piece, [step])
     follow(edit entered_right, [step])
@@ -52,7 +52,7 @@ test "a number is refused just if she couldn't have knitted those rows on it" (
   for cast_on in 1..=32 {
     var again = Piece("Again", :round, cast_on), corrected = copy piece
     for row in piece.register.rows {
-      for entry in row.worked() { again.add_by_hand(entry.name, entry.work) }
+      for entry in row.worked_entries() { again.add_by_hand(entry.name, entry.work) }
       if not again.knit(none) { break }
     }
 

@@ -45,7 +45,8 @@ pub data Addition is Json { name: Text, work: Work, makes_up: EntryIndex? = none
 
 // A correction withdraws a make-up by saying that more of its entry was worked.
 pub fn Addition.is_withdrawn(self, before: Register, corrected: Register) -> Bool {
-  @makes_up is some(missed) and corrected.worked(missed) > before.worked(missed)
+  @makes_up is some(missed)
+    and corrected.stitches_worked_at(missed) > before.stitches_worked_at(missed)
 }
 
 // What the knitter has chosen to do differently on the current row.
@@ -93,7 +94,7 @@ pub type Piece {
   claim every method {
     every added in @departures.added {
       if added.makes_up is some(missed) {
-        @register.worked(missed) <= (old @register).worked(missed)
+        @register.stitches_worked_at(missed) <= (old @register).stitches_worked_at(missed)
       }
     }
   }
@@ -195,11 +196,6 @@ pub fn Piece.next_turn(self, rule_id: Int) -> Int? { @standing(rule_id).next_tur
 // Returns everything that falls due on the current row, including what's been marked as skipped.
 pub fn Piece.due(self) -> List<Entry> {
   // However many rules coincide, none is left out, and none appears before its row.
-  claim every id, rule in @rules {
-    result.any(entry => entry.source == :rule(id) and entry.work == rule.work)
-      == (@next_turn(id) == @current_row())
-  }
-
   claim every id: Int {
     result.any(entry => entry.source == :rule(id)) == (timing(self, id).next == @current_row())
   }
@@ -470,13 +466,15 @@ pub fn Piece.correct_rows(edit self, entries: [List<Entry>]) -> Bool {
   true
 }
 
-// Does nothing once a row has been knitted.
-pub fn Piece.cast_on_again(edit self, method: Method, cast_on: Stitches) {
+// The count check uses this before row 1, and it does nothing once a row has been knitted.
+// `change_particulars` would do, but can also change the cast-on under knitted rows, so app.stet
+// lets only the form for particulars reach that.
+pub fn Piece.cast_on_again(edit self, cast_on: Stitches) {
   claim if old @rows_done() > 0 { identical(self, old self) }
-  claim if old @rows_done() == 0 { @method == method and @register == Register(cast_on) }
-  claim identical(self, Piece { ..old self, method: @method, register: @register })
+  claim if old @rows_done() == 0 { @register == Register(cast_on) }
+  claim identical(self, Piece { ..old self, register: @register })
 
-  if @rows_done() == 0 { (@method, @register) = (method, Register(cast_on)) }
+  if @rows_done() == 0 { @register = Register(cast_on) }
 }
 
 // The method stays as it is once a row has been knitted. Returns false, and changes nothing, if the

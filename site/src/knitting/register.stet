@@ -183,7 +183,7 @@ pub spec fn Register.is_shifted_from(self, before: Register) -> Bool {
 pub data EntryIndex is Json { row_index: Size, position: Size }
 
 // Returns how many stitches an entry added or took away, which is none if it isn't there.
-pub fn Register.worked(self, index: EntryIndex) -> Int {
+pub fn Register.stitches_worked_at(self, index: EntryIndex) -> Int {
   claim every row_index, row in @rows {
     every position, entry in row.entries {
       if index == (EntryIndex { row_index, position }) {

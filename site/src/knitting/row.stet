@@ -41,7 +41,7 @@ pub data Row {
 
 pub fn Row.has(self, source: Source) -> Bool { @entries.any(entry => entry.source == source) }
 
-pub fn Row.worked(self) -> List<Entry> { @entries.filter(entry => not entry.is_skipped) }
+pub fn Row.worked_entries(self) -> List<Entry> { @entries.filter(entry => not entry.is_skipped) }
 
 pub spec fn Row.change(self) -> Int {
   claim result == @tally(:increase) - @tally(:decrease) - @tally(:bind_off)

@@ -14,7 +14,8 @@ pub fn as_worked(rows: [Row]) -> List<List<Instruction>> {
       == row.entries.filter(entry => not entry.is_skipped).map(entry => entry.instruction())
   }
 
-  rows.map(row => row.worked().map(entry => Instruction { name: entry.name, work: entry.work }))
+  rows.map(row => row.worked_entries()
+    .map(entry => Instruction { name: entry.name, work: entry.work }))
 }
 
 // What's to be mirrored. `counts` has the stitches that were left after each row.

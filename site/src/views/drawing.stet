@@ -31,7 +31,7 @@ pub view Drawing(piece: Piece, rows_on_needle: Size, is_ripping: Bool = false) {
     for index, row in piece.register.rows[..rows_on_needle] key index {
       span = spans[index + 1]
       x = half_stitch * Int(piece.register.cast_on).clamp(span.left, span.right)
-      for position, entry in row.worked() key position {
+      for position, entry in row.worked_entries() key position {
         :cable(lean) = entry.work else continue
         reach = if lean == :left { -7 } else { 7 }
         <line

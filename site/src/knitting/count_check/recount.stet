@@ -27,7 +27,7 @@ pub fn accept_count(edit piece: Piece, counted: Stitches) {
   claim identical(piece.reached, old piece.reached) and identical(piece.stopped, old piece.stopped)
 
   piece.remove_make_ups()
-  last = copy piece.register.rows.last() else return piece.cast_on_again(piece.method, counted)
+  last = copy piece.register.rows.last() else return piece.cast_on_again(counted)
   kept = last.entries.filter(entry => entry.source != :recount)
   earlier_difference = last.entries.sum(entry => entry.change()) - kept.sum(entry => entry.change())
   recount = recount_entries(counted - piece.stitches() + earlier_difference)

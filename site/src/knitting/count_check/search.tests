@@ -51,7 +51,7 @@ test "any one slip in the last twelve pieces of shaping is among the explanation
     :miscounted(2 * asked),
   )
   var recorded = front()
-  recorded.cast_on_again(recorded.method, 200)
+  recorded.cast_on_again(200)
   knit_rows(edit recorded, 2)
   var real = copy recorded
   recorded.add_by_hand(
