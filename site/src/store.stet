@@ -3,7 +3,8 @@ import storage
 import extra/undo
 import widgets/toasts
 import ./knitting/basket { Basket }
-import ./knitting/piece { Method, Piece, keeps_knitting }
+import ./knitting/method { Method }
+import ./knitting/piece { Piece, keeps_knitting }
 import ./knitting/sample
 import ./knitting/work { Stitches }
 

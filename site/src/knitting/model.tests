@@ -6,7 +6,8 @@ import ./count_check/recount { accept_count }
 import ./count_check/search { explain }
 import ./examples { Few }
 import ./forecast { as_planned, coming_rows }
-import ./piece { Piece, Side }
+import ./method { Side }
+import ./piece { Piece }
 import ./rule { Rule, Stage, Start }
 import ./work { Stitches, shape }
 

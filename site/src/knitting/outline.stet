@@ -1,5 +1,6 @@
 // The shape of a piece, seen from the right side with its cast-on at the bottom.
-import ./piece { Piece, Side }
+import ./method { Side }
+import ./piece { Piece }
 import ./row { Entry }
 
 // Where a row begins and ends. The unit is half a stitch, so that any change can be shared between

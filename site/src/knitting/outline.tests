@@ -1,5 +1,5 @@
 import ./examples { Step, follow, front, knit_rows, repeating }
-import ./piece { Method }
+import ./method { Method }
 import ./work { shape }
 
 test "bind-offs at the start of two rows take from opposite edges" {

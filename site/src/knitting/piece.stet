@@ -2,6 +2,7 @@
 // that's about to be.
 import json { Json }
 import ./links { flaw_in }
+import ./method { Method, Side }
 import ./register { EntryIndex, Register }
 import ./row { Entry, Row, Source, work_row }
 import ./rule { Progress, Rule }
@@ -9,36 +10,6 @@ import ./script { Original, Script, is_mirror_of, mirror }
 import ./standing { Standing, standing_of }
 import ./timing { alike_pieces_time_alike, timing }
 import ./work { Instruction, Stitches, Work }
-
-pub table Method       | label: Str {
-  flat_from_right_side | "Flat, row 1 on the right side"
-  flat_from_wrong_side | "Flat, row 1 on the wrong side"
-  round                | "In the round"
-}
-
-pub table Side | label: Str   | initials: Str {
-  right        | "Right side" | "RS"
-  wrong        | "Wrong side" | "WS"
-}
-
-pub Side is Json
-
-pub fn Method.side_of(self, row_number: Int) -> Side {
-  is_odd = row_number % 2 == 1
-  match self {
-    :flat_from_right_side => if is_odd { :right } else { :wrong }
-    :flat_from_wrong_side => if is_odd { :wrong } else { :right }
-    :round => :right
-  }
-}
-
-// Flat knitting is turned after every row, and round knitting never is.
-pub proof fn sides_alternate(method: Method, row_number: Size) {
-  require row_number >= 1
-
-  claim (method.side_of(1) == :wrong) == (method == :flat_from_wrong_side)
-  claim (method.side_of(row_number + 1) == method.side_of(row_number)) == (method == :round)
-}
 
 // A make-up is an addition that makes up for a miss in an earlier entry. Any other is her own.
 pub data Addition is Json { name: Text, work: Work, makes_up: EntryIndex? = none }

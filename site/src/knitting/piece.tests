@@ -38,12 +38,6 @@ test "a rule falls on the rows that its stages spell out" (first: u8, stages: Li
   expect rows_with(piece, "Stripe") == expected
 }
 
-test "the side that faces the knitter" {
-  expect [1, 2, 3].map(n => Method.flat_from_right_side.side_of(n)) == [:right, :wrong, :right]
-  expect [1, 2, 3].map(n => Method.flat_from_wrong_side.side_of(n)) == [:wrong, :right, :wrong]
-  expect [1, 2, 3].map(n => Method.round.side_of(n)) == [:right, :right, :right]
-}
-
 test "a skip uses up one turn, and an addition is for one row" {
   var piece = front()
   knit_rows(edit piece, 4)

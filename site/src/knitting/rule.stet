@@ -3,7 +3,7 @@
 // A rule keeps no counter. How far it has got follows from the rows, so ripping those back rewinds
 // every rule at once, and a rule that's changed carries on from the last time that it fell due.
 import json { Json }
-import ./piece { Side }
+import ./method { Side }
 import ./row { Row }
 import ./work { Stitches, Work }
 

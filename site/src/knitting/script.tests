@@ -1,6 +1,7 @@
 import json
 import ./examples { Few, Step, follow, front, knit_rows, repeating, rows_with }
-import ./piece { Method, Piece }
+import ./method { Method }
+import ./piece { Piece }
 import ./sample
 import ./work { Stitches, shape }
 

@@ -2,7 +2,7 @@ import ./count_check/recording { record_mistakes }
 import ./count_check/recount { accept_count }
 import ./count_check/search { explain }
 import ./examples { front, knit_rows, reminder, repeating, rows_with, until }
-import ./piece { Method }
+import ./method { Method }
 import ./rule { Rule, Stage, once }
 import ./work { Stitches, shape }
 

@@ -1,5 +1,6 @@
 // The form for casting on a new piece, or changing the particulars of one.
-import ../knitting/piece { Method, Piece }
+import ../knitting/method { Method }
+import ../knitting/piece { Piece }
 import ../knitting/work { Stitches }
 import ../screens
 import ../store

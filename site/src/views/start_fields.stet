@@ -1,6 +1,7 @@
 // The fields that say where a rule starts.
 import unicode
-import ../knitting/piece { Piece, Side }
+import ../knitting/method { Side }
+import ../knitting/piece { Piece }
 import ../knitting/rule { Delay, Repeat, RowNumber, Start }
 import ../words
 

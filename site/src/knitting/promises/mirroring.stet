@@ -1,5 +1,6 @@
 // What mirroring does to the fabric, whichever way its rows are worked.
-import ../piece { Method, Piece }
+import ../method { Method }
+import ../piece { Piece }
 import ../row { Row }
 import ../script { Original, binds_off_all, has_to_move, is_mirror_of, reflection }
 import ../work { Instruction, Place, Shaping, Work }
