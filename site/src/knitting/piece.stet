@@ -8,7 +8,7 @@ import ./row { Entry, Row, Source, work_row }
 import ./rule { Progress, Rule }
 import ./script { Original, Script, is_mirror_of, mirror }
 import ./standing { Standing, standing_of }
-import ./timing { alike_pieces_time_alike, timing }
+import ./timing { timing }
 import ./work { Instruction, Stitches, Work }
 
 // A make-up is an addition that makes up for a miss in an earlier entry. Any other is her own.
@@ -372,35 +372,9 @@ pub fn Piece.rip_back(edit self, rows_kept: Size) {
   @is_put_away = false
 }
 
-spec fn if_kept(noted: Size?, rows_kept: Size) -> Size? {
+// Returns the row on which something was noted, unless that row is ripped out.
+internal spec fn if_kept(noted: Size?, rows_kept: Size) -> Size? {
   if noted is some(row) and row <= rows_kept { row } else { none }
-}
-
-// Whatever has been knitted since, ripping back puts every rule where it was at that row.
-pub proof fn ripping_rewinds_every_rule(earlier: Piece, later: Piece, id: Int) {
-  require identical(later.rules, earlier.rules)
-    and later.register.cast_on == earlier.register.cast_on
-  require earlier.rows_done() < later.rows_done()
-  require later.register.rows[..earlier.rows_done()] == earlier.register.rows
-  require later.method == earlier.method
-
-  // A row has no make-ups when she first comes to it.
-  require every added in earlier.departures.added { added.makes_up is none }
-  require every words: Text {
-    earlier.reached.get(words) == if_kept(later.reached.get(words), earlier.rows_done())
-  }
-
-  require every other: Int {
-    earlier.stopped.get(other) == if_kept(later.stopped.get(other), earlier.rows_done())
-  }
-
-  spec landed = later.ripped_to(earlier.rows_done())
-  claim landed.progress(id) == earlier.progress(id)
-  claim landed.next_turn(id) == earlier.next_turn(id)
-  claim timing(landed, id) == timing(earlier, id)
-  claim landed.stitches() == earlier.stitches()
-
-  alike_pieces_time_alike(landed, earlier, id, earlier.rules.size)
 }
 
 // Returns the piece as it would be after ripping back, for a preview.

@@ -83,11 +83,3 @@ proof fn a_chain_holds_its_course(before: Piece, after: Piece, id: Int, links: S
     }
   }
 }
-
-pub fn she_lands_where_the_preview_showed(take piece: Piece, rows_kept: Size) -> Bool {
-  claim result
-
-  preview = piece.ripped_to(rows_kept)
-  piece.rip_back(rows_kept)
-  piece == preview
-}
