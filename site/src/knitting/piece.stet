@@ -11,6 +11,8 @@ import ./standing { Standing, standing_of }
 import ./timing { timing }
 import ./work { Instruction, Stitches, Work }
 
+part piece/due, piece/measurements, piece/rule_changes
+
 // A make-up is an addition that makes up for a miss in an earlier entry. Any other is her own.
 pub data Addition is Json { name: Text, work: Work, makes_up: EntryIndex? = none }
 
@@ -140,12 +142,6 @@ spec fn Piece.carries_on_from(self, before: Piece) -> Bool {
     }
 }
 
-// They have the same measurements on each row, as far as the last that's given.
-spec fn agree_up_to(last_row: Int, one: Map<Text, Size>, other: Map<Text, Size>) -> Bool {
-  (every words, row in one { row > last_row or other.get(words) == row })
-    and (every words, row in other { row > last_row or one.get(words) == row })
-}
-
 pub fn Piece.rows_done(self) -> Size { @register.rows.size }
 pub fn Piece.current_row(self) -> Int { @rows_done() + 1 }
 pub fn Piece.side(self) -> Side { @method.side_of(@current_row()) }
@@ -163,130 +159,6 @@ pub fn Piece.progress(self, rule_id: Int) -> Progress { @register.progress(rule_
 
 pub fn Piece.standing(self, rule_id: Int) -> Standing { standing_of(self, rule_id, @rules.size) }
 pub fn Piece.next_turn(self, rule_id: Int) -> Int? { @standing(rule_id).next_turn() }
-
-// Returns everything that falls due on the current row, including what's been marked as skipped.
-pub fn Piece.due(self) -> List<Entry> {
-  // However many rules coincide, none is left out, and none appears before its row.
-  claim every id: Int {
-    result.any(entry => entry.source == :rule(id)) == (timing(self, id).next == @current_row())
-  }
-
-  // It lists just what's asked for, in the same words, and nothing twice.
-  claim every entry in result { @asked_by(entry.source) == entry.instruction() }
-  claim has_distinct_sources(result)
-
-  // The script's row comes first and her additions last, both whole and in order.
-  spec scripted = @scripted()
-  spec extra = @departures.added
-  claim result.size
-    == scripted.size + @rules.keys().count(id => @next_turn(id) == @current_row()) + extra.size
-  claim every at in 0..scripted.size { result[at].source == :script(at) }
-  claim every at in 0..extra.size { result[result.size - extra.size + at].source == :by_hand(at) }
-
-  // It adds up to what the script and the rules ask for, and what she has added.
-  claim if @skips_no_addition() {
-    result.sum(entry => entry.change()) == @change_asked() + @change_added()
-  }
-
-  // Just what she skipped is marked as skipped.
-  claim every entry in result {
-    entry.is_skipped == @departures.skipped.has(entry.source) and not entry.is_corrected
-  }
-
-  var entries = List<Entry>()
-  if @script is some(script) and script.rows.get(@rows_done()) is some(instructions) {
-    for position, repeated in instructions {
-      invariant entries.size == position
-        and every at in 0..position { entries[at].source == :script(at) }
-      invariant entries.sum(entry => entry.change())
-        == range_list(0, position).sum(at => @change_from(:script(at)))
-
-      entries.push(@entry(:script(position), repeated.name, repeated.work))
-    }
-  }
-
-  for id, rule in @rules {
-    invariant has_distinct_sources(entries)
-    invariant every entry in entries {
-      entry.source is :script(_) or (entry.source is :rule(listed) and not _rest.has(listed))
-    }
-
-    invariant entries.sum(entry => entry.change()) + _rest.keys().sum(it => @change_from(:rule(it)))
-      == @change_asked()
-
-    if @next_turn(id) == @current_row() { entries.push(@entry(:rule(id), rule.name, rule.work)) }
-  }
-
-  for position, added in @departures.added {
-    invariant every entry in entries {
-      if entry.source is :by_hand(listed) { listed < position }
-    }
-
-    invariant if @skips_no_addition() {
-      entries.sum(entry => entry.change())
-        == @change_asked() + extra[..position].sum(it => it.work.change())
-    }
-
-    entries.push(@entry(:by_hand(position), added.name, added.work))
-  }
-
-  entries
-}
-
-// What the script and the rules do to the count on the current row, apart from what she skips.
-pub spec fn Piece.change_asked(self) -> Int {
-  range_list(0, @scripted().size).sum(at => @change_from(:script(at)))
-    + @rules.keys().sum(id => @change_from(:rule(id)))
-}
-
-spec fn Piece.change_from(self, source: Source) -> Int {
-  asked = @asked_by(source) else return 0
-  if @departures.skipped.has(source) { 0 } else { asked.work.change() }
-}
-
-pub spec fn Piece.change_added(self) -> Int { @departures.added.sum(added => added.work.change()) }
-
-pub spec fn Piece.skips_no_addition(self) -> Bool {
-  every source in @departures.skipped { source is not :by_hand(_) }
-}
-
-spec fn has_distinct_sources(entries: [Entry]) -> Bool {
-  every later in 0..entries.size {
-    every earlier in 0..later { entries[earlier].source != entries[later].source }
-  }
-}
-
-// What a source asks for on the current row, if anything.
-pub spec fn Piece.asked_by(self, source: Source) -> Instruction? {
-  match source {
-    :script(position) => @scripted().get(position)
-    :by_hand(position) => {
-      added = try @departures.added.get(position)
-      Instruction { name: added.name, work: added.work }
-    }
-    :rule(id) if timing(self, id).next == @current_row() => {
-      rule = try @rules.get(id)
-      Instruction { name: rule.name, work: rule.work }
-    }
-    :rule(_) | :recount => none
-  }
-}
-
-pub spec fn Piece.scripted(self) -> [Instruction] {
-  if @script is some(script) and @rows_done() < script.rows.size {
-    script.rows[@rows_done()]
-  } else {
-    []
-  }
-}
-
-fn Piece.entry(self, source: Source, name: Str, work: Work) -> Entry {
-  Entry { source, name, work, is_skipped: @departures.skipped.has(source) }
-}
-
-// Returns the current row as it would be recorded, or none if it takes more stitches than there
-// are.
-pub fn Piece.planned_row(self) -> Row? { work_row(@stitches(), @due(), none) }
 
 // Records the current row. Returns false if the piece is finished, or the row can't be worked.
 pub fn Piece.knit(edit self, now: Moment?) -> ignorable Bool {
@@ -469,128 +341,6 @@ pub fn Piece.take_up(edit self) {
   claim identical(self, Piece { ..old self, is_put_away: @is_put_away })
 
   @is_put_away = false
-}
-
-// Returns the new rule's id, or none if it's refused.
-pub fn Piece.add_rule(edit self, rule: Rule) -> ignorable Int? {
-  claim (result is none) == (flaw_in(old @rules_with(@unused_rule_id(), rule)) is not none)
-  claim identical(self, Piece { ..old self, rules: @rules, next_rule_id: @next_rule_id })
-  claim if result is some(id) { @rules.get(id) == rule } else { identical(self, old self) }
-  claim every other: Int {
-    other == result or @rules.get(other) == (old @rules).get(other)
-  }
-
-  // It replaces no rule, and inherits no turn or skip from one that was removed.
-  claim if result is some(id) {
-    not (old @rules).has(id)
-      and not @departures.skipped.has(:rule(id))
-      and every row in @register.rows {
-        every entry in row.entries { entry.source != :rule(id) }
-      }
-  }
-
-  id = @unused_rule_id()
-  rules = @rules_with(id, rule)
-  if flaw_in(rules) is not none { return none }
-  (@rules, @next_rule_id) = (rules, id + 1)
-  id
-}
-
-pub fn Piece.unused_rule_id(self) -> Int {
-  // The counter is read from saved data, so it may name an id that's taken.
-  var id = @next_rule_id
-  while @mentions_rule(id) { id += 1 }
-  id
-}
-
-fn Piece.mentions_rule(self, id: Int) -> Bool {
-  @rules.has(id)
-    or @departures.skipped.has(:rule(id))
-    or @register.rows.any(row => row.has(:rule(id)))
-}
-
-pub fn Piece.rules_with(self, id: Int, rule: Rule) -> Map<Int, Rule> {
-  var rules = @rules
-  rules[id] = rule
-  rules
-}
-
-pub fn Piece.rules_without(self, id: Int) -> Map<Int, Rule> {
-  var rules = @rules
-  rules.retain((other, _) => other != id)
-  rules
-}
-
-// Returns false if the change is refused, or there's no such rule.
-pub fn Piece.change_rule(edit self, id: Int, rule: Rule) -> ignorable Bool {
-  claim result == ((old @rules).has(id) and flaw_in(old @rules_with(id, rule)) is none)
-  claim if result and rule.until != (old @rules).get(id)?.until { not @stopped.has(id) }
-  claim identical(self, Piece { ..old self, rules: @rules, stopped: @stopped })
-  claim if result {
-    (old @rules).has(id) and @rules.get(id) == rule
-  } else {
-    identical(self, old self)
-  }
-
-  claim every other: Int { other == id or @rules.get(other) == (old @rules).get(other) }
-
-  rules = @rules_with(id, rule)
-  if not @rules.has(id) or flaw_in(rules) is not none { return false }
-  if rule.until != @rules[id].until { _ = @stopped.swap_remove(id) }
-  @rules = rules
-  true
-}
-
-// Returns false if another rule follows it.
-pub fn Piece.remove_rule(edit self, id: Int) -> ignorable Bool {
-  claim result == (flaw_in(old @rules_without(id)) is none)
-  claim identical(self, Piece { ..old self, rules: @rules, stopped: @stopped })
-  claim if result { not @rules.has(id) } else { identical(self, old self) }
-  claim every other: Int { other == id or @rules.get(other) == (old @rules).get(other) }
-
-  rules = @rules_without(id)
-  if flaw_in(rules) is not none { return false }
-  _ = @stopped.swap_remove(id)
-  @rules = rules
-  true
-}
-
-// Returns the measurements that rules are waiting for, each once.
-pub fn Piece.awaited(self) -> List<Text> {
-  var awaited = List<Text>()
-  for id, rule in @rules {
-    :measurement(words, _) = rule.start else continue
-    if @standing(id) == :waiting and not awaited.has(words) { awaited.push(words) }
-  }
-
-  awaited
-}
-
-pub fn Piece.reached_on(self, row: Int) -> List<Text> {
-  @reached.keys().filter(words => @reached[words] == row)
-}
-
-// Records that she has reached a measurement on the current row, unless she had already.
-pub fn Piece.reach(edit self, words: Str) {
-  claim identical(self, Piece { ..old self, reached: @reached })
-  claim @reached.get(words) == ((old @reached).get(words) else @current_row())
-  claim every other: Text {
-    other == words or @reached.get(other) == (old @reached).get(other)
-  }
-
-  if not @reached.has(words) { @reached[words] = @current_row() }
-}
-
-// Does nothing once the row that she reached it on has been counted.
-pub fn Piece.take_back(edit self, words: Str) {
-  claim identical(self, Piece { ..old self, reached: @reached })
-  claim if (old @reached).get(words) == @current_row() { not @reached.has(words) }
-  claim every other: Text {
-    other == words or @reached.get(other) == (old @reached).get(other)
-  }
-
-  current_row = @current_row()
-  @reached.retain((other, row) => other != words or row < current_row)
 }
 
 pub fn Piece.set_skipped(edit self, source: Source, is_skipped: Bool) {
