@@ -1,5 +1,5 @@
-// One piece of knitting: its rules, the rows that have been knitted, and what falls due on the row
-// that's about to be.
+// One piece of knitting: what always holds of it, and how it's begun, knitted and finished. Its
+// other jobs each have a part in piece/, and the type's claims bind those too.
 import json { Json }
 import ./links { flaw_in }
 import ./method { Method, Side }
@@ -11,19 +11,8 @@ import ./standing { Standing, standing_of }
 import ./timing { timing }
 import ./work { Instruction, Stitches, Work }
 
-part piece/due, piece/measurements, piece/rule_changes
-
-// A make-up is an addition that makes up for a miss in an earlier entry. Any other is her own.
-pub data Addition is Json { name: Text, work: Work, makes_up: EntryIndex? = none }
-
-// A correction withdraws a make-up by saying that more of its entry was worked.
-pub fn Addition.is_withdrawn(self, before: Register, corrected: Register) -> Bool {
-  @makes_up is some(missed)
-    and corrected.stitches_worked_at(missed) > before.stitches_worked_at(missed)
-}
-
-// What the knitter has chosen to do differently on the current row.
-pub data Departures is Json { skipped: List<Source> = [], added: List<Addition> = [] }
+part piece/corrections, piece/departures, piece/due, piece/make_ups
+part piece/measurements, piece/ripping, piece/rule_changes
 
 pub type Piece {
   pub name: Text,
@@ -120,40 +109,11 @@ pub fn Piece.partner(self, name: Str, is_mirrored: Bool) -> Piece {
   Piece { name, method: @method, register: Register(@register.cast_on), script }
 }
 
-// Whatever piece it's given, the change keeps its knitted rows, what they were knitted on, and its
-// script. The type's own claims can't say that of code that puts another piece in its place.
-pub spec fn keeps_knitting(change: pure fn(edit Piece)) -> Bool {
-  every piece: Piece {
-    if changed(piece, change) returns after { after.carries_on_from(piece) }
-  }
-}
-
-fn changed(take piece: Piece, change: pure fn(edit Piece)) -> Piece {
-  change(edit piece)
-  piece
-}
-
-spec fn Piece.carries_on_from(self, before: Piece) -> Bool {
-  @register.rows.starts_with(before.register.rows)
-    and agree_up_to(before.register.rows.size, before.reached, @reached)
-    and @script == before.script
-    and if before.register.rows.size > 0 {
-      @method == before.method and @register.cast_on == before.register.cast_on
-    }
-}
-
 pub fn Piece.rows_done(self) -> Size { @register.rows.size }
 pub fn Piece.current_row(self) -> Int { @rows_done() + 1 }
 pub fn Piece.side(self) -> Side { @method.side_of(@current_row()) }
 pub fn Piece.stitches(self) -> Int { @register.stitches() }
 pub fn Piece.is_finished(self) -> Bool { @is_put_away or @stitches() == 0 }
-
-// A rule that goes until a count goes by this one, which she'd have if she had missed nothing.
-pub fn Piece.stitches_once_made_up(self) -> Int {
-  claim result == @stitches() + @make_ups().sum(added => added.work.change())
-
-  @stitches() + @departures.added.sum(it => if it.makes_up is none { 0 } else { it.work.change() })
-}
 
 pub fn Piece.progress(self, rule_id: Int) -> Progress { @register.progress(rule_id) }
 
@@ -215,119 +175,6 @@ fn Piece.is_stopping(self, id: Int) -> Bool {
   @rules.get(id)?.until is not none and not @stopped.has(id) and @standing(id) is :over(_, _)
 }
 
-// Undoes all but the first `rows_kept` rows, along with what was added, skipped or reached on them.
-pub fn Piece.rip_back(edit self, rows_kept: Size) {
-  claim @register.rows == (old @register.rows)[..min(rows_kept, old @rows_done())]
-  claim @register.cast_on == old @register.cast_on and identical(@rules, old @rules)
-  claim if rows_kept < old @rows_done() {
-    @departures == Departures {} and not @is_put_away
-  } else {
-    identical(self, old self)
-  }
-
-  // It forgets just the measurements and the stops that were on those rows, or on the current one.
-  claim @method == old @method
-  claim if rows_kept < old @rows_done() {
-    (every words: Text {
-      @reached.get(words) == if_kept((old @reached).get(words), rows_kept)
-    })
-      and (every id: Int {
-        @stopped.get(id) == if_kept((old @stopped).get(id), rows_kept)
-      })
-  }
-
-  if rows_kept >= @rows_done() { return }
-  @register.keep_first(rows_kept)
-  @reached.retain((_, row) => row <= rows_kept)
-  @stopped.retain((_, row) => row <= rows_kept)
-  @departures = Departures {}
-  @is_put_away = false
-}
-
-// Returns the row on which something was noted, unless that row is ripped out.
-internal spec fn if_kept(noted: Size?, rows_kept: Size) -> Size? {
-  if noted is some(row) and row <= rows_kept { row } else { none }
-}
-
-// Returns the piece as it would be after ripping back, for a preview.
-pub fn Piece.ripped_to(self, rows_kept: Size) -> Piece {
-  var piece = self
-  piece.rip_back(rows_kept)
-  piece
-}
-
-// Records that the rows were knitted with these entries, and removes any make-up that this
-// withdraws. Returns false if a row would then run short.
-pub fn Piece.correct_rows(edit self, entries: [List<Entry>]) -> Bool {
-  require entries.size == @register.rows.size
-
-  spec was = old @register
-  claim identical(self, Piece { ..old self, register: @register, departures: @departures })
-  claim result or @register == was
-  claim @departures.skipped == old @departures.skipped
-  claim @departures.added
-    == (old @departures.added).filter(added => not added.is_withdrawn(was, @register))
-  claim if result {
-    @rows_done() == was.rows.size and every i, row in @register.rows { row.entries == entries[i] }
-  }
-
-  claim every i in 0..entries.size {
-    if was.differs_only_on(i, entries) and was.has_room_for(i, entries[i]) {
-      result and @stitches() == was.stitches() + was.shift(i, entries[i])
-    }
-  }
-
-  corrected = @register.reworked(@register.cast_on, entries) catch _ { return false }
-  @departures.added.retain(added => not added.is_withdrawn(@register, corrected))
-  @register = corrected
-  true
-}
-
-// The count check uses this before row 1, and it does nothing once a row has been knitted.
-// `change_particulars` would do, but can also change the cast-on under knitted rows, so app.stet
-// lets only the form for particulars reach that.
-pub fn Piece.cast_on_again(edit self, cast_on: Stitches) {
-  claim if old @rows_done() > 0 { identical(self, old self) }
-  claim if old @rows_done() == 0 { @register == Register(cast_on) }
-  claim identical(self, Piece { ..old self, register: @register })
-
-  if @rows_done() == 0 { @register = Register(cast_on) }
-}
-
-// The method stays as it is once a row has been knitted. Returns false, and changes nothing, if the
-// cast-on is too few for those rows.
-pub fn Piece.change_particulars(
-  edit self,
-  name: Str,
-  method: Method,
-  cast_on: Stitches,
-) -> ignorable Bool {
-  spec was = old @register
-  claim if result {
-    @name == name and @register.cast_on == cast_on
-  } else {
-    identical(self, old self)
-  }
-
-  claim if result and was.rows.size == 0 { @method == method }
-
-  // Nothing that she worked, skipped, added or measured changes, on a knitted row or on this one.
-  claim identical(self, Piece { ..old self, name: @name, method: @method, register: @register })
-  claim @rows_done() == was.rows.size and every i, row in @register.rows {
-    row.entries == was.rows[i].entries and row.knitted_at == was.rows[i].knitted_at
-  }
-
-  // Any number that she could have knitted those rows on is taken, and every count moves with it.
-  claim if was.is_unbroken() {
-    result == was.can_start_from(cast_on) and @register.is_shifted_from(was)
-  }
-
-  @register = @register.with_cast_on(cast_on) catch _ { return false }
-  @name = name
-  if @rows_done() == 0 { @method = method }
-  true
-}
-
 // Ends the piece with its stitches still live, as on a holder.
 pub fn Piece.put_away(edit self) {
   claim @is_finished()
@@ -343,44 +190,24 @@ pub fn Piece.take_up(edit self) {
   @is_put_away = false
 }
 
-pub fn Piece.set_skipped(edit self, source: Source, is_skipped: Bool) {
-  claim identical(self, Piece { ..old self, departures: @departures })
-  claim @departures.added == old @departures.added
-  claim every other: Source {
-    @departures.skipped.has(other)
-      == if other == source { is_skipped } else { (old @departures.skipped).has(other) }
+// Whatever piece it's given, the change keeps its knitted rows, what they were knitted on, and its
+// script. The type's own claims can't say that of code that puts another piece in its place.
+pub spec fn keeps_knitting(change: pure fn(edit Piece)) -> Bool {
+  every piece: Piece {
+    if changed(piece, change) returns after { after.carries_on_from(piece) }
   }
-
-  @departures.skipped.retain(other => other != source)
-  if is_skipped { @departures.skipped.push(source) }
 }
 
-pub fn Piece.add_by_hand(edit self, name: Str, work: Work, makes_up: EntryIndex? = none) {
-  claim identical(self, Piece { ..old self, departures: @departures })
-  claim @departures.skipped == old @departures.skipped
-  claim @departures.added == old @departures.added + [Addition { name, work, makes_up }]
-
-  @departures.added.push(Addition { name, work, makes_up })
+fn changed(take piece: Piece, change: pure fn(edit Piece)) -> Piece {
+  change(edit piece)
+  piece
 }
 
-pub fn Piece.remove_added(edit self, position: Int) {
-  spec added = old @departures.added
-  claim identical(self, Piece { ..old self, departures: @departures })
-  claim @departures.skipped == old @departures.skipped
-  claim @departures.added
-    == if 0 <= position < added.size { added[..position] + added[position + 1..] } else { added }
-
-  if 0 <= position < @departures.added.size { _ = @departures.added.remove(position) }
-}
-
-pub fn Piece.make_ups(self) -> List<Addition> {
-  @departures.added.filter(added => added.makes_up is not none)
-}
-
-pub fn Piece.remove_make_ups(edit self) {
-  claim identical(self, Piece { ..old self, departures: @departures })
-  claim @departures.skipped == old @departures.skipped
-  claim @departures.added == (old @departures.added).filter(added => added.makes_up is none)
-
-  @departures.added.retain(added => added.makes_up is none)
+spec fn Piece.carries_on_from(self, before: Piece) -> Bool {
+  @register.rows.starts_with(before.register.rows)
+    and agree_up_to(before.register.rows.size, before.reached, @reached)
+    and @script == before.script
+    and if before.register.rows.size > 0 {
+      @method == before.method and @register.cast_on == before.register.cast_on
+    }
 }

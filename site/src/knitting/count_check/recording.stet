@@ -46,7 +46,7 @@ pub fn record_mistakes(edit piece: Piece, findings: [Finding], makes_up: Bool) {
     }
 
     shaping = finding.remedy(piece) else continue
-    piece.add_by_hand(finding.suspect.entry.name, :shape(shaping), makes_up: finding.suspect.index)
+    piece.add_make_up(finding.suspect.entry.name, :shape(shaping), finding.suspect.index)
   }
 }
 
