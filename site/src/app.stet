@@ -17,7 +17,7 @@ import ./views/plate { Plate }
 import ./views/register_screen { RegisterScreen }
 import ./views/rip_back { RipBack }
 import ./views/row_screen { RowScreen }
-import ./views/rule_form { ChangeRule }
+import ./views/rule_form { RuleForm }
 import ./views/rules_screen { RulesScreen }
 import ./views/unreadable_screen { UnreadableScreen }
 
@@ -118,19 +118,28 @@ view Screens() {
 }
 
 view CurrentScreen() {
-  var changing: Int? = none
+  // The form for changing a rule isn't on Rules, since it has to outlast a piece that another tab
+  // deletes, and say so. That takes Rules away, and this view stays.
+  var changing_rule: Int? = none
 
-  // The key closes a screen's forms if another tab picks up a different piece.
+  // If another tab picks up a different piece, the key closes the forms on a piece's screen. The
+  // form for changing a rule then closes itself, and those in Pieces stay open.
   id = store.basket.in_hand
 
   match (screens.showing, store.piece) {
     (:pieces, _) | (_, none) => <PiecesScreen/>
     (:row, some(piece)) if piece.is_finished() => <FinishedScreen key={id} piece={piece}/>
     (:row, some(piece)) => <RowScreen key={id} piece={piece}/>
-    (:rules, some(piece)) => <RulesScreen key={id} piece={piece} on.choose={@changing = value}/>
+    (:rules, some(piece)) => <RulesScreen
+      key={id}
+      piece={piece}
+      on.choose={@changing_rule = value}
+    />
     (:register, some(piece)) => <RegisterScreen key={id} piece={piece}/>
   }
-  if @changing is some(rule_id) { <ChangeRule id={rule_id} on.close={@changing = none}/> }
+  if @changing_rule is some(rule_id) {
+    <RuleForm id={rule_id} on.close={@changing_rule = none}/>
+  }
 }
 
 view SaveFailure() {

@@ -57,13 +57,6 @@ pub fn rule_name(rules: Map<Int, Rule>, id: Int) -> Text {
   "{rule.name} ({describe(rule.work).lower_ascii()})"
 }
 
-// Why a form that was already open can't be saved.
-pub const piece_deleted = "Another tab has deleted this piece."
-
-pub fn changed_elsewhere(what: Str) -> Text {
-  "Another tab has changed {what}. Close this form and open it again to see what's saved."
-}
-
 // Returns a change in the count with its sign, or nothing if there's no change.
 pub fn signed(change: Int) -> Text {
   if change > 0 { "+{change}" } else if change < 0 { "−{-change}" } else { "" }

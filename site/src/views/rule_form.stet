@@ -5,46 +5,30 @@ import ../knitting/piece { Piece }
 import ../knitting/rule { RowNumber, Rule }
 import ../store
 import ../words
+import ./clash { Subject, refusal_to_save }
 import ./rule_draft { RuleDraft, StageDraft }
 import ./rule_preview { RulePreview }
 import ./slip { Slip }
 import ./start_fields { StartDraft, StartFields }
 import ./work_fields { WorkFields }
 
-// The form for one of the rules of the piece that's in hand. It closes if another tab picks up a
-// different piece, but outlasts one that's deleted, so that it can say so.
-pub view ChangeRule(id: Int, on.close) {
+// It's for the piece that's in hand, and `id` is none for a new rule.
+pub view RuleForm(id: Int?, on.close) {
   var piece_id: Int = store.basket.in_hand else panic("no piece is in hand")
-  var opened: Piece = store.basket.pieces[@piece_id]
   live saved = store.basket.pieces.get(@piece_id)
-  live clash: Text? = match @saved {
-    none => words.piece_deleted
-    some(piece) if not piece.rules.has(id) => "Another tab has removed this rule."
-    some(piece) if piece.rules[id] != @opened.rules[id] => words.changed_elsewhere("this rule")
-    some(_) => none
-  }
 
-  task close_once_put_down {
-    run while @saved is not none and store.basket.in_hand != @piece_id
+  // If another tab deletes the piece, the fields go on showing it as it was.
+  var first_seen: Piece = store.basket.pieces[@piece_id]
+  live piece = @saved else @first_seen
+  live rule_id = id else @piece.unused_rule_id()
+  var draft = first_draft(@piece, id)
 
-    on.close()
-  }
+  var opened = id.map(known => Subject.rule(known, @piece.rules[known]))
+  live clash = @opened?.clash(@saved)
+  live objection: Text? = @clash else flaw_in_draft(@piece, @rule_id, @draft)
 
-  <RuleForm piece={@saved else @opened} id={id} clash={@clash} on.close={on.close()}/>
-}
-
-// `id` is none for a new rule. `clash` says what another tab has done to it since the form opened.
-pub view RuleForm(piece: Piece, id: Int?, clash: Text? = none, on.close) {
-  var draft = first_draft(piece, id)
+  // Either button can be refused, so the words are kept until she changes the draft.
   var refusal: Text? = none
-  live rule_id = id else piece.unused_rule_id()
-  live flaw: Text? = if clash is not none {
-    clash
-  } else if @draft.rule() is some(rule) {
-    flaw_words(piece.rules_with(@rule_id, rule))
-  } else {
-    none
-  }
 
   task withdraw_refusal {
     restart on @draft
@@ -52,8 +36,15 @@ pub view RuleForm(piece: Piece, id: Int?, clash: Text? = none, on.close) {
     @refusal = none
   }
 
+  // A rule can only be saved to the piece that's in hand.
+  task close_once_put_down {
+    run while @saved is not none and store.basket.in_hand != @piece_id
+
+    on.close()
+  }
+
   fn save() {
-    @refusal = @flaw.map(reason => "It can't be saved. {reason}")
+    @refusal = refusal_to_save(@objection)
     if @refusal is not none { return }
     rule = @draft.rule() else return
     is_saved = if id is some(known) {
@@ -66,13 +57,10 @@ pub view RuleForm(piece: Piece, id: Int?, clash: Text? = none, on.close) {
   }
 
   fn remove(known: Int) {
-    @refusal = if clash is some(reason) {
-      "It can't be removed. {reason}"
-    } else {
-      flaw_words(piece.rules_without(known))
-        .map(reason => "{words.rule_name(piece.rules, known)} can't be removed. {reason}")
-    }
-
+    // After a clash, the rule may have gone or have another name.
+    name: Text = if @clash is none { words.rule_name(@piece.rules, known) } else { "It" }
+    against: Text? = @clash else flaw_words(@piece.rules_without(known))
+    @refusal = against.map(reason => "{name} can't be removed. {reason}")
     if @refusal is not none { return }
     if store.change_piece("removing a rule", it => it.remove_rule(known)) { on.close() }
   }
@@ -89,7 +77,7 @@ pub view RuleForm(piece: Piece, id: Int?, clash: Text? = none, on.close) {
         />
       </label>
       <WorkFields draft={edit @draft.work}/>
-      <StartFields draft={edit @draft.start} piece={piece} id={@rule_id}/>
+      <StartFields draft={edit @draft.start} piece={@piece} id={@rule_id}/>
       if @draft.can_repeat() {
         <div class="ticks">
           <label><input type="checkbox" checked={edit @draft.repeats}/> "Repeats"</label>
@@ -102,10 +90,10 @@ pub view RuleForm(piece: Piece, id: Int?, clash: Text? = none, on.close) {
       }
       if @draft.has_rhythm() { <StageFields draft={edit @draft}/> }
       <div class="preview" role="status">
-        if @flaw is some(reason) {
+        if @objection is some(reason) {
           <p>{reason}</p>
         } else if @draft.rule() is some(rule) {
-          <RulePreview piece={with_rule(copy piece, id, rule)} id={@rule_id}/>
+          <RulePreview piece={with_rule(copy @piece, id, rule)} id={@rule_id}/>
         } else {
           <p>"Fill in the numbers to see which rows it falls on."</p>
         }
@@ -173,6 +161,10 @@ view StageFields(edit draft: RuleDraft) {
       </button>
     }
   </div>
+}
+
+fn flaw_in_draft(piece: Piece, id: Int, draft: RuleDraft) -> Text? {
+  flaw_words(piece.rules_with(id, try draft.rule()))
 }
 
 fn flaw_words(rules: Map<Int, Rule>) -> Text? {

@@ -43,7 +43,7 @@ pub view RulesScreen(piece: Piece, on.choose: Int) {
     <button class="primary" on.click={@is_adding = true}>"Add a rule"</button>
   </footer>
   if @is_adding {
-    <RuleForm piece={piece} id={none} on.close={@is_adding = false}/>
+    <RuleForm id={none} on.close={@is_adding = false}/>
   }
 }
 
