@@ -1,5 +1,5 @@
 import test_tabs { css, open_tab, role, wait }
-import ./reading { due, figures, knit }
+import ./helpers { due, figures, knit, lanes, origins }
 
 with test_tabs
 
@@ -7,7 +7,7 @@ test "the first visit opens on a row where three rules fall due" {
   tab = open_tab("/")
   expect figures(tab) == ["79", "Right side", "32", "30"]
   expect due(tab) == ["Decrease 1 at the start", "Decrease 1 at the end", "Cross to the left"]
-  expect tab.texts(css(".due small")) == ["Armhole · 4 of 6", "Neck · 5 of 13", "Cable · no. 12"]
+  expect origins(tab) == ["Armhole · 4 of 6", "Neck · 5 of 13", "Cable · no. 12"]
 }
 
 test "each tap moves on a row, and a reload keeps the place" {
@@ -116,11 +116,11 @@ test "a thumb that bounces removes one addition" {
     tab.click("Add to row 79")
   }
 
-  var listed = tab.texts(css(".due small"))
+  var listed = origins(tab)
   position = each(3..6)
   tab.double_click(css(".due li:nth-child({position + 1}) button"))
   _ = listed.remove(position)
-  expect tab.texts(css(".due small")) == listed
+  expect origins(tab) == listed
 }
 
 test "a row that takes too many stitches can't be counted" {
@@ -137,7 +137,7 @@ test "a row that takes too many stitches can't be counted" {
 
 test "the timetable shows where the rules will coincide" {
   tab = open_tab("/")
-  expect tab.texts(css(".lane > *")).chunks(11).map(cells => cells.join("|")) == [
+  expect lanes(tab) == [
     "Row|79|80|81|82|83|84|85|86|87|88",
     "Armhole|−1||||−1||||−1|",
     "Cable|×||||||×|||",

@@ -1,9 +1,9 @@
 // "Coming up" has to fit ten rows across a phone.
 import test_tabs { BrowserTab, css }
+import ./helpers { open_on_row, open_with }
 import ./knitting/examples { knit_rows, repeating }
 import ./knitting/piece { Piece }
 import ./knitting/work { shape }
-import ./reading { open_on_row, open_with }
 
 with test_tabs
 

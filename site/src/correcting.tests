@@ -1,20 +1,16 @@
 // Correcting a cast-on in a piece's particulars.
 import json
-import test_tabs { BrowserTab, css, open_tab, role, wait }
+import test_tabs { css, open_tab, role, wait }
+import ./helpers {
+  card_in_hand, check_count, due, enter, figures, knit, newest_lines, open_piece, open_with,
+  origins, remarks, store_basket, stored_text, sum, type_cast_on,
+}
 import ./knitting/examples { knit_rows, repeating, until }
 import ./knitting/piece { Piece }
 import ./knitting/sample
 import ./knitting/work { shape }
-import ./reading { due, enter, figures, knit, newest_lines, open_piece, open_with }
 
 with test_tabs
-
-fn type_cast_on(tab: BrowserTab, name: Str, typed: Str) {
-  enter(tab, "Pieces|More for {name}|Change particulars|Stitches cast on={typed}")
-}
-
-fn remarks(tab: BrowserTab) -> List<Text> { tab.texts(css("dialog p")) }
-fn sum(tab: BrowserTab) -> List<Text> { tab.texts(css(".account dd")) }
 
 test "the counts, the sum, the drawing and the outlook follow a new cast-on, and Undo takes it back" {
   tab = open_tab("/")
@@ -24,7 +20,7 @@ test "the counts, the sum, the drawing and the outlook follow a new cast-on, and
   expect remarks(tab) == ["You'll have 34 stitches, where you had 32."]
   enter(tab, "Save|This row")
   expect figures(tab) == ["79", "Right side", "34", "32"]
-  expect tab.texts(css(".due small")) == ["Armhole · 4 of 6", "Neck · 5 of 13", "Cable · no. 12"]
+  expect origins(tab) == ["Armhole · 4 of 6", "Neck · 5 of 13", "Cable · no. 12"]
 
   // A stitch is 4 units wide, so the right edge was at 144.
   expect (tab.attribute(css(".fabric"), "points") else "").contains(" 16,-234 152,-234 ")
@@ -109,7 +105,8 @@ test "a rule that goes until a count gains a turn, unless it's already over" {
 test "an earlier recount stays, and the form counts it" {
   tab = open_with(Piece("Scarf", :flat_from_right_side, 20))
   knit(tab, 4)
-  enter(tab, "Check count|Stitches on your needle=22|Check|Just carry on from 22")
+  check_count(tab, 22)
+  tab.click("Just carry on from 22")
   type_cast_on(tab, "Scarf", "22")
   expect remarks(tab) == ["You'll have 24 stitches, where you had 22."]
   enter(tab, "Save|Register")
@@ -133,9 +130,9 @@ test "a cast-on that's blank or out of range isn't saved, and how it's knitted i
   type_cast_on(tab, "Left front", each("", "0", "10000"))
   enter(tab, "Name=Front|Save")
   expect remarks(tab) == ["Enter a number of stitches from 1 to 9999."]
-  expect tab.is_disabled("Knitted") and tab.stored(:unsent, "basket") is none
+  expect tab.is_disabled("Knitted") and stored_text(tab) is none
   enter(tab, "Stitches cast on=9999|Save")
-  expect tab.texts(css(".in-hand strong, .in-hand small")) == ["Front", "Row 79, 9,987 stitches"]
+  expect card_in_hand(tab) == ["Front", "Row 79, 9,987 stitches"]
 }
 
 test "a cast-on that's too few for the knitted rows is refused, with the row" {
@@ -147,12 +144,12 @@ test "a cast-on that's too few for the knitted rows is refused, with the row" {
   expect remarks(tab) == [reason]
   enter(tab, "Name=Front|Save")
   expect tab.texts(role(:alert)) == ["It can't be saved. {reason}"]
-  expect tab.stored(:unsent, "basket") is none
+  expect stored_text(tab) is none
 
   tab.type("Stitches cast on", "13")
   expect remarks(tab) == ["You'll have 1 stitch, where you had 32."]
   tab.click("Save")
-  expect tab.texts(css(".in-hand strong, .in-hand small")) == ["Front", "Row 79, 1 stitch"]
+  expect card_in_hand(tab) == ["Front", "Row 79, 1 stitch"]
 }
 
 test "the form follows the rows that another tab knits meanwhile" {
@@ -174,9 +171,9 @@ test "a cast-on isn't saved over rows that this tab hasn't heard of, until she h
   type_cast_on(tab, "Left front", "46")
   var basket = sample.cardigan()
   basket.change(2, it => it.knit(none))
-  tab.store(:unsent, "basket", json.encode(basket), is_heard: false)
+  store_basket(tab, basket, is_heard: false)
   tab.click("Save")
-  expect tab.stored(:unsent, "basket") == json.encode(basket)
+  expect stored_text(tab) == json.encode(basket)
   expect remarks(tab) == ["You'll have 32 stitches, where you had 30."]
   tab.click("Save")
   expect tab.texts(css(".in-hand small")) == ["Row 80, 32 stitches"]

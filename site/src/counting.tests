@@ -1,16 +1,13 @@
-import test_tabs { BrowserTab, css, open_tab }
+import test_tabs { css, open_tab }
+import ./helpers {
+  check_count, due, enter, figures, knit, newest_lines, open_on_row, open_piece, open_with,
+  stored_text, sum,
+}
 import ./knitting/examples { knit_rows, repeating }
 import ./knitting/piece { Piece }
 import ./knitting/work { shape }
-import ./reading { due, enter, figures, knit, newest_lines, open_on_row, open_piece, open_with }
 
 with test_tabs
-
-fn check_count(tab: BrowserTab, count: Int) {
-  tab.click("Check count")
-  tab.type("Stitches on your needle", "{count}")
-  tab.click("Check")
-}
 
 test "a verdict goes as soon as the number is changed" {
   tab = open_tab("/")
@@ -93,7 +90,7 @@ test "a count that nothing explains can be accepted, and the sum still holds" {
   expect tab.is_visible("No likely slip in the recent shaping explains that.")
   tab.click("Just carry on from 20")
   tab.click("Register")
-  expect tab.texts(css(".account dd")) == ["44", "+3", "−22", "−5", "=20"]
+  expect sum(tab) == ["44", "+3", "−22", "−5", "=20"]
 }
 
 test "the preview for ripping back warns that a correction will be forgotten" {
@@ -223,10 +220,10 @@ test "a row that was tapped too soon is asked about, and its button only opens t
     "Armhole and Neck were missed on row 79.",
   ]
 
-  saved = tab.stored(:unsent, "basket")
+  saved = stored_text(tab)
   tab.click("Yes, go back…")
   expect tab.texts(css("dialog .figures dd")) == ["79", "Right side", "32"]
-  expect tab.stored(:unsent, "basket") == saved
+  expect stored_text(tab) == saved
   tab.click("Rip out 1 row")
   expect figures(tab) == ["79", "Right side", "32", "30"]
 }
@@ -254,7 +251,7 @@ test "the count before row 1 is the cast-on, and there's no tap to ask about unt
   tab.click("Rip out 78 rows")
   check_count(tab, 45)
   expect not tab.is_visible("Yes, go back…")
-  for control in ["Close", "Add shaping", "Add to row 1", "Row 1 done"] { tab.click(control) }
+  enter(tab, "Close|Add shaping|Add to row 1|Row 1 done")
   check_count(tab, 44)
   tab.click("Yes, go back…")
   expect tab.texts(css("dialog .figures dd")) == ["1", "Right side", "44"]
@@ -277,7 +274,7 @@ test "carrying on before row 1 changes the cast-on, and keeps the side and what 
   tab.click("Just carry on from 42")
   expect figures(tab) == ["1", "Wrong side", "42", "41"] and due(tab) == ["Decrease 1 at the start"]
   tab.click("Register")
-  expect tab.texts(css(".account dd")) == ["42", "+0", "−0", "−0", "=42"]
+  expect sum(tab) == ["42", "+0", "−0", "−0", "=42"]
   enter(tab, "This row|Undo")
   expect figures(tab) == ["1", "Wrong side", "40", "39"]
 }

@@ -1,6 +1,6 @@
 import test_tabs { BrowserTab, css, open_tab, role }
+import ./helpers { enter, next_up, open_piece, open_with, preview, stored_text }
 import ./knitting/examples { front, reminder }
-import ./reading { enter, next_up, open_piece, open_with, preview }
 
 with test_tabs
 
@@ -45,9 +45,9 @@ test "a rule can't follow one that another tab has just removed" {
   enter(tab, "Rules|Change Cable|Starts=After a rule's first turn|Which rule=Neck|Rows after it=1")
   enter(other, "Rules|Change Neck|Remove rule")
   expect preview(tab) == ["Cable would have no rule to follow."]
-  saved = tab.stored(:unsent, "basket")
+  saved = stored_text(tab)
   tab.click("Save rule")
-  expect tab.stored(:unsent, "basket") == saved and tab.count(css("dialog")) == 1
+  expect stored_text(tab) == saved and tab.count(css("dialog")) == 1
 }
 
 test "the sample's armhole, neck and shoulder move with its underarm" {
@@ -63,9 +63,9 @@ test "the sample's armhole, neck and shoulder move with its underarm" {
 }
 
 fn expect_refusal(tab: BrowserTab, steps: Str, reason: Str) {
-  saved = tab.stored(:unsent, "basket")
+  saved = stored_text(tab)
   enter(tab, steps)
-  expect tab.texts(css("dialog .alert")) == [reason] and tab.stored(:unsent, "basket") == saved
+  expect tab.texts(css("dialog .alert")) == [reason] and stored_text(tab) == saved
   tab.click("Close")
 }
 

@@ -1,8 +1,9 @@
-import json
 import test_tabs { css, open_tab }
-import ./knitting/basket { Basket }
+import ./helpers {
+  choose_copy, due, enter, figures, knit, newest_lines, open_piece, store_text, stored_basket,
+  stored_text, sum,
+}
 import ./knitting/sample
-import ./reading { due, figures, knit, newest_lines, open_piece }
 
 with test_tabs
 
@@ -11,7 +12,7 @@ test "the register shows each row, under a sum that gives the count" {
   tab.click("Skip Neck")
   knit(tab, 1)
   tab.click("Register")
-  expect tab.texts(css(".account dd")) == ["44", "+3", "−11", "−5", "=31"]
+  expect sum(tab) == ["44", "+3", "−11", "−5", "=31"]
   expect newest_lines(tab, 3) == ["79 RS −1 31", "78 WS  32", "77 RS −2 32"]
   expect tab.texts(css("td p"))[..3]
     == ["Armhole: decrease 1 at the start", "Neck: not worked", "Cable: cross to the left"]
@@ -23,7 +24,7 @@ test "a finished piece's sum comes to nothing" {
   tab = open_tab("/")
   open_piece(tab, "Left sleeve")
   tab.click("Register")
-  expect tab.texts(css(".account dd")) == ["42", "+18", "−28", "−32", "=0"]
+  expect sum(tab) == ["42", "+18", "−28", "−32", "=0"]
   expect newest_lines(tab, 1) == ["127 RS −22 0"]
 }
 
@@ -62,7 +63,7 @@ test "changing a partner's rule leaves its rows and its script as they were" {
   expect figures(tab) == ["49", "Right side", "50", "52"] and due(tab) == ["Increase 1 at each end"]
   tab.click("Register")
   expect tab.texts(css("td")) == before
-  register = json.decode<Basket>(try tab.stored(:unsent, "basket")).pieces[4].register
+  register = stored_basket(tab).pieces[4].register
   expect register.rows.size == 48 and register == sample.cardigan().pieces[4].register
 }
 
@@ -72,7 +73,7 @@ test "no rule, skip, addition or new name changes what's saved of any piece's ro
   knitted = sample.cardigan().pieces.values().map(piece => (piece.register, piece.script))
   tab = open_tab("/")
   open_piece(tab, name)
-  for controls in [
+  for steps in [
     "Rules|Add a rule|Save rule",
     "Change Decreases|Repeats|Save rule",
     "Change Decreases|Remove rule",
@@ -80,17 +81,13 @@ test "no rule, skip, addition or new name changes what's saved of any piece's ro
     "Restore {due_now}",
     "Add shaping|Add to row {figures(tab)[0]}",
     "Remove Extra",
-    "Pieces|More for {name}|Change particulars|Save",
+    "Pieces|More for {name}|Change particulars|Name=Renamed|Save",
   ] {
-    before = tab.stored(:unsent, "basket")
-    for control in controls.split('|') {
-      tab.click(control)
-      if control == "Change particulars" { tab.type("Name", "Renamed") }
-    }
-
-    saved = try tab.stored(:unsent, "basket")
-    pieces = json.decode<Basket>(saved).pieces.values()
-    expect saved != before and pieces.map(piece => (piece.register, piece.script)) == knitted
+    before = stored_text(tab)
+    enter(tab, steps)
+    expect stored_text(tab) != before
+    expect stored_basket(tab).pieces.values().map(piece => (piece.register, piece.script))
+      == knitted
   }
 }
 
@@ -108,11 +105,10 @@ const numbered_front: Str = embed "knitting/golden/numbered_front.json"
 test "knitting that an earlier version saved opens unchanged, from the browser or a copy" {
   tab = open_tab("/")
   if each(true, false) {
-    tab.store(:unsent, "basket", numbered_front)
+    store_text(tab, numbered_front)
   } else {
     tab.click("Pieces")
-    tab.add_file("knitting.json", "application/json", numbered_front.bytes)
-    tab.type(css("input[type=file]"), "knitting.json")
+    choose_copy(tab, numbered_front.bytes)
     tab.click("Replace")
   }
 

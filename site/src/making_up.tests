@@ -1,22 +1,19 @@
 // Making up a miss that a count check has found.
 import test_tabs { BrowserTab, css, open_tab }
+import ./helpers {
+  check_count, choose_copy, due, enter, figures, knit, open_piece, open_with, origins, preview,
+  store_text,
+}
 import ./knitting/examples { knit_rows, repeating, until }
 import ./knitting/piece { Piece }
 import ./knitting/work { shape }
-import ./reading { due, enter, figures, knit, open_piece, open_with, preview }
 
 with test_tabs
-
-fn check_count(tab: BrowserTab, count: Int) {
-  enter(tab, "Check count|Stitches on your needle={count}|Check")
-}
 
 fn make_up(tab: BrowserTab, count: Int, explanation: Str) {
   check_count(tab, count)
   enter(tab, "{explanation}|Make it up on row {figures(tab)[0]}")
 }
-
-fn origins(tab: BrowserTab) -> List<Text> { tab.texts(css(".due small")) }
 
 // She's on row 4, and should have the 24 stitches that Cap stops at.
 fn cap() -> Piece {
@@ -131,8 +128,7 @@ test "a make-up is still one in a saved copy" {
   tab = open_tab("/")
   make_up(tab, 33, "Armhole was missed on row 77.")
   enter(tab, "Pieces|Save a copy|Clear all, for a new project|Delete")
-  tab.add_file("copy.json", "application/json", tab.downloads()[0].body)
-  tab.type(css("input[type=file]"), "copy.json")
+  choose_copy(tab, tab.downloads()[0].body)
   enter(tab, "Replace|This row")
   expect origins(tab) == row_79 + ["Armhole · added"] and figures(tab)[2..] == ["33", "30"]
   check_count(tab, 32)
@@ -182,7 +178,7 @@ const made_up_cap: Str = embed "knitting/golden/made_up_cap.json"
 
 test "an addition that an earlier version saved counts as her own" {
   tab = open_tab("/")
-  tab.store(:unsent, "basket", made_up_cap)
+  store_text(tab, made_up_cap)
   expect origins(tab) == ["Cap · no. 4", "Cap · added"] and figures(tab)[2..] == ["26", "22"]
   check_count(tab, 24)
   expect warnings(tab).is_empty()

@@ -1,9 +1,11 @@
 import json
 import test_tabs { BrowserTab, css, wait }
-import ./knitting/basket { Basket }
+import ./helpers {
+  due, enter, figures, knit, lanes, next_up, open_with, preview, store_basket, stored_basket,
+  stored_text,
+}
 import ./knitting/examples { reminder }
 import ./knitting/piece { Piece }
-import ./reading { due, enter, figures, knit, next_up, open_with, preview }
 
 with test_tabs
 
@@ -30,10 +32,6 @@ fn measured_on_row_6() -> BrowserTab {
   knit(tab, 5)
   tab.click("I've reached 38 cm")
   tab
-}
-
-fn lanes(tab: BrowserTab) -> List<Text> {
-  tab.texts(css(".lane > *")).chunks(11).map(cells => cells.join("|"))
 }
 
 test "nothing falls due while a measurement is awaited, and the form and the outlook say so" {
@@ -165,9 +163,9 @@ test "long names and measurements fit a small phone, and a refusal is in sight" 
 
 test "a tab that's out of date reaches no measurement on a row that she hasn't seen" {
   tab = open_sleeve()
-  var basket = json.decode<Basket>(try tab.stored(:unsent, "basket"))
+  var basket = stored_basket(tab)
   basket.change(1, it => it.knit(none))
-  tab.store(:unsent, "basket", json.encode(basket), is_heard: false)
+  store_basket(tab, basket, is_heard: false)
   tab.click("I've reached 38 cm")
-  expect tab.stored(:unsent, "basket") == json.encode(basket) and figures(tab)[0] == "2"
+  expect stored_text(tab) == json.encode(basket) and figures(tab)[0] == "2"
 }

@@ -1,11 +1,14 @@
 import json
 import test_tabs { BrowserTab, css, open_tab, wait }
+import ./helpers {
+  check_count, enter, figures, knit, open_piece, open_with, origins, store_basket, store_text,
+  stored_text,
+}
 import ./knitting/basket { Basket }
 import ./knitting/examples { knit_rows, repeating }
 import ./knitting/piece { Piece }
 import ./knitting/sample
 import ./knitting/work { shape }
-import ./reading { figures, knit, open_piece }
 
 with test_tabs
 
@@ -15,14 +18,13 @@ test "a new rule replaces none, even if the saved counter of rules has been lowe
   expect lowered != saved
 
   tab = open_tab("/")
-  tab.store(:unsent, "basket", lowered)
+  store_text(tab, lowered)
   tab.click("Rules")
   tab.click("Add a rule")
   tab.type("Name", "Pocket")
   tab.click("Save rule")
   tab.click("This row")
-  expect tab.texts(css(".due small"))
-    == ["Armhole · 4 of 6", "Neck · 5 of 13", "Cable · no. 12", "Pocket · no. 1"]
+  expect origins(tab) == ["Armhole · 4 of 6", "Neck · 5 of 13", "Cable · no. 12", "Pocket · no. 1"]
 }
 
 test "a form closes if another tab picks up a different piece" {
@@ -37,18 +39,18 @@ test "a form closes if another tab picks up a different piece" {
 test "bringing back the sample spares a piece that this tab hasn't heard of" {
   tab = open_tab("/")
   var basket = Basket()
-  tab.store(:unsent, "basket", json.encode(basket))
+  store_basket(tab, basket)
   basket.add(Piece("Hat", :round, 80))
-  tab.store(:unsent, "basket", json.encode(basket), is_heard: false)
+  store_basket(tab, basket, is_heard: false)
   tab.click("Bring back the sample cardigan")
-  expect tab.stored(:unsent, "basket") == json.encode(basket)
+  expect stored_text(tab) == json.encode(basket)
 }
 
 // A tab that the phone has frozen doesn't hear what another saves.
 fn knit_to_row_89_unheard(tab: BrowserTab) {
   var basket = sample.cardigan()
   for _ in 79..89 { basket.change(2, it => it.knit(none)) }
-  tab.store(:unsent, "basket", json.encode(basket), is_heard: false)
+  store_basket(tab, basket, is_heard: false)
 }
 
 test "Undo spares rows that this tab hasn't heard of" {
@@ -73,31 +75,25 @@ test "a tap that follows such rows is undone by itself" {
 }
 
 test "no control changes a piece that isn't as she saw it, and her form stays open" {
-  controls = each(
-    "Row 79 done",
-    "Skip Neck",
-    "Finish here, with the stitches on hold",
-    "Add shaping|Add to row 79",
-    "Rip back|Rip out 1 row",
-    "Check count|Check|Just carry on from 33",
-    "Check count|Check|Record it as it is",
-    "Rules|Add a rule|Save rule",
-    "Rules|Change Neck|Repeats|Save rule",
-    "Rules|Change Neck|Remove rule",
-    "Pieces|More for Left front|Change particulars|Save",
+  (steps, button) = each(
+    ("This row", "Row 79 done"),
+    ("This row", "Skip Neck"),
+    ("This row", "Finish here, with the stitches on hold"),
+    ("Add shaping", "Add to row 79"),
+    ("Rip back", "Rip out 1 row"),
+    ("Check count|Stitches on your needle=33|Check", "Just carry on from 33"),
+    ("Check count|Stitches on your needle=33|Check", "Record it as it is"),
+    ("Rules|Add a rule", "Save rule"),
+    ("Rules|Change Neck|Repeats", "Save rule"),
+    ("Rules|Change Neck", "Remove rule"),
+    ("Pieces|More for Left front|Change particulars", "Save"),
   )
-    .split('|')
-    .list()
   tab = open_tab("/")
-  for control in controls[..controls.size - 1] {
-    tab.click(control)
-    if control == "Check count" { tab.type("Stitches on your needle", "33") }
-  }
-
+  enter(tab, steps)
   knit_to_row_89_unheard(tab)
-  (saved, forms) = (tab.stored(:unsent, "basket"), tab.count(css("dialog")))
-  tab.click(controls[controls.size - 1])
-  expect tab.stored(:unsent, "basket") == saved and tab.count(css("dialog")) == forms
+  (saved, forms) = (stored_text(tab), tab.count(css("dialog")))
+  tab.click(button)
+  expect stored_text(tab) == saved and tab.count(css("dialog")) == forms
   expect tab.is_visible("Nothing was done, since another tab has changed this piece. Look again.")
 }
 
@@ -111,10 +107,10 @@ test "ripping out one row spares ten that this tab hasn't heard of" {
 
 test "deleting a piece spares another that has taken its id meanwhile" {
   tab = open_tab("/")
-  for control in ["Pieces", "More for Back", "Delete piece"] { tab.click(control) }
+  enter(tab, "Pieces|More for Back|Delete piece")
   var basket = Basket()
   basket.add(Piece("Hat", :round, 80))
-  tab.store(:unsent, "basket", json.encode(basket), is_heard: each(true, false))
+  store_basket(tab, basket, is_heard: each(true, false))
   tab.click("Delete")
   expect tab.texts(css(".pieces strong")) == ["Hat"]
 }
@@ -137,23 +133,18 @@ test "a tab catches up as soon as she comes back to it" {
 
 test "a shawl of a thousand rows keeps count" {
   set_time_limit(120s)
-  var shawl = Piece("Shawl", :flat_from_right_side, 3), basket = Basket()
+  var shawl = Piece("Shawl", :flat_from_right_side, 3)
   shawl.add_rule(repeating("Edges", shape(:increase, 1, :each_end), 1, 2, 999))
   for gap in 3..=8 {
     shawl.add_rule(repeating("Cable {gap}", :cable(:left), 1, gap, none))
   }
 
   knit_rows(edit shawl, 1000)
-  basket.add(shawl)
-
-  tab = open_tab("/")
-  tab.store(:unsent, "basket", json.encode(basket))
+  tab = open_with(shawl)
   knit(tab, 2)
   expect figures(tab) == ["1003", "Right side", "1005", "1007"]
 
-  tab.click("Check count")
-  tab.type("Stitches on your needle", "3")
-  tab.click("Check")
+  check_count(tab, 3)
   expect tab.is_visible("Edges was missed on its 501 turns from row 1 to row 1001.")
   tab.click("Record it as it is")
   expect figures(tab) == ["1003", "Right side", "3", "5"]

@@ -1,8 +1,8 @@
 import test_tabs { css, open_tab, role }
+import ./helpers { due, enter, figures, knit, open_piece, open_with, origins }
 import ./knitting/examples { repeating }
 import ./knitting/piece { Piece }
 import ./knitting/work { shape }
-import ./reading { due, enter, figures, knit, open_piece, open_with }
 
 with test_tabs
 
@@ -17,7 +17,7 @@ test "the second sleeve repeats the first's late increase, even once the first i
 
   open_piece(tab, "Right sleeve")
   expect figures(tab) == ["49", "Right side", "50", "52"]
-  expect tab.texts(css(".due small")) == ["Widen · as on Left sleeve"]
+  expect origins(tab) == ["Widen · as on Left sleeve"]
   tab.click("Rules")
   expect tab.is_visible("On rows 13, 21, 29, 37, 49, 53, 61, 69 and 77")
   expect tab.is_visible("The script ends with row 127.")
@@ -44,7 +44,7 @@ test "the left front is finished, and mirrored for the right" {
     and figures(tab) == ["72", "Wrong side", "43", "38"]
   knit(tab, 1)
   expect due(tab) == ["Decrease 1 at the end", "Decrease 1 at the start", "Cross to the right"]
-  expect tab.texts(css(".due small"))[0] == "Armhole · mirrors Left front"
+  expect origins(tab)[0] == "Armhole · mirrors Left front"
 }
 
 test "a piece can be finished with live stitches, and taken up again" {
@@ -62,7 +62,7 @@ test "a mirrored sleeve has its underarm on the same two rows" {
   expect tab.texts(css("dialog small")) == [
     "Mirroring swaps left and right in shaping and cables. A flat piece's bind-off may move by a row.",
   ]
-  for control in ["Mirror it", "Cast on 42", "Rules"] { tab.click(control) }
+  enter(tab, "Mirror it|Cast on 42|Rules")
   expect tab.is_visible("On rows 97 and 98")
 }
 

@@ -1,5 +1,5 @@
 import test_tabs { css, open_tab }
-import ./reading { figures, knit, open_piece }
+import ./helpers { card_in_hand, choose_copy, figures, knit, open_piece }
 
 with test_tabs
 
@@ -44,7 +44,7 @@ test "how a new piece is knitted can be changed until it has a row" {
   expect tab.is_disabled("Knitted")
   tab.type("Name", "Band")
   tab.click("Save")
-  expect tab.texts(css(".in-hand strong, .in-hand small")) == ["Band", "Row 2, 120 stitches"]
+  expect card_in_hand(tab) == ["Band", "Row 2, 120 stitches"]
 }
 
 test "deleting a piece leaves the others as they were, even its partner" {
@@ -87,8 +87,7 @@ test "a saved copy brings the knitting back after it's been cleared" {
   tab.click("Bring back the sample cardigan")
   expect tab.texts(css(".in-hand small")) == ["Row 79, 32 stitches"]
 
-  tab.add_file("copy.json", "application/json", tab.downloads()[0].body)
-  tab.type(css("input[type=file]"), "copy.json")
+  choose_copy(tab, tab.downloads()[0].body)
   tab.click("Replace")
   expect tab.texts(css(".in-hand small")) == ["Row 81, 30 stitches"]
 }
@@ -96,8 +95,7 @@ test "a saved copy brings the knitting back after it's been cleared" {
 test "some other file replaces nothing" {
   tab = open_tab("/")
   tab.click("Pieces")
-  tab.add_file("other.json", "application/json", each(`{"a":1}`, "knit 2").bytes)
-  tab.type(css("input[type=file]"), "other.json")
+  choose_copy(tab, each(`{"a":1}`, "knit 2").bytes)
   expect tab.is_visible("That file has no knitting that this page can read.")
   expect tab.count(css(".pieces li")) == 4
 }

@@ -1,5 +1,5 @@
 import test_tabs { css, open_tab }
-import ./reading { due, figures, knit }
+import ./helpers { due, figures, knit, origins }
 
 with test_tabs
 
@@ -21,7 +21,7 @@ test "she lands on the row that the preview showed" {
 
   tab.click("Rip out 6 rows")
   expect figures(tab) == ["73", "Right side", "38", "36"]
-  expect tab.texts(css(".due small")) == ["Armhole · 1 of 6", "Neck · 2 of 13", "Cable · no. 11"]
+  expect origins(tab) == ["Armhole · 1 of 6", "Neck · 2 of 13", "Cable · no. 11"]
   tab.click("Undo")
   expect figures(tab)[0] == "79"
 }

@@ -1,5 +1,5 @@
 import test_tabs { css, open_tab }
-import ./reading { due, figures, knit }
+import ./helpers { due, figures, knit, next_up }
 
 with test_tabs
 
@@ -15,7 +15,7 @@ test "each rule shows its rhythm and how far it has got" {
   ]
   expect tab.texts(css(".standing b"))[..5]
     == ["3 of 6", "4 of 13", "11 so far", "0 of 2", "10 of 10"]
-  expect tab.texts(css(".standing small"))[2..] == ["next: row 79", "next: row 117"]
+  expect next_up(tab)[2..] == ["next: row 79", "next: row 117"]
   expect tab.is_visible("As things stand, you'll have 0 stitches left after row 119.")
 }
 

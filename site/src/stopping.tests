@@ -1,8 +1,8 @@
 import test_tabs { css, open_tab }
+import ./helpers { enter, knit, next_up, open_with, preview }
 import ./knitting/examples { knit_rows, reminder, until }
 import ./knitting/piece { Piece }
 import ./knitting/work { shape }
-import ./reading { enter, knit, next_up, open_with, preview }
 
 with test_tabs
 

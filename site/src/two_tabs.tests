@@ -1,13 +1,15 @@
 // A form that's open while another tab changes her knitting.
-import json
 import test_tabs { BrowserTab, css, open_tab, wait }
+import ./helpers {
+  card_in_hand, enter, knit, open_basket, open_piece, preview, store_basket, stored_basket,
+  stored_text,
+}
 import ./knitting/basket { Basket }
+import ./knitting/count_check/recount { accept_count }
 import ./knitting/examples { front, repeating }
 import ./knitting/piece { Piece }
-import ./knitting/count_check/recount { accept_count }
 import ./knitting/rule { Rule, once }
 import ./knitting/work { shape }
-import ./reading { enter, knit, open_piece, preview }
 
 with test_tabs
 
@@ -49,10 +51,10 @@ test "a rule's form says if another tab has removed the rule, or its piece" {
   )
   enter(second, steps)
   wait(1s)
-  saved = second.stored(:unsent, "basket")
+  saved = stored_text(second)
   first.click("Save rule")
   expect refusals(first) == ["It can't be saved. Another tab has {reason}."]
-  expect first.stored(:unsent, "basket") == saved
+  expect stored_text(first) == saved
 }
 
 test "a rule's form says so before she presses, and saves once the other tab has undone its change" {
@@ -89,8 +91,7 @@ test "renaming a piece doesn't put back its old cast-on" {
   first.click("Save")
   wait(1s)
   for tab in [first, second] {
-    expect tab.texts(css(".in-hand strong, .in-hand small"))
-      == ["Left front", "Row 79, 34 stitches"]
+    expect card_in_hand(tab) == ["Left front", "Row 79, 34 stitches"]
   }
 
   expect refusals(first)
@@ -111,7 +112,7 @@ test "a piece's form says so before she presses, and saves once the other tab ha
   wait(1s)
   first.click("Save")
   expect first.count(css("dialog")) == 0
-  expect first.texts(css(".in-hand strong, .in-hand small")) == ["Front", "Row 79, 32 stitches"]
+  expect card_in_hand(first) == ["Front", "Row 79, 32 stitches"]
 }
 
 test "a piece's form says if another tab has deleted it, in hand or not" {
@@ -207,17 +208,16 @@ test "a form adds just her own change to another tab's, or else refuses and says
   (form, change, is_heard) = (each(Form.all), each(Meanwhile.all), each(true, false))
   var basket = Basket()
   id = basket.add(front())
-  tab = open_tab("/")
-  tab.store(:unsent, "basket", json.encode(basket))
+  tab = open_basket(basket)
   enter(tab, form.opens)
   basket.change(id, it => do_meanwhile(edit it, change))
-  tab.store(:unsent, "basket", json.encode(basket), is_heard: is_heard)
+  store_basket(tab, basket, is_heard: is_heard)
 
   // The first press only makes this tab catch up.
   if not is_heard { tab.click(form.button) }
   tab.click(form.button)
   is_refused = clashes(form, change)
   if not is_refused { basket.change(id, it => carry_out(edit it, form)) }
-  expect json.decode<Basket>(try tab.stored(:unsent, "basket")) == basket
+  expect stored_basket(tab) == basket
   expect (tab.count(css("dialog")), refusals(tab).size) == if is_refused { (1, 1) } else { (0, 0) }
 }

@@ -1,16 +1,9 @@
 import json
-import test_tabs { BrowserTab, css, open_tab, role }
+import test_tabs { css, open_tab, role }
+import ./helpers { figures, knit, open_on_text, store_basket, store_text, stored_text }
 import ./knitting/sample
-import ./reading { figures, knit }
 
 with test_tabs
-
-fn open_with(saved: Str) -> BrowserTab {
-  tab = open_tab("/")
-  tab.store(:unsent, "basket", saved)
-  tab.reload()
-  tab
-}
 
 test "she's told if her saved knitting can't be read, and it's kept for her to take away" {
   whole = json.encode(sample.cardigan())
@@ -21,7 +14,7 @@ test "she's told if her saved knitting can't be read, and it's kept for her to t
     else => whole.replace(`"next_id":5`, `"next_id":2`)
   }
 
-  tab = open_with(damaged)
+  tab = open_on_text(damaged)
   expect tab.has_text(role(:alert), "couldn't be read")
   expect tab.texts(css("button")) == ["Save it as a file", "Start again"]
   expect tab.count(css(".plate")) == 0 and not tab.is_visible("Left front")
@@ -31,11 +24,11 @@ test "she's told if her saved knitting can't be read, and it's kept for her to t
   tab.click("Start again")
   tab.click("Cancel")
   tab.reload()
-  expect tab.has_text(role(:alert), "couldn't be read") and tab.stored(:unsent, "basket") == damaged
+  expect tab.has_text(role(:alert), "couldn't be read") and stored_text(tab) == damaged
 }
 
 test "once she discards it, rows are saved again" {
-  tab = open_with("tangled")
+  tab = open_on_text("tangled")
   tab.click("Start again")
   tab.click("Discard")
   expect tab.is_visible("Open a copy") and tab.stored(:unsent, "basket.unread") == "tangled"
@@ -51,18 +44,18 @@ test "a tap doesn't save over what can't be read, even if this tab hasn't heard 
   (screen, button) =
     each(("This row", "Row 80 done"), ("This row", "Undo"), ("Pieces", "Open Back"))
   tab.click(screen)
-  tab.store(:unsent, "basket", "tangled", is_heard: false)
+  store_text(tab, "tangled", is_heard: false)
   tab.click(button)
-  expect tab.stored(:unsent, "basket") == "tangled"
+  expect stored_text(tab) == "tangled"
   expect tab.is_visible("Your saved knitting couldn't be read.")
 }
 
 test "discarding spares knitting that another tab has put back meanwhile" {
-  tab = open_with("tangled")
+  tab = open_on_text("tangled")
   tab.click("Start again")
   var basket = sample.cardigan()
   basket.change(2, it => it.rip_back(9))
-  tab.store(:unsent, "basket", json.encode(basket), is_heard: each(true, false))
+  store_basket(tab, basket, is_heard: each(true, false))
   tab.click("Discard")
   expect figures(tab)[0] == "10"
 }
