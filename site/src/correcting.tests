@@ -5,7 +5,7 @@ import ./helpers {
   card_in_hand, check_count, due, enter, figures, knit, newest_lines, open_piece, open_with,
   origins, remarks, store_basket, stored_text, sum, type_cast_on,
 }
-import ./knitting/examples { knit_rows, repeating, until }
+import ./knitting/examples { id_of, knit_rows, repeating, until }
 import ./knitting/piece { Piece }
 import ./knitting/sample
 import ./knitting/work { shape }
@@ -170,7 +170,7 @@ test "a cast-on isn't saved over rows that this tab hasn't heard of, until she h
   tab = open_tab("/")
   type_cast_on(tab, "Left front", "46")
   var basket = sample.cardigan()
-  basket.change(2, it => it.knit(none))
+  basket.change(id_of(basket, "Left front"), it => it.knit(none))
   store_basket(tab, basket, is_heard: false)
   tab.click("Save")
   expect stored_text(tab) == json.encode(basket)

@@ -2,6 +2,7 @@
 import json
 import test_tabs { BrowserTab, css, open_tab, wait }
 import ./knitting/basket { Basket }
+import ./knitting/examples { id_of }
 import ./knitting/piece { Piece }
 import ./knitting/sample
 
@@ -36,7 +37,7 @@ pub fn open_with(piece: Piece) -> BrowserTab {
 // Opens the sample with one piece knitted on to a row, which is quicker than tapping for each.
 pub fn open_on_row(name: Str, row: Int) -> BrowserTab {
   var basket = sample.cardigan()
-  id = basket.pieces.keys().first_where(id => basket.pieces[id].name == name) else panic("no piece")
+  id = id_of(basket, name)
   for _ in basket.pieces[id].current_row()..row { basket.change(id, it => it.knit(none)) }
   basket.pick_up(id)
   open_basket(basket)

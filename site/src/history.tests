@@ -3,6 +3,7 @@ import ./helpers {
   choose_copy, due, enter, figures, knit, newest_lines, open_piece, store_text, stored_basket,
   stored_text, sum,
 }
+import ./knitting/examples { piece_named, sample_piece }
 import ./knitting/sample
 
 with test_tabs
@@ -63,8 +64,8 @@ test "changing a partner's rule leaves its rows and its script as they were" {
   expect figures(tab) == ["49", "Right side", "50", "52"] and due(tab) == ["Increase 1 at each end"]
   tab.click("Register")
   expect tab.texts(css("td")) == before
-  register = stored_basket(tab).pieces[4].register
-  expect register.rows.size == 48 and register == sample.cardigan().pieces[4].register
+  register = piece_named(stored_basket(tab), "Right sleeve").register
+  expect register.rows.size == 48 and register == sample_piece("Right sleeve").register
 }
 
 test "no rule, skip, addition or new name changes what's saved of any piece's rows or script" {

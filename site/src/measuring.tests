@@ -4,7 +4,7 @@ import ./helpers {
   due, enter, figures, knit, lanes, next_up, open_with, preview, store_basket, stored_basket,
   stored_text,
 }
-import ./knitting/examples { reminder }
+import ./knitting/examples { id_of, reminder }
 import ./knitting/piece { Piece }
 
 with test_tabs
@@ -164,7 +164,7 @@ test "long names and measurements fit a small phone, and a refusal is in sight" 
 test "a tab that's out of date reaches no measurement on a row that she hasn't seen" {
   tab = open_sleeve()
   var basket = stored_basket(tab)
-  basket.change(1, it => it.knit(none))
+  basket.change(id_of(basket, "Sleeve"), it => it.knit(none))
   store_basket(tab, basket, is_heard: false)
   tab.click("I've reached 38 cm")
   expect stored_text(tab) == json.encode(basket) and figures(tab)[0] == "2"

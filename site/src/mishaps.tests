@@ -5,7 +5,7 @@ import ./helpers {
   stored_text,
 }
 import ./knitting/basket { Basket }
-import ./knitting/examples { knit_rows, repeating }
+import ./knitting/examples { id_of, knit_rows, piece_named, repeating }
 import ./knitting/piece { Piece }
 import ./knitting/sample
 import ./knitting/work { shape }
@@ -49,7 +49,10 @@ test "bringing back the sample spares a piece that this tab hasn't heard of" {
 // A tab that the phone has frozen doesn't hear what another saves.
 fn knit_to_row_89_unheard(tab: BrowserTab) {
   var basket = sample.cardigan()
-  for _ in 79..89 { basket.change(2, it => it.knit(none)) }
+  for _ in 79..89 {
+    basket.change(id_of(basket, "Left front"), it => it.knit(none))
+  }
+
   store_basket(tab, basket, is_heard: false)
 }
 
@@ -120,7 +123,8 @@ test "a saved copy has the rows that this tab hasn't heard of" {
   tab.click("Pieces")
   knit_to_row_89_unheard(tab)
   tab.click("Save a copy")
-  expect json.decode<Basket>(tab.downloads()[0].body).pieces[2].current_row() == 89
+  copied = json.decode<Basket>(tab.downloads()[0].body)
+  expect piece_named(copied, "Left front").current_row() == 89
 }
 
 test "a tab catches up as soon as she comes back to it" {

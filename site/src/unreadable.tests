@@ -1,6 +1,7 @@
 import json
 import test_tabs { css, open_tab, role }
 import ./helpers { figures, knit, open_on_text, store_basket, store_text, stored_text }
+import ./knitting/examples { id_of }
 import ./knitting/sample
 
 with test_tabs
@@ -54,7 +55,7 @@ test "discarding spares knitting that another tab has put back meanwhile" {
   tab = open_on_text("tangled")
   tab.click("Start again")
   var basket = sample.cardigan()
-  basket.change(2, it => it.rip_back(9))
+  basket.change(id_of(basket, "Left front"), it => it.rip_back(9))
   store_basket(tab, basket, is_heard: each(true, false))
   tab.click("Discard")
   expect figures(tab)[0] == "10"

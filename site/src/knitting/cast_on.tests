@@ -1,7 +1,7 @@
 // Correcting the cast-on of a piece that has rows.
 import json
 import ./basket { Basket }
-import ./examples { Few, Step, follow, front, knit_rows, repeating, rows_with, until }
+import ./examples { Few, Step, follow, front, knit_rows, piece_named, repeating, rows_with, until }
 import ./piece { Piece }
 import ./count_check/recount { accept_count }
 import ./register { TooFewStitches }
@@ -106,7 +106,7 @@ test "a partner whose script has ended has its new stitches on hold" {
 const emptied_needle: [u8] = embed "golden/emptied_needle.json"
 
 test "a piece that was saved with its needle emptied can be renamed, and mended" {
-  var piece = copy json.decode<Basket>(emptied_needle).pieces[1]
+  var piece = piece_named(json.decode<Basket>(emptied_needle), "Leaf")
   cast_on = piece.register.cast_on
   expect piece.change_particulars("Renamed", piece.method, cast_on) and counts(piece) == [2, 0, 2]
   expect not correct(edit piece, cast_on - 1)

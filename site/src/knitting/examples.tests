@@ -1,6 +1,8 @@
 // Pieces for the tests of several files.
+import ./basket { Basket }
 import ./piece { Piece }
 import ./rule { Repeat, RowNumber, Rule, Stage, Start }
+import ./sample
 import ./work { Kind, Place, Stitches, Work, shape }
 
 pub fn repeating(name: Str, work: Work, first_row: RowNumber, gap: Repeat, times: Repeat?) -> Rule {
@@ -31,6 +33,13 @@ pub fn sleeve() -> Piece {
   knit_rows(edit piece, 5)
   piece
 }
+
+pub fn id_of(basket: Basket, name: Str) -> Int {
+  basket.pieces.keys().first_where(id => basket.pieces[id].name == name) else panic("no such piece")
+}
+
+pub fn piece_named(basket: Basket, name: Str) -> Piece { basket.pieces[id_of(basket, name)] }
+pub fn sample_piece(name: Str) -> Piece { piece_named(sample.cardigan(), name) }
 
 pub fn knit_rows(edit piece: Piece, count: Int) {
   for _ in 0..count { expect piece.knit(none) }

@@ -1,8 +1,7 @@
 import json
-import ./examples { Few, Step, follow, front, knit_rows, repeating, rows_with }
+import ./examples { Few, Step, follow, front, knit_rows, repeating, rows_with, sample_piece }
 import ./method { Method }
 import ./piece { Piece }
-import ./sample
 import ./work { Stitches, shape }
 
 fn knitted_partner(original: Piece, is_mirrored: Bool) -> Piece {
@@ -77,13 +76,13 @@ fn bind_off(stitches: Stitches) -> Work { shape(:bind_off, stitches, :start) }
 fn counts(piece: Piece) -> List<Int> { piece.register.rows.map(row => row.stitches) }
 
 test "the sleeve's pair of bind-offs stays clear of its cap when it's mirrored" {
-  sleeve = knitted_partner(sample.cardigan().pieces[3], true)
+  sleeve = knitted_partner(sample_piece("Left sleeve"), true)
   expect works(sleeve)[96..99] == [[bind_off(5)], [bind_off(5)], [shape(:decrease, 1, :each_end)]]
   expect counts(sleeve)[95..99] == [60, 55, 50, 48]
 }
 
 test "the back's two pairs at the shoulders keep their rows when they're mirrored" {
-  back = knitted_partner(sample.cardigan().pieces[1], true)
+  back = knitted_partner(sample_piece("Back"), true)
   step = bind_off(10)
   expect works(back)[116..] == [[step], [step], [step], [step], [:bind_off_all]]
   expect counts(back)[115..] == [68, 58, 48, 38, 28, 0]

@@ -1,9 +1,8 @@
 // She overlooks one instruction, and goes on tapping for each row as if she had worked it.
-import ../examples { Few, Step, follow, front, knit_rows, repeating }
+import ../examples { Few, Step, follow, front, knit_rows, repeating, sample_piece }
 import ../piece { Piece }
 import ../row { Entry }
 import ../rule { Rule }
-import ../sample
 import ../script { as_worked }
 import ../work { Kind, Place, Stitches, shape }
 import ./recording { with_corrections }
@@ -135,14 +134,14 @@ test "beyond the recent shaping, only misses that run to the latest turn are off
 }
 
 test "an old run takes none of the twelve places that the pairs fill" {
-  var piece = copy sample.cardigan().pieces[2]
+  var piece = sample_piece("Left front")
   knit_rows(edit piece, 1)
   rows = explain(piece, 32).map(findings => findings.map(it => it.suspect.row_number()))
   expect rows.size == 13 and rows.has([29, 23])
 }
 
 test "a partner's turn that was corrected is still a turn of its instruction" {
-  var sleeve = copy sample.cardigan().pieces[4]
+  var sleeve = sample_piece("Right sleeve")
   knit_rows(edit sleeve, 78)
   sleeve = try with_corrections(copy sleeve, explain(sleeve, 23)[0])
   expect sleeve.register.rows[124].entries[0].work == shape(:decrease, 1, :start)

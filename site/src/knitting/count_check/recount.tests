@@ -1,6 +1,6 @@
 import json
 import ../basket { Basket }
-import ../examples { Step, follow, front, knit_rows }
+import ../examples { Step, follow, front, knit_rows, piece_named }
 
 test "her count can be accepted without a reason" (steps: List<Step>, counted: Stitches) {
   var piece = front()
@@ -41,7 +41,7 @@ test "a piece that was saved with its needle emptied still loads, and can be rec
     .replace(`"is_put_away"`, `"reached":{},"stopped":[],"is_put_away"`)
   expect json.encode(basket).bytes == upgraded.trim()
 
-  var piece = copy basket.pieces[1]
+  var piece = piece_named(basket, "Leaf")
   expect piece.register.rows.map(row => row.stitches) == [2, 0, 2]
   accept_count(edit piece, 5)
   expect piece.stitches() == 5
