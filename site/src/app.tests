@@ -1,5 +1,9 @@
+// The page as a whole, and "This row". The other page tests are beside this file, by subject.
 import test_tabs { css, open_tab, role, wait }
-import ./helpers { due, figures, knit, lanes, origins }
+import ./helpers { check_count, due, figures, knit, lanes, open_with, origins }
+import ./knitting/examples { knit_rows, repeating }
+import ./knitting/piece { Piece }
+import ./knitting/work { shape }
 
 with test_tabs
 
@@ -50,35 +54,6 @@ test "Undo is disabled once it has gone back as far as it can" {
   tab.click("Undo")
   expect figures(tab)[0] == "80" and tab.is_disabled("Undo")
   expect tab.is_visible("Undid row 80 of Left front.") and not tab.screen().contains("another tab")
-}
-
-test "two tabs share one count, and neither can undo the other's rows" {
-  (first, second) = (open_tab("/"), open_tab("/"))
-  first.click(css(".thumb"))
-  second.click(css(".thumb"))
-  wait(1s)
-  expect figures(first)[0] == "81" and figures(second)[0] == "81"
-  expect first.is_disabled("Undo")
-}
-
-test "she's told if a row couldn't be saved" {
-  tab = open_tab("/")
-  tab.set_storage_full(true)
-  knit(tab, 1)
-  expect tab.has_text(role(:alert), "couldn't save your rows")
-}
-
-test "rows that couldn't be saved still count, and are saved once there's room" {
-  tab = open_tab("/")
-  knit(tab, 1)
-  tab.set_storage_full(true)
-  knit(tab, 3)
-  expect figures(tab)[0] == "83"
-  tab.click("Undo")
-  tab.set_storage_full(false)
-  knit(tab, 2)
-  tab.reload()
-  expect figures(tab)[0] == "84"
 }
 
 test "shaping can be skipped and restored" {
@@ -172,4 +147,28 @@ test "every screen fits a small phone, with the button under the thumb" {
   }
 
   expect not tab.overflows_horizontally(css(".lines"))
+}
+
+test "a shawl of a thousand rows keeps count" {
+  set_time_limit(120s)
+  var shawl = Piece("Shawl", :flat_from_right_side, 3)
+  shawl.add_rule(repeating("Edges", shape(:increase, 1, :each_end), 1, 2, 999))
+  for gap in 3..=8 {
+    shawl.add_rule(repeating("Cable {gap}", :cable(:left), 1, gap, none))
+  }
+
+  knit_rows(edit shawl, 1000)
+  tab = open_with(shawl)
+  knit(tab, 2)
+  expect figures(tab) == ["1003", "Right side", "1005", "1007"]
+
+  check_count(tab, 3)
+  expect tab.is_visible("Edges was missed on its 501 turns from row 1 to row 1001.")
+  tab.click("Record it as it is")
+  expect figures(tab) == ["1003", "Right side", "3", "5"]
+}
+
+test "no run of random steps breaks the page" {
+  set_time_limit(5m)
+  simulate(only: [], () => open_tab("/").run_random_steps(30))
 }

@@ -1,3 +1,4 @@
+// Rules that start after another rule's first or last turn.
 import test_tabs { BrowserTab, css, open_tab, role }
 import ./helpers { enter, next_up, open_piece, open_with, preview, stored_text }
 import ./knitting/examples { front, reminder }
@@ -38,16 +39,6 @@ test "a rule can follow any other, and those that are alike are told apart" {
     "Neck (reminder), on row 1",
     "Neck (reminder), on row 2",
   ]
-}
-
-test "a rule can't follow one that another tab has just removed" {
-  (tab, other) = (open_with(front()), open_with(front()))
-  enter(tab, "Rules|Change Cable|Starts=After a rule's first turn|Which rule=Neck|Rows after it=1")
-  enter(other, "Rules|Change Neck|Remove rule")
-  expect preview(tab) == ["Cable would have no rule to follow."]
-  saved = stored_text(tab)
-  tab.click("Save rule")
-  expect stored_text(tab) == saved and tab.count(css("dialog")) == 1
 }
 
 test "the sample's armhole, neck and shoulder move with its underarm" {

@@ -51,6 +51,23 @@ pub fn open_on_text(text: Str) -> BrowserTab {
   tab
 }
 
+// Opens a sleeve whose underarm, armhole and top all hang on the measurement "38 cm".
+pub fn open_unmeasured_sleeve() -> BrowserTab {
+  tab = open_with(Piece("Sleeve", :flat_from_right_side, 40))
+  enter(tab, "Rules|Add a rule|Name=Underarm|What to do=Bind off some|Stitches=3")
+  enter(tab, "Starts=At a measurement|Measurement=38 cm|Side to start on=Right side")
+  enter(tab, "Every … rows=1|Times, with the first=2|Save rule")
+  enter(
+    tab,
+    "Add a rule|Name=Armhole|Where in the row=at each end|Until a count|Until … stitches=28",
+  )
+  enter(tab, "Starts=After a rule's last turn|Which rule=Underarm|Rows after it=1|Save rule")
+  enter(tab, "Add a rule|Name=Top|What to do=Bind off all, and finish")
+  enter(tab, "Starts=After a rule's last turn|Which rule=Armhole|Rows after it=4|Save rule")
+  tab.click("This row")
+  tab
+}
+
 // Takes steps such as "Add a rule|Name=Neck", which clicks a control and then fills in a field.
 pub fn enter(tab: BrowserTab, steps: Str) {
   for step in steps.split('|') {

@@ -1,41 +1,24 @@
-import json
+// Rules that start at a measurement.
 import test_tabs { BrowserTab, css, wait }
 import ./helpers {
-  due, enter, figures, knit, lanes, next_up, open_with, preview, store_basket, stored_basket,
-  stored_text,
+  due, enter, figures, knit, lanes, next_up, open_unmeasured_sleeve, open_with, preview,
 }
-import ./knitting/examples { id_of, reminder }
+import ./knitting/examples { reminder }
 import ./knitting/piece { Piece }
 
 with test_tabs
 
 const left_out = "“38 cm” is awaited, so the forecast leaves out whatever hangs on it."
 
-fn open_sleeve() -> BrowserTab {
-  tab = open_with(Piece("Sleeve", :flat_from_right_side, 40))
-  enter(tab, "Rules|Add a rule|Name=Underarm|What to do=Bind off some|Stitches=3")
-  enter(tab, "Starts=At a measurement|Measurement=38 cm|Side to start on=Right side")
-  enter(tab, "Every … rows=1|Times, with the first=2|Save rule")
-  enter(
-    tab,
-    "Add a rule|Name=Armhole|Where in the row=at each end|Until a count|Until … stitches=28",
-  )
-  enter(tab, "Starts=After a rule's last turn|Which rule=Underarm|Rows after it=1|Save rule")
-  enter(tab, "Add a rule|Name=Top|What to do=Bind off all, and finish")
-  enter(tab, "Starts=After a rule's last turn|Which rule=Armhole|Rows after it=4|Save rule")
-  tab.click("This row")
-  tab
-}
-
 fn measured_on_row_6() -> BrowserTab {
-  tab = open_sleeve()
+  tab = open_unmeasured_sleeve()
   knit(tab, 5)
   tab.click("I've reached 38 cm")
   tab
 }
 
 test "nothing falls due while a measurement is awaited, and the form and the outlook say so" {
-  tab = open_sleeve()
+  tab = open_unmeasured_sleeve()
   for _ in 1..=5 {
     expect due(tab).is_empty() and lanes(tab).is_empty()
     knit(tab, 1)
@@ -77,7 +60,7 @@ test "once she reaches it, the chain follows, and a partner repeats that without
 }
 
 test "she can take it back, but a thumb that bounces doesn't" {
-  tab = open_sleeve()
+  tab = open_unmeasured_sleeve()
   tab.double_click("I've reached 38 cm")
   expect due(tab) == ["Bind off 3 at the start"]
   wait(1s)
@@ -134,7 +117,7 @@ test "rules share a measurement by its words, and the form says if it's already 
 }
 
 test "a measurement's button is in sight on a small phone" {
-  tab = open_sleeve()
+  tab = open_unmeasured_sleeve()
   tab.resize(320, 568)
   button = tab.bounding_box("I've reached 38 cm")
   expect button.height >= 44 and button.y + button.height <= tab.bounding_box(css(".dock")).y
@@ -159,13 +142,4 @@ test "long names and measurements fit a small phone, and a refusal is in sight" 
   knit(tab, 1)
   tab.click("Rip back")
   expect not tab.overflows_horizontally(css(".landing"))
-}
-
-test "a tab that's out of date reaches no measurement on a row that she hasn't seen" {
-  tab = open_sleeve()
-  var basket = stored_basket(tab)
-  basket.change(id_of(basket, "Sleeve"), it => it.knit(none))
-  store_basket(tab, basket, is_heard: false)
-  tab.click("I've reached 38 cm")
-  expect stored_text(tab) == json.encode(basket) and figures(tab)[0] == "2"
 }

@@ -1,3 +1,4 @@
+// Finishing a piece, and knitting its partner.
 import test_tabs { css, open_tab, role }
 import ./helpers { due, enter, figures, knit, open_piece, open_with, origins }
 import ./knitting/examples { repeating }

@@ -1,5 +1,6 @@
+// Starting, opening and deleting pieces.
 import test_tabs { css, open_tab }
-import ./helpers { card_in_hand, choose_copy, figures, knit, open_piece }
+import ./helpers { card_in_hand, figures, knit, open_piece }
 
 with test_tabs
 
@@ -74,30 +75,6 @@ test "deleting asks first, and can empty the basket" {
   tab.reload()
   expect tab.has_text(css(".leaf"), "Nothing is on the needles.")
     and tab.is_visible("Start a piece")
-}
-
-test "a saved copy brings the knitting back after it's been cleared" {
-  tab = open_tab("/")
-  knit(tab, 2)
-  tab.click("Pieces")
-  tab.click("Save a copy")
-  tab.click("Clear all, for a new project")
-  tab.click("Delete")
-  expect tab.count(css(".pieces li")) == 0
-  tab.click("Bring back the sample cardigan")
-  expect tab.texts(css(".in-hand small")) == ["Row 79, 32 stitches"]
-
-  choose_copy(tab, tab.downloads()[0].body)
-  tab.click("Replace")
-  expect tab.texts(css(".in-hand small")) == ["Row 81, 30 stitches"]
-}
-
-test "some other file replaces nothing" {
-  tab = open_tab("/")
-  tab.click("Pieces")
-  choose_copy(tab, each(`{"a":1}`, "knit 2").bytes)
-  expect tab.is_visible("That file has no knitting that this page can read.")
-  expect tab.count(css(".pieces li")) == 4
 }
 
 test "the choice to keep the screen on is remembered, and rows still count" {

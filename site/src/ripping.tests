@@ -1,3 +1,4 @@
+// Ripping back, and its preview.
 import test_tabs { css, open_tab }
 import ./helpers { due, figures, knit, origins }
 

@@ -1,3 +1,4 @@
+// Listing, adding and changing rules.
 import test_tabs { css, open_tab }
 import ./helpers { due, figures, knit, next_up }
 

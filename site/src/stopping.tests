@@ -1,3 +1,4 @@
+// Rules that go on until a count.
 import test_tabs { css, open_tab }
 import ./helpers { enter, knit, next_up, open_with, preview }
 import ./knitting/examples { knit_rows, reminder, until }

@@ -1,223 +1,165 @@
-// A form that's open while another tab changes her knitting.
+// Two tabs share her knitting, and one that the phone has frozen may not hear of the other's
+// changes. What an open form does about those that it hears of is in two_tabs_forms.tests.
+import json
 import test_tabs { BrowserTab, css, open_tab, wait }
 import ./helpers {
-  card_in_hand, enter, knit, open_basket, open_piece, preview, store_basket, stored_basket,
-  stored_text,
+  enter, figures, knit, open_on_text, open_unmeasured_sleeve, remarks, store_basket, store_text,
+  stored_basket, stored_text, type_cast_on,
 }
 import ./knitting/basket { Basket }
-import ./knitting/count_check/recount { accept_count }
-import ./knitting/examples { front, repeating }
+import ./knitting/examples { id_of, piece_named }
 import ./knitting/piece { Piece }
-import ./knitting/rule { Rule, once }
-import ./knitting/work { shape }
+import ./knitting/sample
 
 with test_tabs
 
-fn refusals(tab: BrowserTab) -> List<Text> { tab.texts(css("dialog [role=alert]")) }
-
-fn cable_rhythms(tab: BrowserTab) -> List<Text> {
-  tab.texts(css(".rhythm")).filter(it => it.starts_with("From row 13"))
-}
-
-const look_again = "Close this form and open it again to see what's saved."
-
-test "a rule's form doesn't undo another tab's change to it, and shows that once it's reopened" {
+test "two tabs share one count, and neither can undo the other's rows" {
   (first, second) = (open_tab("/"), open_tab("/"))
-  enter(first, "Rules|Change Cable|Name=Rope")
-  enter(second, "Rules|Change Cable|Every … rows=8|Save rule")
+  first.click(css(".thumb"))
+  second.click(css(".thumb"))
   wait(1s)
-  (button, verb) = each(("Save rule", "saved"), ("Remove rule", "removed"))
-  first.click(button)
-  wait(1s)
-  for tab in [first, second] {
-    expect cable_rhythms(tab) == ["From row 13, every 8 rows to the end"]
-  }
-
-  expect refusals(first) == ["It can't be {verb}. Another tab has changed this rule. {look_again}"]
-  expect first.value("Name") == "Rope"
-  enter(first, "Close|Change Cable")
-  expect first.value("Name") == "Cable" and first.value("Every … rows") == "8"
-  enter(first, "Name=Rope|Save rule")
-  expect first.is_visible("Change Rope") and first.count(css("dialog")) == 0
+  expect figures(first)[0] == "81" and figures(second)[0] == "81"
+  expect first.is_disabled("Undo")
 }
 
-test "a rule's form says if another tab has removed the rule, or its piece" {
-  (first, second) = (open_tab("/"), open_tab("/"))
-  enter(first, "Rules|Change Cable|Name=Rope")
-  (steps, reason) = each(
-    ("Rules|Change Cable|Remove rule", "removed this rule"),
-    ("Pieces|More for Left front|Delete piece|Delete", "deleted this piece"),
-    ("Pieces|Clear all, for a new project|Delete", "deleted this piece"),
-  )
-  enter(second, steps)
-  wait(1s)
-  saved = stored_text(second)
-  first.click("Save rule")
-  expect refusals(first) == ["It can't be saved. Another tab has {reason}."]
-  expect stored_text(first) == saved
-}
-
-test "a rule's form says so before she presses, and saves once the other tab has undone its change" {
-  (first, second) = (open_tab("/"), open_tab("/"))
-  enter(first, "Rules|Change Cable|Name=Rope")
-  enter(second, "Rules|Change Cable|Every … rows=8|Save rule")
-  wait(1s)
-  expect preview(first) == ["Another tab has changed this rule. {look_again}"]
-  expect refusals(first).is_empty()
-  second.click("Undo")
-  wait(1s)
-  first.click("Save rule")
-  expect first.count(css("dialog")) == 0 and first.is_visible("Change Rope")
-  expect cable_rhythms(first) == ["From row 13, every 6 rows to the end"]
-}
-
-test "a row or another rule is no reason to refuse" {
-  (first, second) = (open_tab("/"), open_tab("/"))
-  enter(first, "Rules|Change Cable|Name=Rope")
-  knit(second, 1)
-  enter(second, "Rules|Change Neck|Name=V-neck|Save rule")
-  wait(1s)
-  first.click("Save rule")
-  wait(1s)
-  expect first.count(css("dialog")) == 0
-  expect second.is_visible("Change Rope") and second.is_visible("Change V-neck")
-}
-
-test "renaming a piece doesn't put back its old cast-on" {
-  (first, second) = (open_tab("/"), open_tab("/"))
-  enter(first, "Pieces|More for Left front|Change particulars|Name=Front")
-  enter(second, "Pieces|More for Left front|Change particulars|Stitches cast on=46|Save")
-  wait(1s)
-  first.click("Save")
-  wait(1s)
-  for tab in [first, second] {
-    expect card_in_hand(tab) == ["Left front", "Row 79, 34 stitches"]
-  }
-
-  expect refusals(first)
-    == ["It can't be saved. Another tab has changed these particulars. {look_again}"]
-  enter(first, "Close|More for Left front|Change particulars")
-  expect first.value("Name") == "Left front" and first.value("Stitches cast on") == "46"
-}
-
-test "a piece's form says so before she presses, and saves once the other tab has undone its change" {
-  (first, second) = (open_tab("/"), open_tab("/"))
-  enter(first, "Pieces|More for Left front|Change particulars|Name=Front")
-  enter(second, "Pieces|More for Left front|Change particulars|Stitches cast on=46|Save")
-  wait(1s)
-  expect first.texts(css("dialog [role=status]"))
-    == ["Another tab has changed these particulars. {look_again}"]
-  expect refusals(first).is_empty()
-  second.click("Undo")
-  wait(1s)
-  first.click("Save")
-  expect first.count(css("dialog")) == 0
-  expect card_in_hand(first) == ["Front", "Row 79, 32 stitches"]
-}
-
-test "a piece's form says if another tab has deleted it, in hand or not" {
-  (first, second) = (open_tab("/"), open_tab("/"))
-  name = each("Left front", "Back")
-  enter(first, "Pieces|More for {name}|Change particulars|Name=Front")
-  enter(second, "Pieces|More for {name}|Delete piece|Delete")
-  wait(1s)
-  first.click("Save")
-  expect refusals(first) == ["It can't be saved. Another tab has deleted this piece."]
-  expect first.count(css(".pieces strong")) == 3 and first.value("Name") == "Front"
-}
-
-test "if another tab picks up a different piece, a rule's form closes, and a piece's still saves" {
-  (first, second) = (open_tab("/"), open_tab("/"))
-  enter(first, "Rules|{each("Change Cable", "Add a rule")}")
-  open_piece(second, "Right sleeve")
-  wait(1s)
-  expect first.count(css("dialog")) == 0
-
-  enter(first, "Pieces|More for Back|Change particulars|Name=Body")
-  open_piece(second, "Left front")
-  wait(1s)
-  first.click("Save")
-  expect first.texts(css(".pieces strong"))[..2] == ["Body", "Left front"]
-}
-
-// The forms below are open on the piece that's in hand, which is the first, or on its rule Neck.
-const neck = 2
-
-table Form    | opens: Str                    | button: Str {
-  rename_rule | "Rules|Change Neck|Name=Mine" | "Save rule"
-  remove_rule | "Rules|Change Neck"           | "Remove rule"
-  add_rule    | "Rules|Add a rule|Name=Mine"  | "Save rule"
-  add_shaping | "Add shaping|Note=Mine"       | "Add to row 1"
-  particulars | "Pieces|More for Front|Change particulars|Name=Mine" | "Save"
-}
-
-// Each field of a rule and of the particulars, and some changes that touch neither.
-type Meanwhile =
-  | rule_name
-  | rule_work
-  | rule_start
-  | rule_rhythm
-  | rule_removed
-  | piece_name
-  | piece_method
-  | piece_recounted
-  | other_rule
-  | new_rule
-  | skip
-
-fn do_meanwhile(edit piece: Piece, change: Meanwhile) {
-  rule = copy piece.rules[neck]
-  match change {
-    :rule_name => piece.change_rule(neck, Rule { ..rule, name: "Theirs" })
-    :rule_work => piece.change_rule(neck, Rule { ..rule, work: :reminder })
-    :rule_start => piece.change_rule(neck, Rule { ..rule, start: :row(7) })
-    :rule_rhythm => piece.change_rule(neck, Rule { ..rule, stages: once() })
-    :rule_removed => piece.remove_rule(neck)
-    :piece_name => piece.change_particulars("Theirs", piece.method, 30)
-    :piece_method => piece.change_particulars("Front", :round, 30)
-    :piece_recounted => accept_count(edit piece, 32)
-    :other_rule => piece.change_rule(1, rule)
-    :new_rule => piece.add_rule(rule)
-    :skip => piece.set_skipped(:rule(3), true)
-  }
-}
-
-fn clashes(form: Form, change: Meanwhile) -> Bool {
-  match change {
-    :rule_name | :rule_work | :rule_start | :rule_rhythm | :rule_removed =>
-      form is :rename_rule | :remove_rule
-    :piece_name | :piece_method | :piece_recounted => form == :particulars
-    :other_rule | :new_rule | :skip => false
-  }
-}
-
-// Does just what she asked of the form.
-fn carry_out(edit piece: Piece, form: Form) {
-  decrease = shape(:decrease, 1, :start)
-  match form {
-    :rename_rule => piece.change_rule(neck, Rule { ..piece.rules[neck], name: "Mine" })
-    :remove_rule => piece.remove_rule(neck)
-    :add_rule => piece.add_rule(repeating("Mine", decrease, 1, 2, none))
-    :add_shaping => piece.add_by_hand("Mine", decrease)
-    :particulars => piece.change_particulars("Mine", piece.method, piece.register.cast_on)
-  }
-}
-
-test "a form adds just her own change to another tab's, or else refuses and says why" {
-  set_time_limit(3m)
-  (form, change, is_heard) = (each(Form.all), each(Meanwhile.all), each(true, false))
+test "bringing back the sample spares a piece that this tab hasn't heard of" {
+  tab = open_tab("/")
   var basket = Basket()
-  id = basket.add(front())
-  tab = open_basket(basket)
-  enter(tab, form.opens)
-  basket.change(id, it => do_meanwhile(edit it, change))
-  store_basket(tab, basket, is_heard: is_heard)
+  store_basket(tab, basket)
+  basket.add(Piece("Hat", :round, 80))
+  store_basket(tab, basket, is_heard: false)
+  tab.click("Bring back the sample cardigan")
+  expect stored_text(tab) == json.encode(basket)
+}
 
-  // The first press only makes this tab catch up.
-  if not is_heard { tab.click(form.button) }
-  tab.click(form.button)
-  is_refused = clashes(form, change)
-  if not is_refused { basket.change(id, it => carry_out(edit it, form)) }
-  expect stored_basket(tab) == basket
-  expect (tab.count(css("dialog")), refusals(tab).size) == if is_refused { (1, 1) } else { (0, 0) }
+fn knit_to_row_89_unheard(tab: BrowserTab) {
+  var basket = sample.cardigan()
+  for _ in 79..89 {
+    basket.change(id_of(basket, "Left front"), it => it.knit(none))
+  }
+
+  store_basket(tab, basket, is_heard: false)
+}
+
+test "Undo spares rows that this tab hasn't heard of" {
+  tab = open_tab("/")
+  knit(tab, 1)
+  knit_to_row_89_unheard(tab)
+  tab.click("Undo")
+  expect figures(tab)[0] == "89" and tab.is_disabled("Undo")
+  expect tab.is_visible("Nothing was undone, since another tab has changed your knitting.")
+}
+
+test "a tap that follows such rows is undone by itself" {
+  tab = open_tab("/")
+  knit(tab, 1)
+  knit_to_row_89_unheard(tab)
+  knit(tab, 1)
+  expect figures(tab)[0] == "89"
+  knit(tab, 1)
+  expect figures(tab)[0] == "90"
+  tab.click("Undo")
+  expect figures(tab)[0] == "89" and tab.is_disabled("Undo")
+}
+
+test "no control changes a piece that isn't as she saw it, and her form stays open" {
+  (steps, button) = each(
+    ("This row", "Row 79 done"),
+    ("This row", "Skip Neck"),
+    ("This row", "Finish here, with the stitches on hold"),
+    ("Add shaping", "Add to row 79"),
+    ("Rip back", "Rip out 1 row"),
+    ("Check count|Stitches on your needle=33|Check", "Just carry on from 33"),
+    ("Check count|Stitches on your needle=33|Check", "Record it as it is"),
+    ("Rules|Add a rule", "Save rule"),
+    ("Rules|Change Neck|Repeats", "Save rule"),
+    ("Rules|Change Neck", "Remove rule"),
+    ("Pieces|More for Left front|Change particulars", "Save"),
+  )
+  tab = open_tab("/")
+  enter(tab, steps)
+  knit_to_row_89_unheard(tab)
+  (saved, forms) = (stored_text(tab), tab.count(css("dialog")))
+  tab.click(button)
+  expect stored_text(tab) == saved and tab.count(css("dialog")) == forms
+  expect tab.is_visible("Nothing was done, since another tab has changed this piece. Look again.")
+}
+
+test "ripping out one row spares ten that this tab hasn't heard of" {
+  tab = open_tab("/")
+  tab.click("Rip back")
+  knit_to_row_89_unheard(tab)
+  tab.click("Rip out 1 row")
+  expect figures(tab)[0] == "89" and tab.is_visible("Rip out 11 rows")
+}
+
+test "deleting a piece spares another that has taken its id meanwhile" {
+  tab = open_tab("/")
+  enter(tab, "Pieces|More for Back|Delete piece")
+  var basket = Basket()
+  basket.add(Piece("Hat", :round, 80))
+  store_basket(tab, basket, is_heard: each(true, false))
+  tab.click("Delete")
+  expect tab.texts(css(".pieces strong")) == ["Hat"]
+}
+
+test "a saved copy has the rows that this tab hasn't heard of" {
+  tab = open_tab("/")
+  tab.click("Pieces")
+  knit_to_row_89_unheard(tab)
+  tab.click("Save a copy")
+  copied = json.decode<Basket>(tab.downloads()[0].body)
+  expect piece_named(copied, "Left front").current_row() == 89
+}
+
+test "a tab catches up as soon as she comes back to it" {
+  tab = open_tab("/")
+  tab.hide()
+  knit_to_row_89_unheard(tab)
+  tab.show()
+  expect figures(tab)[0] == "89"
+}
+
+test "a cast-on isn't saved over rows that this tab hasn't heard of, until she has looked again" {
+  tab = open_tab("/")
+  type_cast_on(tab, "Left front", "46")
+  var basket = sample.cardigan()
+  basket.change(id_of(basket, "Left front"), it => it.knit(none))
+  store_basket(tab, basket, is_heard: false)
+  tab.click("Save")
+  expect stored_text(tab) == json.encode(basket)
+  expect remarks(tab) == ["You'll have 32 stitches, where you had 30."]
+  tab.click("Save")
+  expect tab.texts(css(".in-hand small")) == ["Row 80, 32 stitches"]
+}
+
+test "a tab that's out of date reaches no measurement on a row that she hasn't seen" {
+  tab = open_unmeasured_sleeve()
+  var basket = stored_basket(tab)
+  basket.change(id_of(basket, "Sleeve"), it => it.knit(none))
+  store_basket(tab, basket, is_heard: false)
+  tab.click("I've reached 38 cm")
+  expect stored_text(tab) == json.encode(basket) and figures(tab)[0] == "2"
+}
+
+test "a tap doesn't save over what can't be read, even if this tab hasn't heard of it" {
+  tab = open_tab("/")
+  knit(tab, 1)
+  (screen, button) =
+    each(("This row", "Row 80 done"), ("This row", "Undo"), ("Pieces", "Open Back"))
+  tab.click(screen)
+  store_text(tab, "tangled", is_heard: false)
+  tab.click(button)
+  expect stored_text(tab) == "tangled"
+  expect tab.is_visible("Your saved knitting couldn't be read.")
+}
+
+test "discarding spares knitting that another tab has put back meanwhile" {
+  tab = open_on_text("tangled")
+  tab.click("Start again")
+  var basket = sample.cardigan()
+  basket.change(id_of(basket, "Left front"), it => it.rip_back(9))
+  store_basket(tab, basket, is_heard: each(true, false))
+  tab.click("Discard")
+  expect figures(tab)[0] == "10"
 }

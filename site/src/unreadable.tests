@@ -1,7 +1,7 @@
+// Saved knitting that can't be read.
 import json
-import test_tabs { css, open_tab, role }
-import ./helpers { figures, knit, open_on_text, store_basket, store_text, stored_text }
-import ./knitting/examples { id_of }
+import test_tabs { css, role }
+import ./helpers { figures, knit, open_on_text, stored_text }
 import ./knitting/sample
 
 with test_tabs
@@ -37,26 +37,4 @@ test "once she discards it, rows are saved again" {
   knit(tab, 1)
   tab.reload()
   expect figures(tab)[0] == "80" and tab.count(css(".alert")) == 0
-}
-
-test "a tap doesn't save over what can't be read, even if this tab hasn't heard of it" {
-  tab = open_tab("/")
-  knit(tab, 1)
-  (screen, button) =
-    each(("This row", "Row 80 done"), ("This row", "Undo"), ("Pieces", "Open Back"))
-  tab.click(screen)
-  store_text(tab, "tangled", is_heard: false)
-  tab.click(button)
-  expect stored_text(tab) == "tangled"
-  expect tab.is_visible("Your saved knitting couldn't be read.")
-}
-
-test "discarding spares knitting that another tab has put back meanwhile" {
-  tab = open_on_text("tangled")
-  tab.click("Start again")
-  var basket = sample.cardigan()
-  basket.change(id_of(basket, "Left front"), it => it.rip_back(9))
-  store_basket(tab, basket, is_heard: each(true, false))
-  tab.click("Discard")
-  expect figures(tab)[0] == "10"
 }

@@ -1,3 +1,4 @@
+// Checking the count, and what she can do if it disagrees. Make-ups are in making_up.tests.
 import test_tabs { css, open_tab }
 import ./helpers {
   check_count, due, enter, figures, knit, newest_lines, open_on_row, open_piece, open_with,

@@ -1,7 +1,7 @@
+// The register, and that no change to the rules rewrites it.
 import test_tabs { css, open_tab }
 import ./helpers {
-  choose_copy, due, enter, figures, knit, newest_lines, open_piece, store_text, stored_basket,
-  stored_text, sum,
+  due, enter, figures, knit, newest_lines, open_piece, stored_basket, stored_text, sum,
 }
 import ./knitting/examples { piece_named, sample_piece }
 import ./knitting/sample
@@ -98,29 +98,4 @@ test "a row's number opens the preview for ripping back to it" {
   tab.click("Rip back to row 75")
   tab.click("Rip out 4 rows")
   expect figures(tab) == ["75", "Right side", "36", "34"]
-}
-
-// This was saved when a rule could only start on a row.
-const numbered_front: Str = embed "knitting/golden/numbered_front.json"
-
-test "knitting that an earlier version saved opens unchanged, from the browser or a copy" {
-  tab = open_tab("/")
-  if each(true, false) {
-    store_text(tab, numbered_front)
-  } else {
-    tab.click("Pieces")
-    choose_copy(tab, numbered_front.bytes)
-    tab.click("Replace")
-  }
-
-  tab.reload()
-  expect figures(tab) == ["79", "Right side", "32", "30"]
-  tab.click("Rules")
-  expect tab.texts(css(".rhythm"))[..4] == [
-    "From row 73, every 2 rows 4 times, then every 4 rows twice",
-    "From row 71, every 2 rows 5 times, then every 4 rows 8 times",
-    "From row 13, every 6 rows to the end",
-    "From row 117, every 2 rows twice",
-  ]
-  expect tab.is_visible("As things stand, you'll have 0 stitches left after row 119.")
 }

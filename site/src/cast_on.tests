@@ -1,13 +1,11 @@
 // Correcting a cast-on in a piece's particulars.
-import json
-import test_tabs { css, open_tab, role, wait }
+import test_tabs { css, open_tab, role }
 import ./helpers {
   card_in_hand, check_count, due, enter, figures, knit, newest_lines, open_piece, open_with,
-  origins, remarks, store_basket, stored_text, sum, type_cast_on,
+  origins, remarks, stored_text, sum, type_cast_on,
 }
-import ./knitting/examples { id_of, knit_rows, repeating, until }
+import ./knitting/examples { knit_rows, repeating, until }
 import ./knitting/piece { Piece }
-import ./knitting/sample
 import ./knitting/work { shape }
 
 with test_tabs
@@ -150,31 +148,4 @@ test "a cast-on that's too few for the knitted rows is refused, with the row" {
   expect remarks(tab) == ["You'll have 1 stitch, where you had 32."]
   tab.click("Save")
   expect card_in_hand(tab) == ["Front", "Row 79, 1 stitch"]
-}
-
-test "the form follows the rows that another tab knits meanwhile" {
-  (first, second) = (open_tab("/"), open_tab("/"))
-  type_cast_on(first, "Left front", "13")
-  knit(second, 1)
-  first.click("Save")
-  expect remarks(first)
-    == ["It can't be saved. That leaves too few stitches for row 79, which you've knitted."]
-  first.type("Stitches cast on", "46")
-  expect remarks(first) == ["You'll have 32 stitches, where you had 30."]
-  first.click("Save")
-  wait(1s)
-  expect figures(second) == ["80", "Wrong side", "32", "32"]
-}
-
-test "a cast-on isn't saved over rows that this tab hasn't heard of, until she has looked again" {
-  tab = open_tab("/")
-  type_cast_on(tab, "Left front", "46")
-  var basket = sample.cardigan()
-  basket.change(id_of(basket, "Left front"), it => it.knit(none))
-  store_basket(tab, basket, is_heard: false)
-  tab.click("Save")
-  expect stored_text(tab) == json.encode(basket)
-  expect remarks(tab) == ["You'll have 32 stitches, where you had 30."]
-  tab.click("Save")
-  expect tab.texts(css(".in-hand small")) == ["Row 80, 32 stitches"]
 }
