@@ -1,7 +1,7 @@
 // Enters the explanation that she picks in the register, and makes up its misses if she asks.
 import ../piece { Addition, Piece }
 import ../register { EntryIndex }
-import ../row { Row }
+import ../row { Entry, Row }
 import ../timing { count_once_made_up }
 import ./finding { Finding, effect_of }
 
@@ -75,6 +75,12 @@ pub fn with_corrections(take piece: Piece, findings: [Finding]) -> Piece? {
   // They're entered together, since some of them could leave a row short without the others.
   var entries = piece.register.entries_by_row()
   for finding in findings {
+    invariant every row_index, row in piece.register.rows {
+      entries[row_index].size == row.entries.size and every position, entry in entries[row_index] {
+        is_as_found(findings, EntryIndex { row_index, position }, row.entries[position], entry)
+      }
+    }
+
     invariant if are_misses {
       every index, row in piece.register.rows {
         every position, entry in row.entries {
@@ -96,13 +102,21 @@ pub fn with_corrections(take piece: Piece, findings: [Finding]) -> Piece? {
 pub spec fn is_corrected_by(findings: [Finding], before: [Row], after: [Row]) -> Bool {
   after.size == before.size and every row_index, row in after {
     row.entries.size == before[row_index].entries.size and every position, entry in row.entries {
-      entry.source == before[row_index].entries[position].source
-        and (entry == before[row_index].entries[position] or any finding in findings {
-          finding.suspect.index == (EntryIndex { row_index, position })
-            and entry == finding.corrected()
-        })
+      is_as_found(
+        findings,
+        EntryIndex { row_index, position },
+        before[row_index].entries[position],
+        entry,
+      )
     }
   }
+}
+
+spec fn is_as_found(findings: [Finding], index: EntryIndex, before: Entry, after: Entry) -> Bool {
+  after.source == before.source
+    and (after == before or any finding in findings {
+      finding.suspect.index == index and after == finding.corrected()
+    })
 }
 
 spec fn remedies(findings: [Finding], piece: Piece) -> [Addition] {

@@ -1,13 +1,26 @@
 // Making up a miss puts her back where the pattern had her.
 import ../count_check/finding { Finding }
-import ../count_check/recording { is_corrected_by, record_mistakes }
+import ../count_check/recording { record_mistakes }
 import ../count_check/search { explain }
 import ../piece { Piece }
 import ../row { Source, ends_piece }
-import ../rule { progress_of }
-import ../timing { alike_pieces_time_alike, count_once_made_up, timing }
+import ../timing { count_once_made_up, timing }
 import ../work { Stitches }
-import ./recounts { same_sources_same_progress }
+import ./corrections { no_rule_moves }
+import ./mirroring { edge_of }
+
+pub proof fn a_miss_is_made_up_at_its_own_edge(piece: Piece, finding: Finding) {
+  spec missed = if finding.mistake is :one_end_missed(place) {
+    place
+  } else {
+    finding.suspect.shaping.place
+  }
+
+  claim if finding.remedy(piece) is some(remedy) {
+    edge_of(remedy.place, piece.method, piece.rows_done())
+      == edge_of(missed, piece.method, finding.suspect.index.row_index)
+  }
+}
 
 // Every rule stands as it did before the check, even one that goes on until a count, and the row
 // ends on the count that it showed.
@@ -24,27 +37,10 @@ pub fn making_up_a_miss_changes_no_plan(edit piece: Piece, counted: Stitches, pi
   record_mistakes(edit piece, findings, true)
   prove count_once_made_up(piece) == count_once_made_up(old piece)
   prove every id: Int { timing(piece, id) == timing(old piece, id) } by {
-    no_rule_moves(old piece, piece, findings, id)
+    no_rule_moves(old piece, piece, id)
   }
 
   proof the_row_ends_alike(old piece, piece)
-}
-
-proof fn no_rule_moves(before: Piece, after: Piece, findings: [Finding], id: Int) {
-  require is_corrected_by(findings, before.register.rows, after.register.rows)
-  require identical(after.rules, before.rules) and after.method == before.method
-  require identical(after.reached, before.reached) and identical(after.stopped, before.stopped)
-  require count_once_made_up(after) == count_once_made_up(before)
-
-  claim timing(after, id) == timing(before, id)
-
-  prove every other: Int {
-    progress_of(other, after.register.rows) == progress_of(other, before.register.rows)
-  } by {
-    same_sources_same_progress(other, before.register.rows, after.register.rows)
-  }
-
-  alike_pieces_time_alike(before, after, id, before.rules.size)
 }
 
 // She has only added shaping, and it's worth just what her count has moved by.

@@ -1,5 +1,4 @@
-// This folder has the promises that span several steps. The page calls none of its functions. Each
-// takes the steps with the real code, so that its claims can say how they end, for every input.
+// Knitting a row keeps every rule on its course.
 import ../links { leader_of, rule_above }
 import ../piece { Piece }
 import ../rule { Repeat, a_row_adds_at_most_one_turn, beat, progress_of }
